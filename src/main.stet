@@ -1,0 +1,40 @@
+// ghazal-desk --listen HOST:PORT --meters FILE
+//
+// Checks ghazals line by line, before an editor reads them. README.md has the protocol.
+import cli
+import io
+import net
+import system
+import tasks
+import server/config
+import server/listener
+import ./meter_table
+import ./meters { Meter }
+import ./talk
+
+data Options is cli.Cli {
+  listen: net.Address,  // where poets connect
+  meters: cli.File,     // the editor's table of meters
+}
+
+fn load_meters(file: cli.File) -> List<Meter> {
+  meter_table.parse(io.read_text(file.path())) catch meter_table.BadTable(bad) {
+    fail config.exit_error(2, "{file}, line {bad.line_number}: {bad.problem.message}")
+  }
+}
+
+// The exit code is 2 for a bad option or a bad table, and 1 for any other failure.
+fn main() {
+  system.private_file_modes()  // so that this machine's other users can't read what it saves
+  options = cli.read<Options>("ghazal-desk")
+  meters = Frozen.of(load_meters(options.meters))
+  has_listened = listener.serve(
+    options.listen.host,
+    options.listen.port,
+    talk.options,
+    port => Console.line("listening on {options.listen.line_with_port(port)}"),
+    connection => talk.handle_connection(edit connection, meters),
+    talk.send_goodbye,
+  )
+  if not has_listened { tasks.quit(1) }
+}

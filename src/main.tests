@@ -1,0 +1,88 @@
+// These tests run the real main, with the table in meters.txt, on a simulated network and clock.
+import server/scenarios { checkpoint, run_command, send_sigterm, wait, write_bytes }
+
+with scenarios
+
+const editors_table: [u8] = embed "../meters.txt"
+const greeting = "OK Ghazal submission desk. HELP lists the commands.\n"
+
+fn with_server(scenario: fn()) {
+  scenarios.run(
+    main,
+    settings: ["--listen", "127.0.0.1:8090", "--meters", "meters.txt"],
+    files: [("meters.txt", editors_table)],
+    scenario,
+  )
+}
+
+fn receive(connection: Str) -> Text { write_bytes(connection, "", 1s).bytes().utf8_lossy() }
+
+// Sends a request on the named connection, which stays open. Returns the reply without any greeting
+// or final newline, so it's empty if there wasn't one.
+fn send(connection: Str, request: Str) -> Text {
+  reply = write_bytes(connection, "{request}\r\n", 10s).bytes().utf8_lossy()
+  reply.trim_prefix(greeting).trim_end()
+}
+
+test "a poet is greeted, reads the editor's table and leaves" {
+  with_server(() => {
+    expect receive("poet") == greeting
+
+    listing = send("poet", "meters")
+    expect listing.contains("\n  khafif               (=|-) - = = / - = - = / (=|- -) = (|-)\n")
+    expect listing.ends_with("\nOK 24 meters")
+    expect send("poet", "HELP").contains("  QUIT ")
+
+    goodbye = write_bytes("poet", "QUIT\n", 1s)
+    expect goodbye.bytes() == "BYE Khuda hafiz.\n"
+    expect goodbye.is_closed()
+  })
+}
+
+test "a bad table stops the server from starting" {
+  scenarios.run(main, autostart: false, files: [("bad.txt", "one = =\ntwo = x\n")], () => {
+    ended = run_command("--listen 127.0.0.1:8090 --meters bad.txt")
+    expect ended.exit_code == 2
+    expect ended.stderr.contains("line 2: a pattern is made of")
+  })
+}
+
+test "a first line that isn't a command closes the connection, and the next isn't run" {
+  with_server(() => {
+    reply = write_bytes("stranger", "EHLO example.com\nMETERS\n", 1s)
+    expect reply.bytes() == "{greeting}ERR unknown That isn't a command. Try HELP.\n"
+    expect reply.is_closed()
+  })
+}
+
+test "a later slip is refused, and the dialogue goes on" {
+  with_server(() => {
+    expect send("poet", "HELP").ends_with("OK")
+    expect send("poet", "HLEP").starts_with("ERR unknown ")
+    expect send("poet", "QUIT now").starts_with("ERR usage ")
+    expect send("poet", "QUIT".pad_start(501))
+      == "ERR too_long A command may have 500 bytes at most."
+    expect send("poet", "QUIT".pad_start(500)) == "BYE Khuda hafiz."
+  })
+}
+
+test "a poet may think for half an hour" {
+  with_server(() => {
+    _ = send("poet", "HELP")
+    wait(29m)
+    expect send("poet", "HELP").ends_with("OK")
+    wait(31m)
+    expect receive("poet") == "BYE The desk has waited too long.\n"
+  })
+}
+
+test "a shutdown doesn't wait for an idle poet" {
+  with_server(() => {
+    _ = send("poet", "HELP")
+    since = checkpoint()
+    send_sigterm()
+    expect since.exit_codes() == [0]
+    expect checkpoint().at - since.at < 1000
+    expect receive("poet") == "BYE The desk is closing.\n"
+  })
+}

@@ -1,0 +1,19 @@
+// What the desk sends back: any number of indented lines of detail, and then a status line. So a
+// program reads up to the first line that isn't indented.
+
+pub data Reply { details: List<Text> = [], status: Text }
+
+pub fn Reply.on_wire(self) -> Text {
+  var text = ""
+  for detail in @details { text.add("  {detail}\n") }
+  text + "{@status}\n"
+}
+
+// Why a command was refused. A refused command changes nothing.
+pub table Refusal | message: Str {
+  unknown         | "That isn't a command. Try HELP."
+  usage           | "That command takes other arguments. Try HELP."
+  too_long        | "A command may have 500 bytes at most."
+}
+
+pub fn Refusal.reply(self) -> Reply { Reply { status: "ERR {@name} {@message}" } }

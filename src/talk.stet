@@ -1,0 +1,63 @@
+// Handles one connection: it reads each request, carries it out, and sends the reply.
+import net
+import tasks
+import server/listener
+import ./meters { Meter }
+import ./protocol
+import ./reply { Refusal, Reply }
+
+pub const options: listener.Options = listener.Options {
+  idle_timeout: 30m,  // A poet may think for a long time about one line.
+  request_read_timeout: 5m,
+  shutdown_timeout: 4s,
+  files_per_connection: 0,
+  limits: tasks.Limits { cpu: :per_slice(10s), memory: 8 << 20 },
+}
+
+pub fn handle_connection(edit connection: listener.Connection, meters: Frozen<List<Meter>>) {
+  connection.send("OK Ghazal submission desk. HELP lists the commands.\n")
+  var is_stranger = true
+  loop {
+    connection.mark_idle()  // A shutdown doesn't wait for a connection that is between requests.
+    request = read_request(edit connection) catch Refusal(refusal) {
+      connection.send(refusal.reply().on_wire())
+
+      // A stranger may be speaking some other protocol, so its later lines mustn't run as commands.
+      // But once a poet has begun, a slip of the finger doesn't cost them their work.
+      if is_stranger and refusal is not :usage { return }
+      if refusal is :too_long { connection.skip_line() }
+      continue
+    }
+
+    is_stranger = false
+    answer = match request {
+      :meters => list_meters(meters.value)
+      :help => Reply { details: protocol.help(), status: "OK" }
+      :quit => return connection.send("BYE Khuda hafiz.\n")
+    }
+
+    connection.send(answer.on_wire())
+  }
+}
+
+fn read_request(edit connection: listener.Connection) -> protocol.Request {
+  bytes = connection.read_line(protocol.max_request_size) catch :too_long { fail Refusal.too_long }
+  protocol.parse(bytes)
+}
+
+fn list_meters(meters: [Meter]) -> Reply {
+  Reply {
+    details: meters.map(meter => "{meter.name.pad_end(20)} {meter.notation}"),
+    status: "OK {meters.size.with_noun("meter", "meters")}",
+  }
+}
+
+// The listener calls this whenever a connection ends, unless handle_connection returned normally.
+pub fn send_goodbye(socket: net.Conn, reason: listener.EndReason) {
+  match reason {
+    :full => _ = Net.write(socket, "BYE The desk is busy. Try again later.\n")
+    :draining => _ = Net.write(socket, "BYE The desk is closing.\n")
+    :idle => _ = Net.write(socket, "BYE The desk has waited too long.\n")
+    :too_long | :stopped(_) | :closed | :aborted => {}
+  }
+}
