@@ -1,0 +1,53 @@
+import ./meter_table
+
+test "a line is divided into marked syllables, and one of them may span two words" {
+  line = parse("  aa=khi-r   is=\tkii~ ")
+  expect line.syllables.map(syllable => syllable.letters) == ["aa", "khi", "r is", " kii"]
+  expect line.syllables.map(syllable => syllable.weight) == [:long, :short, :long, :flexible]
+  expect line.marked() == "aa=khi-r is= kii~"
+}
+
+test "slips in the notation are named" {
+  slips: List<(Str, Slip)> = [
+    (" ", :empty),
+    ("nā=dāñ=", :character),
+    ("dil=,", :character),
+    ("dil==", :bare_mark),
+    ("dil= =", :bare_mark),
+    ("dil", :unmarked),
+    ("dil e=", :unmarked),
+    ("dar=d", :unmarked),
+    ("dar=d kii=", :unmarked),
+    ("dar= d is=", :unmarked),
+    ("d is=", :unmarked),
+    ("laa=".repeat(65), :too_long),
+  ]
+  for (text, expected) in slips { expect parse(text) fails Slip(slip) and slip == expected }
+
+  expect parse("laa=".repeat(64)).syllables.size == 64
+}
+
+table Key   | typed: Str {
+  vowel     | "a"
+  consonant | "k"
+  space     | " "
+  long      | "="
+  flexible  | "~"
+}
+
+test "a line that's read keeps all that was typed" (keys: List<Key>) {
+  text = keys.map(key => key.typed).join("") + "a-"
+  line = parse(text) catch _ { return }
+  expect line.marked() == text.words().list().join(" ")
+}
+
+test "a line fits a meter if it follows any of its patterns to the end" {
+  meter = meter_table.parse("meter (=|- -) - =")[0]
+  for text in ["a= b- c=", "a- b- c- d=", "a~ b~ c~", "a~ b~ c- d~"] {
+    expect parse(text).fits(meter)
+  }
+
+  for text in ["a- b- c=", "a= b- c-", "a~ b~", "a= b- c= d=", "a= b- c- d="] {
+    expect not parse(text).fits(meter)
+  }
+}
