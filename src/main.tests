@@ -1,9 +1,9 @@
 // These tests run the real main, with the table in meters.txt, on a simulated network and clock.
 import server/scenarios { checkpoint, run_command, send_sigterm, wait, write_bytes }
+import ./samples { editors_table, ghalib }
 
 with scenarios
 
-const editors_table: [u8] = embed "../meters.txt"
 const greeting = "OK Ghazal submission desk. HELP lists the commands.\n"
 
 fn with_server(scenario: fn()) {
@@ -29,13 +29,21 @@ test "a poet is greeted, reads the editor's table and leaves" {
     expect receive("poet") == greeting
 
     listing = send("poet", "meters")
-    expect listing.contains("\n  khafif               (=|-) - = = / - = - = / (=|- -) = (|-)\n")
-    expect listing.ends_with("\nOK 24 meters")
+    expect listing.contains("\n  * khafif               (=|-) - = = / - = - = / (=|- -) = (|-)\n")
+    expect listing.ends_with("\nOK 24 of 24 remain, marked *")
     expect send("poet", "HELP").contains("  QUIT ")
 
     goodbye = write_bytes("poet", "QUIT\n", 1s)
     expect goodbye.bytes() == "BYE Khuda hafiz.\n"
     expect goodbye.is_closed()
+  })
+}
+
+test "each connection has a poem of its own" {
+  with_server(() => {
+    expect send("asad", "LINE {ghalib[0]}") == "  meters: khafif\nOK line 1"
+    expect send("mir", "SHOW").ends_with("OK 0 lines")
+    expect send("asad", "SHOW").ends_with("OK 1 line")
   })
 }
 

@@ -5,12 +5,18 @@ pub const max_request_size = 500
 
 // The names are the protocol's, and HELP lists the rows.
 table Verb | arguments: Str | purpose: Str {
-  meters   | ""             | "list the editor's meters"
+  line     | "syllables"    | "add a line: each syllable ends with = (long), - (short) or ~ (flexible)"
+  show     | ""             | "show the poem so far"
+  meters   | ""             | "list the editor's meters, and mark those that remain"
+  new      | ""             | "throw the poem away, and begin another"
   help     | ""             | "list the commands"
   quit     | ""             | "leave"
 }
 
-pub type Request = meters | help | quit
+pub type Request = command(Command) | help | quit
+
+// The requests that only involve the poet's own draft.
+pub type Command = line(Text) | show | meters | new
 
 pub fn parse(bytes: [u8]) -> Request {
   (word, rest) = bytes.trim().cut(' ')
@@ -19,7 +25,10 @@ pub fn parse(bytes: [u8]) -> Request {
   if verb.arguments.is_empty() and not argument.is_empty() { fail Refusal.usage }
 
   match verb {
-    :meters => :meters
+    :line => :command(:line(argument))
+    :show => :command(:show)
+    :meters => :command(:meters)
+    :new => :command(:new)
     :help => :help
     :quit => :quit
   }

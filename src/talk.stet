@@ -5,6 +5,7 @@ import server/listener
 import ./meters { Meter }
 import ./protocol
 import ./reply { Refusal, Reply }
+import ./session { Session }
 
 pub const options: listener.Options = listener.Options {
   idle_timeout: 30m,  // A poet may think for a long time about one line.
@@ -16,7 +17,7 @@ pub const options: listener.Options = listener.Options {
 
 pub fn handle_connection(edit connection: listener.Connection, meters: Frozen<List<Meter>>) {
   connection.send("OK Ghazal submission desk. HELP lists the commands.\n")
-  var is_stranger = true
+  var session = Session(meters), is_stranger = true
   loop {
     connection.mark_idle()  // A shutdown doesn't wait for a connection that is between requests.
     request = read_request(edit connection) catch Refusal(refusal) {
@@ -31,7 +32,7 @@ pub fn handle_connection(edit connection: listener.Connection, meters: Frozen<Li
 
     is_stranger = false
     answer = match request {
-      :meters => list_meters(meters.value)
+      :command(command) => session.run(command)
       :help => Reply { details: protocol.help(), status: "OK" }
       :quit => return connection.send("BYE Khuda hafiz.\n")
     }
@@ -43,13 +44,6 @@ pub fn handle_connection(edit connection: listener.Connection, meters: Frozen<Li
 fn read_request(edit connection: listener.Connection) -> protocol.Request {
   bytes = connection.read_line(protocol.max_request_size) catch :too_long { fail Refusal.too_long }
   protocol.parse(bytes)
-}
-
-fn list_meters(meters: [Meter]) -> Reply {
-  Reply {
-    details: meters.map(meter => "{meter.name.pad_end(20)} {meter.notation}"),
-    status: "OK {meters.size.with_noun("meter", "meters")}",
-  }
 }
 
 // The listener calls this whenever a connection ends, unless handle_connection returned normally.

@@ -1,0 +1,19 @@
+// Lines for the tests to share.
+import ./meter_table
+import ./meters { Meter }
+
+pub const editors_table: [u8] = embed "../meters.txt"
+
+pub fn editors_meters() -> Frozen<List<Meter>> {
+  Frozen.of(meter_table.parse(editors_table.utf8_lossy()))
+}
+
+// Three couplets by Ghalib, in the meter khafif, with the rhyme "aa" and the refrain "kyaa hai".
+pub const ghalib: List<Text> = [
+  "di-le~ naa=daan= tu-jhe~ hu-aa= kyaa= hai~",
+  "aa=khi-r is= dar=d- kii~ da-vaa= kyaa= hai~",
+  "ham= hain~ mush=taa=q- aur= vo~ be=zaa=r-",
+  "yaa= i-laa=hii~ ye~ maa=j-raa= kyaa= hai~",
+  "ham= ko~ un= se~ va-faa= kii~ hai~ um=mii=d-",
+  "jo~ na-hiin~ jaa=n-te~ va-faa= kyaa= hai~",
+]
