@@ -42,8 +42,8 @@ test "a poet is greeted, reads the editor's table and leaves" {
 test "each connection has a poem of its own" {
   with_server(() => {
     expect send("asad", "LINE {ghalib[0]}") == "  meters: khafif\nOK line 1"
-    expect send("mir", "SHOW").ends_with("OK 0 lines")
-    expect send("asad", "SHOW").ends_with("OK 1 line")
+    expect send("mir", "SHOW").ends_with("OK line 1 is next")
+    expect send("asad", "SHOW").ends_with("OK line 2 is next")
   })
 }
 

@@ -6,6 +6,7 @@ pub const max_request_size = 500
 // The names are the protocol's, and HELP lists the rows.
 table Verb | arguments: Str | purpose: Str {
   line     | "syllables"    | "add a line: each syllable ends with = (long), - (short) or ~ (flexible)"
+  withdraw | "n"            | "take line n out, and leave a gap for the next LINE"
   show     | ""             | "show the poem so far"
   meters   | ""             | "list the editor's meters, and mark those that remain"
   new      | ""             | "throw the poem away, and begin another"
@@ -16,7 +17,7 @@ table Verb | arguments: Str | purpose: Str {
 pub type Request = command(Command) | help | quit
 
 // The requests that only involve the poet's own draft.
-pub type Command = line(Text) | show | meters | new
+pub type Command = line(Text) | withdraw(line_number: Int) | show | meters | new
 
 pub fn parse(bytes: [u8]) -> Request {
   (word, rest) = bytes.trim().cut(' ')
@@ -26,6 +27,7 @@ pub fn parse(bytes: [u8]) -> Request {
 
   match verb {
     :line => :command(:line(argument))
+    :withdraw => :command(:withdraw(parse_number(argument)))
     :show => :command(:show)
     :meters => :command(:meters)
     :new => :command(:new)
@@ -33,6 +35,8 @@ pub fn parse(bytes: [u8]) -> Request {
     :quit => :quit
   }
 }
+
+fn parse_number(word: Str) -> Int { word.parse_digits(10) else fail Refusal.usage }
 
 pub fn help() -> List<Text> {
   Verb.all.map(verb => "{verb.name.upper_ascii()} {verb.arguments}".pad_end(22) + verb.purpose)

@@ -14,6 +14,7 @@ pub table Refusal | message: Str {
   unknown         | "That isn't a command. Try HELP."
   usage           | "That command takes other arguments. Try HELP."
   too_long        | "A command may have 500 bytes at most."
+  no_line         | "The poem has no such line."
   poem_full       | "A poem may have 50 couplets at most."
   off_meter       | "The line fits none of the remaining meters."
 }

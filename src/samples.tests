@@ -12,7 +12,7 @@ pub fn editors_meters() -> Frozen<List<Meter>> {
 pub const ghalib: List<Text> = [
   "di-le~ naa=daan= tu-jhe~ hu-aa= kyaa= hai~",
   "aa=khi-r is= dar=d- kii~ da-vaa= kyaa= hai~",
-  "ham= hain~ mush=taa=q- aur= vo~ be=zaa=r-",
+  "ham= hain~ mush=taa=q- au=r- vo~ be=zaa=r-",
   "yaa= i-laa=hii~ ye~ maa=j-raa= kyaa= hai~",
   "ham= ko~ un= se~ va-faa= kii~ hai~ um=mii=d-",
   "jo~ na-hiin~ jaa=n-te~ va-faa= kyaa= hai~",

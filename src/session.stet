@@ -13,6 +13,7 @@ pub fn Session.new(meters: Frozen<List<Meter>>) -> Session { Session { draft: Dr
 pub fn Session.run(edit self, command: Command) -> Reply {
   match command {
     :line(text) => @offer(verse.parse(text))
+    :withdraw(line_number) => @withdraw(line_number)
     :show => @show()
     :meters => @list_meters()
     :new => {
@@ -28,6 +29,7 @@ pub fn Session.run(edit self, command: Command) -> Reply {
 }
 
 fn Session.offer(edit self, line: Line) -> Reply {
+  place = @draft.next_place()
   @draft.add(line) catch rejection {
     match rejection {
       :full => fail Refusal.poem_full
@@ -35,19 +37,29 @@ fn Session.offer(edit self, line: Line) -> Reply {
     }
   }
 
-  Reply { details: @learned(), status: "OK line {@draft.lines.size}" }
+  Reply { details: @learned(), status: "OK line {place + 1}" }
+}
+
+fn Session.withdraw(edit self, line_number: Int) -> Reply {
+  restored = @draft.withdraw(line_number - 1) catch _ { fail Refusal.no_line }
+  heading: List<Text> = ["restored: {names(restored)}"]
+  Reply { details: heading + @learned(), status: "OK withdrew line {line_number}" }
+}
+
+fn names(meters: [Meter]) -> Text {
+  if meters.is_empty() { "(none)" } else { meters.map(meter => meter.name).join(" ") }
 }
 
 // What the desk knows of the poem's form so far.
-fn Session.learned(self) -> List<Text> { ["meters: {@draft.remaining().join(" ")}"] }
+fn Session.learned(self) -> List<Text> { ["meters: {names(@draft.remaining())}"] }
 
 fn Session.show(self) -> Reply {
   var details = List<Text>()
-  for place, line in @draft.lines { details.push("{place + 1}: {line.marked()}") }
-  Reply {
-    details: details + @learned(),
-    status: "OK {@draft.lines.size.with_noun("line", "lines")}",
+  for place, held in @draft.places {
+    details.push("{place + 1}: {if held is some(line) { line.marked() } else { "(gap)" }}")
   }
+
+  Reply { details: details + @learned(), status: "OK line {@draft.next_place() + 1} is next" }
 }
 
 fn Session.list_meters(self) -> Reply {

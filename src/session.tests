@@ -38,12 +38,41 @@ test "a line has to fit a meter that all the others fit, and not just the last" 
 
 test "SHOW numbers the lines, and NEW clears them" {
   var session = session_after(ghalib[..1])
-  expect session.say("SHOW") == "  1: {ghalib[0]}\n  meters: khafif\nOK 1 line"
+  expect session.say("SHOW") == "  1: {ghalib[0]}\n  meters: khafif\nOK line 2 is next"
   expect session.say("NEW") == "OK The page is blank."
   expect session.say("METERS").ends_with("\nOK 24 of 24 remain, marked *")
+}
+
+test "a withdrawal restores the meters that only that line ruled out" {
+  // Lines 1 and 2 both rule out sl and ss, and only line 2 rules out ls.
+  var session = session_after(["ko= gul~", "se= pul=", "ye~ ghar~"], small_table())
+  expect session.say("WITHDRAW 3") == "  restored: (none)\n  meters: ll\nOK withdrew line 3"
+  expect session.say("WITHDRAW 2") == "  restored: ls\n  meters: ll ls\nOK withdrew line 2"
+  expect session.say("WITHDRAW 1") == "  restored: sl ss\n  meters: ll ls sl ss\nOK withdrew line 1"
+}
+
+test "a withdrawn line leaves a gap, which the next line fills" {
+  var session = session_after(ghalib)
+  _ = session.say("WITHDRAW 5")
+  _ = session.say("WITHDRAW 3")
+  expect session.say("SHOW").contains("  3: (gap)\n  4: {ghalib[3]}\n  5: (gap)\n  6: ")
+  expect session.say("LINE {ghalib[4]}").ends_with("OK line 3")
+  expect session.say("LINE {ghalib[2]}").ends_with("OK line 5")
+  expect session.say("LINE {ghalib[2]}").ends_with("OK line 7")
+}
+
+test "only a line that's there can be withdrawn" {
+  var session = session_after(ghalib[..2])
+  _ = session.say("WITHDRAW 1")
+  expect session.say("WITHDRAW {each(0, 1, 3, Int.max_value())}").starts_with("ERR no_line ")
+  for bad in ["", "-1", "two", "1 2", "99999999999999999999"] {
+    expect session.say("WITHDRAW {bad}").starts_with("ERR usage ")
+  }
 }
 
 test "a poem has fifty couplets at most" {
   var session = session_after(List.filled_by(100, i => ghalib[i % 2]))
   expect session.say("LINE {ghalib[0]}").starts_with("ERR poem_full ")
+  _ = session.say("WITHDRAW 99")
+  expect session.say("LINE {ghalib[0]}").ends_with("OK line 99")
 }
