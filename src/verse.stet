@@ -18,7 +18,12 @@ pub data Syllable {
   weight: Weight,
 }
 
-pub type Line { pub readonly syllables: List<Syllable> }
+pub data Word {
+  spelling: Text,            // without the marks
+  vowel_starts: List<Size>,  // where each of its vowels begins, counting "aa" or "ai" as one
+}
+
+pub type Line { pub readonly syllables: List<Syllable>, pub readonly words: List<Word> }
 
 pub table Slip | message: Str {
   empty        | "A line needs at least one syllable."
@@ -27,6 +32,8 @@ pub table Slip | message: Str {
   unmarked     | "Every syllable ends with a mark: = for long, - for short or ~ for flexible."
   too_long     | "A line may have 64 syllables at most."
 }
+
+fn is_letter(byte: u8) -> Bool { byte is 'a'..='z' | 'A'..='Z' | '\'' }
 
 fn is_vowel(letter: u8) -> Bool { letter.lower_ascii() is 'a' | 'e' | 'i' | 'o' | 'u' }
 
@@ -38,7 +45,7 @@ pub fn parse(text: Str) -> Line {
     if index > 0 { letters.push(' ') }
 
     for byte in word.bytes {
-      if byte is 'a'..='z' | 'A'..='Z' | '\'' {
+      if is_letter(byte) {
         letters.push(byte)
         continue
       }
@@ -55,7 +62,21 @@ pub fn parse(text: Str) -> Line {
   if not letters.is_empty() { fail Slip.unmarked }
   if syllables.is_empty() { fail Slip.empty }
   if syllables.size > max_syllables { fail Slip.too_long }
-  Line { syllables }
+  Line { syllables, words: text.words().map(word => without_marks(word)) }
+}
+
+fn without_marks(marked: Str) -> Word {
+  var word = Word { spelling: "", vowel_starts: [] }
+  for at, byte in marked.bytes {
+    if not is_letter(byte) { continue }
+
+    // A mark parts two vowels, as in "hu-aa=".
+    is_vowel_start = is_vowel(byte) and (at == 0 or not is_vowel(marked[at - 1]))
+    if is_vowel_start { word.vowel_starts.push(word.spelling.size) }
+    word.spelling.push(byte)
+  }
+
+  word
 }
 
 pub fn Syllable.marked(self) -> Text { "{@letters}{Char(@weight.mark)}" }

@@ -7,6 +7,14 @@ test "a line is divided into marked syllables, and one of them may span two word
   expect line.marked() == "aa=khi-r is= kii~"
 }
 
+test "a word is spelled without its marks, and knows where its vowels begin" {
+  expect parse("hu-aa= aa=khi-r is=").words == [
+    Word { spelling: "huaa", vowel_starts: [1, 2] },
+    Word { spelling: "aakhir", vowel_starts: [0, 4] },
+    Word { spelling: "is", vowel_starts: [0] },
+  ]
+}
+
 test "slips in the notation are named" {
   slips: List<(Str, Slip)> = [
     (" ", :empty),
