@@ -4,6 +4,7 @@
 // A line's place counts from 0. A withdrawn line leaves a gap, so that no other line changes its
 // place in its couplet.
 import ./meters { Meter }
+import ./rhyme { Scheme, keeps }
 import ./verse { Line, scans }
 
 pub const max_lines = 100
@@ -11,9 +12,20 @@ pub const max_lines = 100
 pub type Draft {
   pub readonly meters: Frozen<List<Meter>>,  // the editor's whole table
   pub readonly places: List<Line?> = [],
+  pub readonly scheme: Scheme? = none,
 }
   // Some meter fits every line.
   claim any meter in @meters.value { is_open(@places, meter) }
+
+  // The scheme is known just when the opening couplet is whole, and it's the one that that sets.
+  claim if @places is [some(first), some(second), ..] {
+    @scheme is not none and @scheme == rhyme.learn(first, second)
+  } else {
+    @scheme is none
+  }
+
+  // Both opening lines and the second line of each later couplet keep it.
+  claim if @scheme is some(scheme) { all_keep(@places, scheme) }
 
 spec fn rules_out(held: Line?, meter: Meter) -> Bool {
   held is some(line) and not scans(line, meter)
@@ -21,6 +33,12 @@ spec fn rules_out(held: Line?, meter: Meter) -> Bool {
 
 spec fn is_open(places: [Line?], meter: Meter) -> Bool {
   every held in places { not rules_out(held, meter) }
+}
+
+spec fn all_keep(places: [Line?], scheme: Scheme) -> Bool {
+  every i in 0..places.size {
+    if (i == 0 or i % 2 == 1) and places[i] is some(line) { keeps(line, scheme) }
+  }
 }
 
 pub fn Draft.new(take meters: Frozen<List<Meter>>) -> Draft {
@@ -49,16 +67,69 @@ pub fn Draft.remaining(self) -> List<Meter> {
 // A new line fills the first gap, or else goes at the end.
 pub fn Draft.next_place(self) -> Size { @places.find_where(held => held is none) else @places.size }
 
-pub type Rejection = full | off_meter
+pub type RhymeFault =
+  | unrhymed_opening(refrain: List<Text>)     // The words before this refrain don't rhyme.
+  | breaks(scheme: Scheme, how: rhyme.Break)  // The line doesn't keep the poem's scheme.
+  | strands(scheme: Scheme, place: Size)      // It would set a scheme that a later line breaks.
 
-pub fn Draft.add(edit self, take line: Line) {
-  place = @next_place()
-  if place >= max_lines { fail Rejection.full }
-  if not @meters.value.any(meter => line.fits(meter) and @allows(meter)) {
-    fail Rejection.off_meter
+// All that's wrong with a line.
+pub data Faults { is_off_meter: Bool, rhyme: RhymeFault? }
+
+pub type Rejection = full | faulty(Faults)
+
+pub fn Draft.add(edit self, line: Line) {
+  spec place = old @next_place()
+  spec filled =
+    (old @places)[..place] + [some(line)] + (old @places)[min(place + 1, old @places.size)..]
+
+  // A line is taken exactly when there's room, and the poem keeps its meter and scheme with it.
+  claim succeeds
+    == (place < max_lines
+      and (any meter in @meters.value { is_open(filled, meter) })
+      and if filled is [some(first), some(second), ..] {
+        rhyme.learn(first, second) is some(scheme) and all_keep(filled, scheme)
+      })
+
+  claim if succeeds { @places == filled } else { identical(self, old self) }
+  claim identical(@meters, old @meters)
+
+  next = @next_place()
+  if next >= max_lines { fail Rejection.full }
+
+  is_off_meter = not @meters.value.any(meter => line.fits(meter) and @allows(meter))
+  scheme = @scheme_with(next, line) catch fault {
+    fail Rejection.faulty(Faults { is_off_meter, rhyme: fault })
   }
 
-  if place == @places.size { @places.push(line) } else { @places[place] = line }
+  if is_off_meter { fail Rejection.faulty(Faults { is_off_meter, rhyme: none }) }
+
+  if next == @places.size { @places.push(line) } else { @places[next] = line }
+  @scheme = scheme
+}
+
+// Returns the scheme that the poem would have, with this line in the first free place.
+fn Draft.scheme_with(self, place: Size, line: Line) -> Scheme? {
+  if place < 2 {
+    partner = try @line_at(1 - place)
+    return if place == 0 { @open_with(line, partner) } else { @open_with(partner, line) }
+  }
+
+  scheme = @scheme else panic("the opening couplet's gaps are filled first")
+  if place % 2 == 1 and scheme.break_in(line) is some(how) { fail RhymeFault.breaks(scheme, how) }
+  scheme
+}
+
+// An opening line may have been withdrawn, so there can be later couplets already.
+fn Draft.open_with(self, first: Line, second: Line) -> Scheme {
+  scheme = rhyme.learn(first, second)
+    else fail RhymeFault.unrhymed_opening(rhyme.shared_ending(first, second))
+  for place, held in @places {
+    if place > 2 and place % 2 == 1 and held is some(line) and scheme.break_in(line) is not none {
+      fail RhymeFault.strands(scheme, place)
+    }
+  }
+
+  scheme
 }
 
 pub data NoSuchLine {}
@@ -93,5 +164,6 @@ pub fn Draft.withdraw(edit self, place: Int) -> List<Meter> {
 
   if @line_at(place) is none { fail NoSuchLine {} }
   line = @places[place].take() else never
+  if place < 2 { @scheme = none }
   @meters.value.filter(meter => @allows(meter) and not line.fits(meter))
 }

@@ -16,7 +16,6 @@ pub table Refusal | message: Str {
   too_long        | "A command may have 500 bytes at most."
   no_line         | "The poem has no such line."
   poem_full       | "A poem may have 50 couplets at most."
-  off_meter       | "The line fits none of the remaining meters."
 }
 
 pub fn Refusal.reply(self) -> Reply { Reply { status: "ERR {@name} {@message}" } }

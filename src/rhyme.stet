@@ -80,3 +80,8 @@ pub fn learn(first: Line, second: Line) -> Scheme? {
 
   none
 }
+
+pub fn Scheme.described(self) -> List<Text> {
+  words: Text = if @refrain.is_empty() { "(none)" } else { @refrain.join(" ") }
+  ["rhyme: -{@rhyme}", "refrain: {words}"]
+}

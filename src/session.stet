@@ -1,5 +1,6 @@
 // A poet's side of the dialogue: what each command does to their draft, and what they're told.
 // Nothing here waits.
+import ./diagnosis
 import ./draft { Draft }
 import ./meters { Meter }
 import ./protocol { Command }
@@ -33,7 +34,10 @@ fn Session.offer(edit self, line: Line) -> Reply {
   @draft.add(line) catch rejection {
     match rejection {
       :full => fail Refusal.poem_full
-      :off_meter => fail Refusal.off_meter
+      :faulty(faults) => return Reply {
+        details: diagnosis.explain(faults),
+        status: "ERR line {place + 1}",
+      }
     }
   }
 
@@ -51,7 +55,11 @@ fn names(meters: [Meter]) -> Text {
 }
 
 // What the desk knows of the poem's form so far.
-fn Session.learned(self) -> List<Text> { ["meters: {names(@draft.remaining())}"] }
+fn Session.learned(self) -> List<Text> {
+  var details: List<Text> = ["meters: {names(@draft.remaining())}"]
+  if @draft.scheme is some(scheme) { details.append(scheme.described()) }
+  details
+}
 
 fn Session.show(self) -> Reply {
   var details = List<Text>()

@@ -31,7 +31,7 @@ test "each line narrows the table" {
 test "a line has to fit a meter that all the others fit, and not just the last" {
   var session = session_after(["ko= gul~", "se~ pul~"], small_table())
   before = session.say("SHOW")
-  expect session.say("LINE ye- ghar=").starts_with("ERR off_meter ")
+  expect session.say("LINE ye- ghar=").starts_with("  meter: ")
   expect session.say("LINE ye- ghar").starts_with("ERR notation Every syllable ends with a mark")
   expect session.say("SHOW") == before
 }
@@ -43,10 +43,48 @@ test "SHOW numbers the lines, and NEW clears them" {
   expect session.say("METERS").ends_with("\nOK 24 of 24 remain, marked *")
 }
 
+test "the opening couplet sets the scheme, and only a couplet's second line is held to it" {
+  var session = session_after(ghalib[..1])
+  expect session.say("LINE {ghalib[1]}")
+    == "  meters: khafif\n  rhyme: -aa\n  refrain: kyaa hai\nOK line 2"
+  expect session.say("LINE {ghalib[2]}").ends_with("OK line 3")
+  expect session.say("LINE {ghalib[4]}")
+    .starts_with("  refrain: the line doesn't end with \"kyaa hai\"\n")
+  expect session.say("LINE {ghalib[3].replace("raa=", "ruu=")}")
+    .starts_with("  rhyme: \"maajruu\" doesn't rhyme with -aa\n")
+  expect session.say("LINE {ghalib[3]}").ends_with("OK line 4")
+}
+
+test "the opening lines have to rhyme" {
+  var session = session_after(ghalib[..1])
+  expect session.say("LINE {ghalib[2]}")
+    .starts_with("  rhyme: the opening lines' last words don't rhyme\n")
+  expect session.say("LINE {ghalib[1].replace("vaa=", "vii=")}")
+    .starts_with("  rhyme: the opening lines need two words that rhyme before \"kyaa hai\"\n")
+}
+
+test "a new opening line may change the scheme only if the later couplets keep it" {
+  var session = session_after(ghalib[..4])
+  place = each(1, 2)
+  expect not session.say("WITHDRAW {place}").contains("refrain")
+
+  // These would set the rhymes -avaa and -uaa.
+  longer = if place == 1 {
+    ghalib[0].replace("hu-aa=", "ha-vaa=")
+  } else {
+    ghalib[1].replace("da-vaa=", "du-aa=")
+  }
+
+  expect session.say("LINE {longer}").contains(" kyaa hai\", which line 4 doesn't keep\n")
+  _ = session.say("WITHDRAW 4")
+  expect session.say("LINE {longer}").ends_with("aa\n  refrain: kyaa hai\nOK line {place}")
+}
+
 test "a withdrawal restores the meters that only that line ruled out" {
   // Lines 1 and 2 both rule out sl and ss, and only line 2 rules out ls.
   var session = session_after(["ko= gul~", "se= pul=", "ye~ ghar~"], small_table())
-  expect session.say("WITHDRAW 3") == "  restored: (none)\n  meters: ll\nOK withdrew line 3"
+  expect session.say("WITHDRAW 3")
+    == "  restored: (none)\n  meters: ll\n  rhyme: -ul\n  refrain: (none)\nOK withdrew line 3"
   expect session.say("WITHDRAW 2") == "  restored: ls\n  meters: ll ls\nOK withdrew line 2"
   expect session.say("WITHDRAW 1") == "  restored: sl ss\n  meters: ll ls sl ss\nOK withdrew line 1"
 }
