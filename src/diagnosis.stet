@@ -1,15 +1,94 @@
 // Explains to a poet why a line failed.
-import ./draft { Faults, RhymeFault }
+import unicode
+import ./alignment { Column }
+import ./draft { Draft, Faults, RhymeFault }
 import ./rhyme { Scheme }
+import ./verse { Line, Syllable }
 
-pub fn explain(faults: Faults) -> List<Text> {
-  var details = List<Text>()
-  if faults.is_off_meter {
-    details.push("meter: the line fits none of the remaining meters")
+pub fn explain(draft: Draft, line: Line, faults: Faults) -> List<Text> {
+  var details = if faults.is_off_meter {
+    explain_meter(draft, line) + ruled_out_fits(draft, line)
+  } else {
+    tabulate(numbered(line.syllables.map(syllable => some(syllable))))  // FIX needs the numbers.
   }
 
   if faults.rhyme is some(fault) { details.push(explain_rhyme(fault)) }
   details
+}
+
+fn explain_meter(draft: Draft, line: Line) -> List<Text> {
+  remaining = draft.remaining()
+  candidates = alignment.candidates_in(remaining)
+  closest = alignment.closest(line.syllables, candidates) else panic("some meter always remains")
+  columns = alignment.align(line.syllables, closest.pattern)
+
+  var details = side_by_side(columns)
+  details.insert(0, "closest: {closest.meter}")
+  details + departures(columns)
+}
+
+fn side_by_side(columns: [Column]) -> List<Text> {
+  var lengths: List<Text> = ["pattern"], pointers: List<Text> = ["departs"]
+  for column in columns {
+    lengths.push(column.length?.mark else "")
+    pointers.push(if column.departs() { "^" } else { "" })
+  }
+
+  tabulate(numbered(columns.map(column => column.syllable)) + [lengths, pointers])
+}
+
+// Returns a row of numbers and a row of syllables, with blank cells where a syllable is missing.
+fn numbered(syllables: [Syllable?]) -> List<List<Text>> {
+  var numbers: List<Text> = ["no."], texts: List<Text> = ["line"], number = 0
+  for held in syllables {
+    if held is some(syllable) {
+      number += 1
+      numbers.push("{number}")
+      texts.push(syllable.marked().trim())
+    } else {
+      numbers.push("")
+      texts.push("")
+    }
+  }
+
+  [numbers, texts]
+}
+
+fn tabulate(rows: [List<Text>]) -> List<Text> {
+  unicode.format_table(rows, []).lines().map(row => Text(row.trim_end()))
+}
+
+fn departures(columns: [Column]) -> List<Text> {
+  var details = List<Text>(), number = 0
+  for column in columns {
+    if column.syllable is not none { number += 1 }
+    if not column.departs() { continue }
+
+    details.push(match (column.syllable, column.length) {
+      (some(syllable), some(length)) =>
+        "meter: syllable {number}, \"{syllable.letters.trim()}\", should be {length.name}"
+      (some(syllable), none) => "meter: syllable {number}, \"{syllable.letters.trim()}\", is extra"
+      (none, some(length)) if number == 0 =>
+        "meter: a {length.name} syllable is missing at the start"
+      (none, some(length)) => "meter: a {length.name} syllable is missing after syllable {number}"
+      (none, none) => panic("a column has a syllable or a length")
+    })
+  }
+
+  details
+}
+
+// The fault may be in an earlier line, so this names the lines that stand in this one's way.
+fn ruled_out_fits(draft: Draft, line: Line) -> List<Text> {
+  draft.meters.value.filter(meter => line.fits(meter)).map(meter => {
+    var numbers = List<Text>()
+    for place, held in draft.places {
+      if held is some(earlier) and not earlier.fits(meter) { numbers.push("{place + 1}") }
+    }
+
+    noun = if numbers.size == 1 { "line" } else { "lines" }
+    "note: it fits {meter.name}, which {noun} {numbers.join(", ")} ruled out"
+  })
 }
 
 fn explain_rhyme(fault: RhymeFault) -> Text {

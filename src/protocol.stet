@@ -4,20 +4,29 @@ import ./reply { Refusal }
 pub const max_request_size = 500
 
 // The names are the protocol's, and HELP lists the rows.
-table Verb | arguments: Str | purpose: Str {
-  line     | "syllables"    | "add a line: each syllable ends with = (long), - (short) or ~ (flexible)"
-  withdraw | "n"            | "take line n out, and leave a gap for the next LINE"
-  show     | ""             | "show the poem so far"
-  meters   | ""             | "list the editor's meters, and mark those that remain"
-  new      | ""             | "throw the poem away, and begin another"
-  help     | ""             | "list the commands"
-  quit     | ""             | "leave"
+table Verb | arguments: Str    | purpose: Str {
+  line     | "syllables"       | "add a line: each syllable ends with = (long), - (short) or ~ (flexible)"
+  fix      | "n[-m] syllables" | "replace syllable n, or n to m, of the line under repair"
+  drop     | ""                | "give up the line under repair"
+  withdraw | "n"               | "take line n out, and leave a gap for the next LINE"
+  show     | ""                | "show the poem so far"
+  meters   | ""                | "list the editor's meters, and mark those that remain"
+  new      | ""                | "throw the poem away, and begin another"
+  help     | ""                | "list the commands"
+  quit     | ""                | "leave"
 }
 
 pub type Request = command(Command) | help | quit
 
 // The requests that only involve the poet's own draft.
-pub type Command = line(Text) | withdraw(line_number: Int) | show | meters | new
+pub type Command =
+  | line(Text)
+  | fix(first: Int, last: Int, replacement: Text)
+  | drop
+  | withdraw(line_number: Int)
+  | show
+  | meters
+  | new
 
 pub fn parse(bytes: [u8]) -> Request {
   (word, rest) = bytes.trim().cut(' ')
@@ -27,6 +36,8 @@ pub fn parse(bytes: [u8]) -> Request {
 
   match verb {
     :line => :command(:line(argument))
+    :fix => :command(parse_fix(argument))
+    :drop => :command(:drop)
     :withdraw => :command(:withdraw(parse_number(argument)))
     :show => :command(:show)
     :meters => :command(:meters)
@@ -34,6 +45,12 @@ pub fn parse(bytes: [u8]) -> Request {
     :help => :help
     :quit => :quit
   }
+}
+
+fn parse_fix(argument: Str) -> Command {
+  (range, replacement) = argument.cut(' ')
+  (first, last) = range.cut('-')
+  :fix(parse_number(first), parse_number(last else first), replacement else "")
 }
 
 fn parse_number(word: Str) -> Int { word.parse_digits(10) else fail Refusal.usage }

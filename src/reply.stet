@@ -15,6 +15,9 @@ pub table Refusal | message: Str {
   usage           | "That command takes other arguments. Try HELP."
   too_long        | "A command may have 500 bytes at most."
   no_line         | "The poem has no such line."
+  no_syllable     | "The line under repair has no such syllables."
+  no_repair       | "No line is under repair."
+  in_repair       | "A line is under repair. Mend it with FIX or LINE, or DROP it."
   poem_full       | "A poem may have 50 couplets at most."
 }
 

@@ -7,13 +7,21 @@ import ./protocol { Command }
 import ./reply { Refusal, Reply }
 import ./verse { Line }
 
-pub type Session { draft: Draft }
+pub type Session {
+  draft: Draft,
+  repair: Repair? = none,  // The draft doesn't change while there's one.
+}
+
+// A line that failed. It's no part of the poem until it passes.
+type Repair { line: Line, diagnosis: List<Text> }
 
 pub fn Session.new(meters: Frozen<List<Meter>>) -> Session { Session { draft: Draft(meters) } }
 
 pub fn Session.run(edit self, command: Command) -> Reply {
   match command {
     :line(text) => @offer(verse.parse(text))
+    :fix(first, last, replacement) => @fix(first, last, replacement)
+    :drop => @drop_repair()
     :withdraw(line_number) => @withdraw(line_number)
     :show => @show()
     :meters => @list_meters()
@@ -32,19 +40,36 @@ pub fn Session.run(edit self, command: Command) -> Reply {
 fn Session.offer(edit self, line: Line) -> Reply {
   place = @draft.next_place()
   @draft.add(line) catch rejection {
-    match rejection {
-      :full => fail Refusal.poem_full
-      :faulty(faults) => return Reply {
-        details: diagnosis.explain(faults),
-        status: "ERR line {place + 1}",
-      }
-    }
+    :faulty(faults) = rejection else fail Refusal.poem_full
+    repair = Repair { line, diagnosis: diagnosis.explain(@draft, line, faults) }
+    @repair = repair
+    return repair.prompt(place)
   }
 
+  @repair = none
   Reply { details: @learned(), status: "OK line {place + 1}" }
 }
 
+fn Repair.prompt(self, place: Size) -> Reply {
+  Reply {
+    details: @diagnosis,
+    status: "REPAIR line {place + 1}: FIX it, type the LINE again or DROP it.",
+  }
+}
+
+fn Session.fix(edit self, first: Int, last: Int, replacement: Str) -> Reply {
+  repair = @repair else fail Refusal.no_repair
+  if not (1 <= first <= last <= repair.line.syllables.size) { fail Refusal.no_syllable }
+  @offer(repair.line.spliced(first - 1, last, replacement))
+}
+
+fn Session.drop_repair(edit self) -> Reply {
+  if @repair.take() is none { fail Refusal.no_repair }
+  Reply { status: "OK line {@draft.next_place() + 1} is next" }
+}
+
 fn Session.withdraw(edit self, line_number: Int) -> Reply {
+  if @repair is not none { fail Refusal.in_repair }
   restored = @draft.withdraw(line_number - 1) catch _ { fail Refusal.no_line }
   heading: List<Text> = ["restored: {names(restored)}"]
   Reply { details: heading + @learned(), status: "OK withdrew line {line_number}" }
@@ -67,7 +92,14 @@ fn Session.show(self) -> Reply {
     details.push("{place + 1}: {if held is some(line) { line.marked() } else { "(gap)" }}")
   }
 
-  Reply { details: details + @learned(), status: "OK line {@draft.next_place() + 1} is next" }
+  place = @draft.next_place()
+  ending = if @repair is some(repair) {
+    repair.prompt(place)
+  } else {
+    Reply { status: "OK line {place + 1} is next" }
+  }
+
+  Reply { ..ending, details: details + @learned() + ending.details }
 }
 
 fn Session.list_meters(self) -> Reply {

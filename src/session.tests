@@ -31,8 +31,9 @@ test "each line narrows the table" {
 test "a line has to fit a meter that all the others fit, and not just the last" {
   var session = session_after(["ko= gul~", "se~ pul~"], small_table())
   before = session.say("SHOW")
-  expect session.say("LINE ye- ghar=").starts_with("  meter: ")
+  expect session.say("LINE ye- ghar=").starts_with("  closest: ll\n")
   expect session.say("LINE ye- ghar").starts_with("ERR notation Every syllable ends with a mark")
+  _ = session.say("DROP")
   expect session.say("SHOW") == before
 }
 
@@ -49,18 +50,18 @@ test "the opening couplet sets the scheme, and only a couplet's second line is h
     == "  meters: khafif\n  rhyme: -aa\n  refrain: kyaa hai\nOK line 2"
   expect session.say("LINE {ghalib[2]}").ends_with("OK line 3")
   expect session.say("LINE {ghalib[4]}")
-    .starts_with("  refrain: the line doesn't end with \"kyaa hai\"\n")
+    .contains("\n  refrain: the line doesn't end with \"kyaa hai\"\n")
   expect session.say("LINE {ghalib[3].replace("raa=", "ruu=")}")
-    .starts_with("  rhyme: \"maajruu\" doesn't rhyme with -aa\n")
+    .contains("\n  rhyme: \"maajruu\" doesn't rhyme with -aa\n")
   expect session.say("LINE {ghalib[3]}").ends_with("OK line 4")
 }
 
 test "the opening lines have to rhyme" {
   var session = session_after(ghalib[..1])
   expect session.say("LINE {ghalib[2]}")
-    .starts_with("  rhyme: the opening lines' last words don't rhyme\n")
+    .contains("\n  rhyme: the opening lines' last words don't rhyme\n")
   expect session.say("LINE {ghalib[1].replace("vaa=", "vii=")}")
-    .starts_with("  rhyme: the opening lines need two words that rhyme before \"kyaa hai\"\n")
+    .contains("\n  rhyme: the opening lines need two words that rhyme before \"kyaa hai\"\n")
 }
 
 test "a new opening line may change the scheme only if the later couplets keep it" {
@@ -76,8 +77,50 @@ test "a new opening line may change the scheme only if the later couplets keep i
   }
 
   expect session.say("LINE {longer}").contains(" kyaa hai\", which line 4 doesn't keep\n")
+  _ = session.say("DROP")
   _ = session.say("WITHDRAW 4")
   expect session.say("LINE {longer}").ends_with("aa\n  refrain: kyaa hai\nOK line {place}")
+}
+
+test "a failed line stays under repair until all of its faults are fixed" {
+  var session = session_after(ghalib[..3])
+  prompt = "\nREPAIR line 4: FIX it, type the LINE again or DROP it."
+  expect session.say("LINE yaa= i-laa=hii~ ye~ maa=raa= kyuun= hai~").ends_with(prompt)
+  expect session.say("FIX 6 maa=j-") == """
+      no.   1     2   3     4     5    6     7   8     9       10
+      line  yaa=  i-  laa=  hii~  ye~  maa=  j-  raa=  kyuun=  hai~
+      refrain: the line doesn't end with "kyaa hai"{prompt}
+    """
+  expect session.say("SHOW").ends_with("\"kyaa hai\"{prompt}")
+  expect session.say("FIX 9-10 kyaa= hai~").ends_with("\nOK line 4")
+  expect session.say("SHOW") == session_after(ghalib[..4]).say("SHOW")
+}
+
+test "a repair also ends if the line is typed again or dropped, or the poem is thrown away" {
+  var session = session_after(ghalib[..1])
+  _ = session.say("LINE dil=")
+  expect session.say("WITHDRAW 1").starts_with("ERR in_repair ")
+  expect not session.say(each("LINE {ghalib[1]}", "DROP", "NEW")).starts_with("ERR")
+  expect session.say(each("DROP", "FIX 1 gul=")).starts_with("ERR no_repair ")
+}
+
+test "a FIX that's refused leaves the line under repair as it was" {
+  var session = session_after(ghalib[..1])
+  _ = session.say("LINE dil= hai=")
+  before = session.say("SHOW")
+  for range in ["0", "3", "2-1", "1-3", "{Int.max_value()}"] {
+    expect session.say("FIX {range} gul=").starts_with("ERR no_syllable ")
+  }
+
+  for request in ["FIX", "FIX gul=", "FIX 1- gul=", "FIX -1 gul="] {
+    expect session.say(request).starts_with("ERR usage ")
+  }
+
+  for request in ["FIX 1 gul", "FIX 1-2", "FIX 1 {"a=".repeat(64)}", "LINE gul"] {
+    expect session.say(request).starts_with("ERR notation ")
+  }
+
+  expect session.say("SHOW") == before
 }
 
 test "a withdrawal restores the meters that only that line ruled out" {

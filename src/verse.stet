@@ -7,6 +7,8 @@
 // syllables and words divide a line independently.
 import ./meters { Length, Meter, Pattern, max_syllables }
 
+const max_line_size = 400
+
 pub table Weight | mark: u8 {
   long           | '='
   short          | '-'
@@ -30,7 +32,7 @@ pub table Slip | message: Str {
   character    | "A line is made of the letters a to z and A to Z, apostrophes, spaces and marks."
   bare_mark    | "A mark comes straight after its syllable's letters."
   unmarked     | "Every syllable ends with a mark: = for long, - for short or ~ for flexible."
-  too_long     | "A line may have 64 syllables at most."
+  too_long     | "A line may have 64 syllables and 400 bytes at most."
 }
 
 fn is_letter(byte: u8) -> Bool { byte is 'a'..='z' | 'A'..='Z' | '\'' }
@@ -38,6 +40,8 @@ fn is_letter(byte: u8) -> Bool { byte is 'a'..='z' | 'A'..='Z' | '\'' }
 fn is_vowel(letter: u8) -> Bool { letter.lower_ascii() is 'a' | 'e' | 'i' | 'o' | 'u' }
 
 pub fn parse(text: Str) -> Line {
+  if text.size > max_line_size { fail Slip.too_long }
+
   var syllables = List<Syllable>(), letters = ""
   for index, word in text.words().list() {
     // Letters that the last word left over have to lean on a vowel.
@@ -65,13 +69,13 @@ pub fn parse(text: Str) -> Line {
   Line { syllables, words: text.words().map(word => without_marks(word)) }
 }
 
-fn without_marks(marked: Str) -> Word {
+fn without_marks(typed: Str) -> Word {
   var word = Word { spelling: "", vowel_starts: [] }
-  for at, byte in marked.bytes {
+  for at, byte in typed.bytes {
     if not is_letter(byte) { continue }
 
     // A mark parts two vowels, as in "hu-aa=".
-    is_vowel_start = is_vowel(byte) and (at == 0 or not is_vowel(marked[at - 1]))
+    is_vowel_start = is_vowel(byte) and (at == 0 or not is_vowel(typed[at - 1]))
     if is_vowel_start { word.vowel_starts.push(word.spelling.size) }
     word.spelling.push(byte)
   }
@@ -81,7 +85,19 @@ fn without_marks(marked: Str) -> Word {
 
 pub fn Syllable.marked(self) -> Text { "{@letters}{Char(@weight.mark)}" }
 
-pub fn Line.marked(self) -> Text { @syllables.map(syllable => syllable.marked()).join("") }
+fn marked(syllables: [Syllable]) -> Text { syllables.map(syllable => syllable.marked()).join("") }
+
+pub fn Line.marked(self) -> Text { marked(@syllables) }
+
+// Returns the line with `replacement` for the syllables from `start` up to `end`. A space before
+// the first of them stays.
+pub fn Line.spliced(self, start: Size, end: Size, replacement: Str) -> Line {
+  require start < end <= @syllables.size
+
+  space = if @syllables[start].letters.starts_with(" ") { " " } else { "" }
+  text = marked(@syllables[..start]) + space + replacement + marked(@syllables[end..])
+  parse(text.words().list().join(" "))
+}
 
 pub fn Weight.can_be(self, length: Length) -> Bool {
   match self {

@@ -29,6 +29,7 @@ test "slips in the notation are named" {
     ("dar= d is=", :unmarked),
     ("d is=", :unmarked),
     ("laa=".repeat(65), :too_long),
+    ("a".repeat(400) + "=", :too_long),
   ]
   for (text, expected) in slips { expect parse(text) fails Slip(slip) and slip == expected }
 
@@ -47,6 +48,16 @@ test "a line that's read keeps all that was typed" (keys: List<Key>) {
   text = keys.map(key => key.typed).join("") + "a-"
   line = parse(text) catch _ { return }
   expect line.marked() == text.words().list().join(" ")
+}
+
+test "syllables are replaced, added or removed, and the words around them stay apart" {
+  line = parse("aa=khi-r is= dar=d- kii~")
+  expect line.spliced(3, 4, "gar=").marked() == "aa=khi-r is= gar=d- kii~"
+  expect line.spliced(3, 5, "dil= ko-").marked() == "aa=khi-r is= dil= ko- kii~"
+  expect line.spliced(1, 3, "khir= is=").marked() == "aa=khir= is= dar=d- kii~"
+  expect line.spliced(3, 4, "").marked() == "aa=khi-r is= d- kii~"
+  expect line.spliced(3, 5, "").marked() == "aa=khi-r is= kii~"
+  expect line.spliced(0, 6, "") fails :empty
 }
 
 test "a line fits a meter if it follows any of its patterns to the end" {
