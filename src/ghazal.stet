@@ -1,0 +1,73 @@
+// A poem that the desk accepts. Only `finish` can make one, and the inbox takes nothing else.
+import ./draft { Draft }
+import ./meters { Meter }
+import ./rhyme { Scheme, keeps }
+import ./verse { Line, scans }
+
+pub data Couplet { first: Line, second: Line }
+
+pub type Ghazal {
+  pub readonly couplets: List<Couplet>,
+  pub readonly meters: List<Meter>,
+  pub readonly scheme: Scheme,
+}
+  // **Meter.** It has at least one meter, and each of them fits every line.
+  claim not @meters.is_empty()
+  claim every meter in @meters {
+    every couplet in @couplets { scans(couplet.first, meter) and scans(couplet.second, meter) }
+  }
+
+  // **Refrain.** The rhyme and any refrain end both opening lines, and the second line of each
+  // later couplet.
+  claim not @couplets.is_empty() and keeps(@couplets[0].first, @scheme)
+  claim every couplet in @couplets { keeps(couplet.second, @scheme) }
+
+pub data MissingLine { place: Size }
+
+spec fn is_filled(places: [Line?], place: Int) -> Bool {
+  0 <= place < places.size and places[place] is not none
+}
+
+// A later couplet is left out if both of its lines were withdrawn.
+pub fn finish(poem: Draft) -> Ghazal {
+  claim succeeds
+    == (is_filled(poem.places, 0) and every n in 0..poem.places.size {
+      is_filled(poem.places, 2 * n) == is_filled(poem.places, 2 * n + 1)
+    })
+
+  // It has the draft's lines, in their order, and the meters that remain.
+  claim if succeeds {
+    result.couplets.flat_map(couplet => [couplet.first, couplet.second])
+      == poem.places.filter_map(held => held)
+  }
+
+  claim if succeeds {
+    result.meters == poem.remaining() and poem.scheme == result.scheme
+  }
+
+  scheme = poem.scheme else fail MissingLine { place: poem.next_place() }
+  var couplets = List<Couplet>()
+  for n in 0..poem.places.size.ceil_div(2) {
+    invariant if n == 0 {
+      couplets.is_empty()
+    } else {
+      not couplets.is_empty() and keeps(couplets[0].first, scheme)
+    }
+
+    invariant couplets.flat_map(couplet => [couplet.first, couplet.second])
+      == poem.places[..min(2 * n, poem.places.size)].filter_map(held => held)
+
+    match (poem.line_at(2 * n), poem.line_at(2 * n + 1)) {
+      (some(first), some(second)) => couplets.push(Couplet { first, second })
+      (some(_), none) => fail MissingLine { place: 2 * n + 1 }
+      (none, some(_)) => fail MissingLine { place: 2 * n }
+      (none, none) => {}
+    }
+  }
+
+  Ghazal { couplets, meters: poem.remaining(), scheme }
+}
+
+pub fn Ghazal.lines(self) -> List<Text> {
+  @couplets.flat_map(couplet => [couplet.first.marked(), couplet.second.marked()])
+}
