@@ -1,4 +1,4 @@
-// ghazal-desk --listen HOST:PORT --meters FILE
+// ghazal-desk --listen HOST:PORT --meters FILE [--data DIR]
 //
 // Checks ghazals line by line, before an editor reads them. README.md has the protocol.
 import cli
@@ -8,6 +8,8 @@ import system
 import tasks
 import server/config
 import server/listener
+import server/saved_state
+import ./inbox { database }
 import ./meter_table
 import ./meters { Meter }
 import ./talk
@@ -15,6 +17,7 @@ import ./talk
 data Options is cli.Cli {
   listen: net.Address,  // where poets connect
   meters: cli.File,     // the editor's table of meters
+  data: cli.File?,      // the folder that holds the accepted poems (data by default)
 }
 
 fn load_meters(file: cli.File) -> List<Meter> {
@@ -23,18 +26,26 @@ fn load_meters(file: cli.File) -> List<Meter> {
   }
 }
 
-// The exit code is 2 for a bad option or a bad table, and 1 for any other failure.
-fn main() {
-  system.private_file_modes()  // so that this machine's other users can't read what it saves
-  options = cli.read<Options>("ghazal-desk")
-  meters = Frozen.of(load_meters(options.meters))
+fn run_listener(address: net.Address, meters: Frozen<List<Meter>>) {
   has_listened = listener.serve(
-    options.listen.host,
-    options.listen.port,
+    address.host,
+    address.port,
     talk.options,
-    port => Console.line("listening on {options.listen.line_with_port(port)}"),
+    port => Console.line("listening on {address.line_with_port(port)}"),
     connection => talk.handle_connection(edit connection, meters),
     talk.send_goodbye,
   )
   if not has_listened { tasks.quit(1) }
+}
+
+// The exit code is 2 for a bad option or a bad table, 3 if the data is in use, 4 if it's damaged,
+// and 1 for any other failure.
+fn main() {
+  system.private_file_modes()  // so that this machine's other users can't read what it saves
+  options = cli.read<Options>("ghazal-desk")
+  meters = Frozen.of(load_meters(options.meters))
+  data: Path = options.data?.path() else "data"
+  with saved_state.Store = database.open_in(data, saved_state.Options {}) {
+    database.upkeep().run(() => run_listener(options.listen, meters))
+  }
 }

@@ -1,5 +1,7 @@
-// These tests run the real main, with the table in meters.txt, on a simulated network and clock.
-import server/scenarios { checkpoint, run_command, send_sigterm, wait, write_bytes }
+// These tests run the real main, with the table in meters.txt, on a simulated network, disk and
+// clock.
+import tasks
+import server/scenarios { checkpoint, run_command, send_sigterm, set_disk_fault, wait, write_bytes }
 import ./samples { editors_table, ghalib }
 
 with scenarios
@@ -24,6 +26,11 @@ fn send(connection: Str, request: Str) -> Text {
   reply.trim_prefix(greeting).trim_end()
 }
 
+fn type_in(connection: Str, lines: [Text]) {
+  replies = send(connection, lines.map(line => "LINE {line}").join("\n"))
+  expect replies.count("OK line ") == lines.size
+}
+
 test "a poet is greeted, reads the editor's table and leaves" {
   with_server(() => {
     expect receive("poet") == greeting
@@ -44,6 +51,62 @@ test "each connection has a poem of its own" {
     expect send("asad", "LINE {ghalib[0]}") == "  meters: khafif\nOK line 1"
     expect send("mir", "SHOW").ends_with("OK line 1 is next")
     expect send("asad", "SHOW").ends_with("OK line 2 is next")
+  })
+}
+
+test "only a finished poem gets a receipt, and then the page is blank" {
+  with_server(() => {
+    type_in("poet", ghalib[..3])
+    expect send("poet", "SUBMIT Asad") == "ERR unfinished Line 4 is missing."
+    type_in("poet", ghalib[3..4])
+    expect send("poet", "LINE dil=").contains("\nREPAIR ")
+    expect send("poet", "SUBMIT Asad").starts_with("ERR in_repair ")
+    expect send("poet", "DROP").starts_with("OK ")
+    for name in ["", "a".repeat(201), "Asad\u{1b}[2J", "Asad\rOK"] {
+      expect send("poet", "SUBMIT {name}").starts_with("ERR bad_name ")
+    }
+
+    expect send("poet", "SUBMIT Asad") == "OK receipt 1"
+    expect send("poet", "SUBMIT Asad") == "ERR unfinished Line 1 is missing."
+  })
+}
+
+test "poets who submit at once get different receipts, unless it's the same poet and poem" {
+  with_server(() => {
+    names = ["Asad", "Mir", "Asad"]
+    for i in 0..3 { type_in("poet-{i}", ghalib[..2]) }
+    replies =
+      simulate(only: [], () => tasks.map_index(3, i => send("poet-{i}", "SUBMIT {names[i]}")))
+    expect replies[0] == replies[2]
+    expect replies[..2].sorted() == ["OK receipt 1", "OK receipt 2"]
+  })
+}
+
+test "a poem that can't be saved stays on the poet's page" {
+  with_server(() => {
+    type_in("poet", ghalib)
+    set_disk_fault(:full)
+    expect send("poet", "SUBMIT Asad").starts_with("ERR not_saved ")
+    set_disk_fault(:ok)
+    expect send("poet", "SUBMIT Asad") == "OK receipt 1"
+  })
+}
+
+test "an address may submit 200 poems in an hour" {
+  with_server(() => {
+    for n in 1..=200 {
+      type_in("poet", ghalib[..2])
+      expect send("poet", "SUBMIT poet {n}") == "OK receipt {n}"
+    }
+
+    type_in("poet", ghalib[..2])
+    expect send("poet", "SUBMIT Asad").starts_with("ERR quota ")
+    for _ in 0..3 {
+      wait(25m, jumps: 5)
+      expect send("poet", "SHOW").ends_with("OK line 3 is next")
+    }
+
+    expect send("poet", "SUBMIT Asad") == "OK receipt 201"
   })
 }
 

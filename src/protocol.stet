@@ -1,4 +1,5 @@
 // Parses what a client sends into a request.
+import ./inbox { Poet }
 import ./reply { Refusal }
 
 pub const max_request_size = 500
@@ -11,12 +12,13 @@ table Verb | arguments: Str    | purpose: Str {
   withdraw | "n"               | "take line n out, and leave a gap for the next LINE"
   show     | ""                | "show the poem so far"
   meters   | ""                | "list the editor's meters, and mark those that remain"
+  submit   | "name"            | "send the poem to the editor, under this name"
   new      | ""                | "throw the poem away, and begin another"
   help     | ""                | "list the commands"
   quit     | ""                | "leave"
 }
 
-pub type Request = command(Command) | help | quit
+pub type Request = command(Command) | submit(Poet) | help | quit
 
 // The requests that only involve the poet's own draft.
 pub type Command =
@@ -42,6 +44,7 @@ pub fn parse(bytes: [u8]) -> Request {
     :show => :command(:show)
     :meters => :command(:meters)
     :new => :command(:new)
+    :submit => :submit(Poet.of(argument) else fail Refusal.bad_name)
     :help => :help
     :quit => :quit
   }

@@ -9,7 +9,8 @@ pub fn Reply.on_wire(self) -> Text {
   text + "{@status}\n"
 }
 
-// Why a command was refused. A refused command changes nothing.
+// Why a command was refused. A refused command changes nothing, though after `not_saved` the
+// desk can't be sure of that.
 pub table Refusal | message: Str {
   unknown         | "That isn't a command. Try HELP."
   usage           | "That command takes other arguments. Try HELP."
@@ -19,6 +20,10 @@ pub table Refusal | message: Str {
   no_repair       | "No line is under repair."
   in_repair       | "A line is under repair. Mend it with FIX or LINE, or DROP it."
   poem_full       | "A poem may have 50 couplets at most."
+  bad_name        | "A poet's name has 1 to 200 bytes of printable text."
+  quota           | "Too many poems have come from your address. Try again in an hour."
+  inbox_full      | "The editor's inbox is full. Try again later."
+  not_saved       | "The desk couldn't confirm that this was saved. It's safe to send it again."
 }
 
 pub fn Refusal.reply(self) -> Reply { Reply { status: "ERR {@name} {@message}" } }

@@ -2,6 +2,7 @@
 // Nothing here waits.
 import ./diagnosis
 import ./draft { Draft }
+import ./ghazal { Ghazal }
 import ./meters { Meter }
 import ./protocol { Command }
 import ./reply { Refusal, Reply }
@@ -26,7 +27,7 @@ pub fn Session.run(edit self, command: Command) -> Reply {
     :show => @show()
     :meters => @list_meters()
     :new => {
-      self = Session(@draft.meters)
+      @clear()
       Reply { status: "OK The page is blank." }
     }
   } catch e {
@@ -34,6 +35,16 @@ pub fn Session.run(edit self, command: Command) -> Reply {
       Refusal(refusal) => refusal.reply()
       verse.Slip(slip) => Reply { status: "ERR notation {slip.message}" }
     }
+  }
+}
+
+pub fn Session.clear(edit self) { self = Session(@draft.meters) }
+
+// Fails with what to tell the poet, if the poem isn't ready.
+pub fn Session.finished(self) -> Ghazal fails Reply {
+  if @repair is not none { fail Refusal.in_repair.reply() }
+  ghazal.finish(@draft) catch missing {
+    fail Reply { status: "ERR unfinished Line {missing.place + 1} is missing." }
   }
 }
 

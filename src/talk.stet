@@ -1,11 +1,17 @@
 // Handles one connection: it reads each request, carries it out, and sends the reply.
+import error
 import net
 import tasks
 import server/listener
+import server/rate
+import server/rules
+import ./inbox { Poet, database }
 import ./meters { Meter }
 import ./protocol
 import ./reply { Refusal, Reply }
 import ./session { Session }
+
+const submissions = rate.Rate { name: "submissions", n: 200, per: 1h }  // from each address
 
 pub const options: listener.Options = listener.Options {
   idle_timeout: 30m,  // A poet may think for a long time about one line.
@@ -33,6 +39,10 @@ pub fn handle_connection(edit connection: listener.Connection, meters: Frozen<Li
     is_stranger = false
     answer = match request {
       :command(command) => session.run(command)
+      :submit(poet) => {
+        connection.flush()  // Earlier replies needn't wait for the disk.
+        submit(edit session, poet, connection.source())
+      }
       :help => Reply { details: protocol.help(), status: "OK" }
       :quit => return connection.send("BYE Khuda hafiz.\n")
     }
@@ -44,6 +54,28 @@ pub fn handle_connection(edit connection: listener.Connection, meters: Frozen<Li
 fn read_request(edit connection: listener.Connection) -> protocol.Request {
   bytes = connection.read_line(protocol.max_request_size) catch :too_long { fail Refusal.too_long }
   protocol.parse(bytes)
+}
+
+// The receipt is only given once the poem is on disk. Until then, the poet keeps their draft.
+fn submit(edit session: Session, poet: Poet, address: u64) -> Reply {
+  poem = session.finished() catch refusal { return refusal }
+  if not rate.spend(submissions, "{address}", 1) { return Refusal.quota.reply() }
+
+  receipt = database.change(
+    rules.no_caller(),
+    (state, tx) => state.file(poet, poem, tx.now),
+  ) catch e {
+    match e {
+      inbox.Full(_) => return Refusal.inbox_full.reply()
+      error.Error(failure) => {
+        Log.line("can't save a poem: {failure}")
+        return Refusal.not_saved.reply()
+      }
+    }
+  }
+
+  session.clear()
+  Reply { status: "OK receipt {receipt}" }
 }
 
 // The listener calls this whenever a connection ends, unless handle_connection returned normally.

@@ -1,0 +1,80 @@
+// The accepted poems, which are saved until an editor has dealt with them.
+import sha256
+import server/saved_state
+import server/store
+import ./ghazal { Ghazal }
+import ./rhyme { Scheme }
+
+const max_waiting = 10_000
+
+// How the editor is to know the poet, in any script. It's safe to print on a terminal.
+pub type Poet = Text where 1 <= it.size <= 200 and not it.chars.any(c => c.is_unsafe_to_print())
+
+pub data Submission {
+  poet: Poet,
+  received: Moment,
+  lines: List<Text>,   // with their marks
+  meters: List<Text>,  // by name, as the table stood at the time
+  scheme: Scheme,
+}
+
+data Indexes { fingerprint: store.Index<[u8; 32]> }
+
+Indexes is store.Indexes<Int, Submission> {
+  fn add_keys(edit self, _receipt: Int, submission: Submission) {
+    @fingerprint.add_unique(fingerprint(submission.poet, submission.lines))
+  }
+}
+
+fn fingerprint(poet: Poet, lines: [Text]) -> [u8; 32] {
+  sha256.sha256("{poet}\n{lines.join("\n")}")
+}
+
+pub type Inbox {
+  pub readonly poems: store.Table<Int, Submission, store.InMemory, Indexes> =
+    store.Table(max_rows: max_waiting),
+  last_receipt: Int = 0,
+}
+
+pub Inbox is store.Tables
+
+pub const database = saved_state.Database<Inbox>.new()
+
+pub Inbox is saved_state.Stored {
+  // This runs after every change, and nothing is saved if a rule is broken.
+  fn rules(before: Inbox, after: Inbox, edit tx: saved_state.Tx) {
+    are_fixed = after.poems.all_changes(before.poems, (_, was, now) => was is none or now is none)
+    tx.guard_rule("a saved poem is never edited", are_fixed)
+
+    are_fresh = after.last_receipt >= before.last_receipt
+      and after.poems.all_changes(before.poems, (receipt, was, _) => {
+        was is not none or before.last_receipt < receipt <= after.last_receipt
+      })
+
+    tx.guard_rule("a receipt is never used twice", are_fresh)
+  }
+}
+
+pub data Full {}
+
+// Returns the poem's receipt. A poet whose reply was lost can send the poem again, and gets the
+// same one.
+pub fn Inbox.file(edit self, poet: Poet, poem: Ghazal, now: Moment) -> Int {
+  lines = poem.lines()
+  if @poems.find(it => it.fingerprint, fingerprint(poet, lines)) is some((receipt, _)) {
+    return receipt
+  }
+
+  if @poems.size() >= max_waiting { fail Full {} }
+  @last_receipt += 1
+  meters = poem.meters.map(meter => meter.name)
+  @poems.insert(@last_receipt, Submission {
+    poet,
+    received: now,
+    lines,
+    meters,
+    scheme: poem.scheme,
+  })
+
+  @last_receipt
+}

@@ -1,0 +1,47 @@
+import ./draft { Draft }
+import ./samples { editors_meters, ghalib }
+import ./verse
+
+fn poem_of(line_count: Size) -> Ghazal {
+  var poem = Draft(editors_meters())
+  for line in ghalib[..line_count] { poem.add(verse.parse(line)) }
+  ghazal.finish(poem)
+}
+
+test "a poem keeps its receipt if it's filed again, and another poem or poet gets a new one" {
+  var inbox = Inbox {}
+  expect inbox.file("Asad", poem_of(2), Moment.epoch()) == 1
+  expect inbox.file("Asad", poem_of(4), Moment.epoch()) == 2
+  expect inbox.file("Mir", poem_of(2), Moment.epoch()) == 3
+  expect inbox.file("Asad", poem_of(2), Moment.epoch() + 1h) == 1
+  expect inbox.poems.size() == 3
+}
+
+test "a full inbox takes no new poem, but still knows the ones that it has" {
+  var inbox = Inbox {}
+  poem = poem_of(2)
+  for n in 1..=10_000 { _ = inbox.file("poet {n}", poem, Moment.epoch()) }
+  expect inbox.file("Asad", poem, Moment.epoch()) fails Full {}
+  expect inbox.file("poet 7", poem, Moment.epoch()) == 7
+}
+
+// Returns whether the rules allow this edit to an inbox that holds one poem.
+fn is_allowed(make_edit: fn(edit Inbox) fails Full) -> Bool {
+  var before = Inbox {}
+  _ = before.file("Asad", poem_of(2), Moment.epoch())
+
+  var after = copy before, tx = saved_state.fake_tx("", Moment.epoch())
+  make_edit(edit after)
+  saved_state.run_rules(before, after, edit tx)
+  tx.broken_rule is none
+}
+
+test "the store refuses to edit a poem, or to take back a receipt" {
+  another = poem_of(4)
+  expect is_allowed(inbox => { _ = inbox.file("Mir", another, Moment.epoch()) })
+  expect not is_allowed(inbox => {
+    _ = inbox.poems.update(1, poem => { poem.poet = "Mir" })
+  })
+
+  expect not is_allowed(inbox => { inbox.last_receipt = 0 })
+}
