@@ -78,3 +78,10 @@ pub fn Inbox.file(edit self, poet: Poet, poem: Ghazal, now: Moment) -> Int {
 
   @last_receipt
 }
+
+// Returns false if there's no such poem.
+pub fn Inbox.remove(edit self, receipt: Int) -> Bool {
+  was_there = @poems.has(receipt)
+  @poems.remove(receipt)
+  was_there
+}

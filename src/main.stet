@@ -1,4 +1,4 @@
-// ghazal-desk --listen HOST:PORT --meters FILE [--data DIR]
+// EDITORS=NAME:TOKEN,… ghazal-desk --listen HOST:PORT --meters FILE [--data DIR]
 //
 // Checks ghazals line by line, before an editor reads them. README.md has the protocol.
 import cli
@@ -26,13 +26,13 @@ fn load_meters(file: cli.File) -> List<Meter> {
   }
 }
 
-fn run_listener(address: net.Address, meters: Frozen<List<Meter>>) {
+fn run_listener(address: net.Address, meters: Frozen<List<Meter>>, editors: config.Tokens) {
   has_listened = listener.serve(
     address.host,
     address.port,
     talk.options,
     port => Console.line("listening on {address.line_with_port(port)}"),
-    connection => talk.handle_connection(edit connection, meters),
+    connection => talk.handle_connection(edit connection, meters, editors),
     talk.send_goodbye,
   )
   if not has_listened { tasks.quit(1) }
@@ -44,8 +44,9 @@ fn main() {
   system.private_file_modes()  // so that this machine's other users can't read what it saves
   options = cli.read<Options>("ghazal-desk")
   meters = Frozen.of(load_meters(options.meters))
+  editors = config.tokens_from_env("EDITORS")
   data: Path = options.data?.path() else "data"
   with saved_state.Store = database.open_in(data, saved_state.Options {}) {
-    database.upkeep().run(() => run_listener(options.listen, meters))
+    database.upkeep().run(() => run_listener(options.listen, meters, editors))
   }
 }

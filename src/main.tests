@@ -1,17 +1,20 @@
 // These tests run the real main, with the table in meters.txt, on a simulated network, disk and
 // clock.
 import tasks
-import server/scenarios { checkpoint, run_command, send_sigterm, set_disk_fault, wait, write_bytes }
+import server/scenarios {
+  checkpoint, run_command, power_loss, start, send_sigterm, set_disk_fault, wait, write_bytes,
+}
 import ./samples { editors_table, ghalib }
 
 with scenarios
 
+const token = "0123456789abcdef0123456789abcdef"
 const greeting = "OK Ghazal submission desk. HELP lists the commands.\n"
 
 fn with_server(scenario: fn()) {
   scenarios.run(
     main,
-    settings: ["--listen", "127.0.0.1:8090", "--meters", "meters.txt"],
+    settings: ["EDITORS=hali:{token}", "--listen", "127.0.0.1:8090", "--meters", "meters.txt"],
     files: [("meters.txt", editors_table)],
     scenario,
   )
@@ -29,6 +32,11 @@ fn send(connection: Str, request: Str) -> Text {
 fn type_in(connection: Str, lines: [Text]) {
   replies = send(connection, lines.map(line => "LINE {line}").join("\n"))
   expect replies.count("OK line ") == lines.size
+}
+
+// Signs in on the connection "editor", and returns the reply to the request.
+fn as_editor(request: Str) -> Text {
+  send("editor", "EDITOR {token}\n{request}").trim_prefix("OK Welcome.\n")
 }
 
 test "a poet is greeted, reads the editor's table and leaves" {
@@ -107,6 +115,74 @@ test "an address may submit 200 poems in an hour" {
     }
 
     expect send("poet", "SUBMIT Asad") == "OK receipt 201"
+
+    // The editor gets them a hundred at a time.
+    expect as_editor("INBOX").ends_with("\n  100: 1 couplet by poet 100\nOK 100 of 201 waiting")
+    expect as_editor("INBOX 200") == "  201: 1 couplet by Asad\nOK 1 of 201 waiting"
+  })
+}
+
+test "an editor reads a poem after a power cut, and its receipt isn't used again once it's removed" {
+  with_server(() => {
+    type_in("poet", ghalib[..4])
+    expect send("poet", "SUBMIT غالب") == "OK receipt 1"
+    power_loss()
+    start([])
+
+    expect as_editor("INBOX") == "  1: 2 couplets by غالب\nOK 1 of 1 waiting"
+    shown = as_editor("READ 1")
+    expect shown.starts_with("  poet: غالب\n  received: 20")
+    expect shown.lines()[2..].join("\n") == """
+        meters: khafif
+        rhyme: -aa
+        refrain: kyaa hai
+        1: {ghalib[0]}
+        2: {ghalib[1]}
+        3: {ghalib[2]}
+        4: {ghalib[3]}
+      OK poem 1
+      """
+
+    expect as_editor("REMOVE 1") == "OK removed poem 1"
+    for request in ["READ 1", "REMOVE 1"] { expect as_editor(request).starts_with("ERR no_poem ") }
+    power_loss()
+    start([])
+    type_in("again", ghalib[..4])
+    expect send("again", "SUBMIT غالب") == "OK receipt 2"
+  })
+}
+
+test "nobody else can list, read or remove a poem" {
+  with_server(() => {
+    type_in("poet", ghalib)
+    expect send("poet", "SUBMIT Asad") == "OK receipt 1"
+    expect as_editor("INBOX").ends_with("OK 1 of 1 waiting")
+    for request in ["INBOX", "READ 1", "REMOVE 1"] {
+      expect send("poet", request).starts_with("ERR not_editor ")
+    }
+
+    for guess in ["", "hali", token[1..]] {
+      reply = write_bytes("guess {guess}", "EDITOR {guess}\nREAD 1\n", 10s)
+      expect reply.bytes() == "{greeting}BYE That token wasn't accepted.\n"
+      expect reply.is_closed()
+    }
+
+    expect as_editor("INBOX").ends_with("OK 1 of 1 waiting")
+  })
+}
+
+// This runs many times, with a crash, a power loss or a bad disk at each step of the save.
+test "whatever fails, a poem with a receipt is kept, and one that's sent again is filed once" {
+  with_server(() => {
+    type_in("poet", ghalib)
+    reply = simulate(() => send("poet", "SUBMIT Asad"))
+    if reply.starts_with("OK") {
+      expect as_editor("READ 1").ends_with("{ghalib[5]}\nOK poem 1")
+    }
+
+    type_in("again", ghalib)
+    expect send("again", "SUBMIT Asad") == "OK receipt 1"
+    expect as_editor("INBOX") == "  1: 3 couplets by Asad\nOK 1 of 1 waiting"
   })
 }
 

@@ -14,11 +14,21 @@ table Verb | arguments: Str    | purpose: Str {
   meters   | ""                | "list the editor's meters, and mark those that remain"
   submit   | "name"            | "send the poem to the editor, under this name"
   new      | ""                | "throw the poem away, and begin another"
+  editor   | "token"           | "sign in as an editor, for the next three commands"
+  inbox    | "[n]"             | "list the accepted poems, or those after receipt n"
+  read     | "n"               | "show the poem with receipt n"
+  remove   | "n"               | "delete the poem with receipt n"
   help     | ""                | "list the commands"
   quit     | ""                | "leave"
 }
 
-pub type Request = command(Command) | submit(Poet) | help | quit
+pub type Request =
+  | command(Command)
+  | submit(Poet)
+  | sign_in(token: Text)
+  | for_editor(EditorCommand)
+  | help
+  | quit
 
 // The requests that only involve the poet's own draft.
 pub type Command =
@@ -29,6 +39,8 @@ pub type Command =
   | show
   | meters
   | new
+
+pub type EditorCommand = inbox(after: Int) | read(receipt: Int) | remove(receipt: Int)
 
 pub fn parse(bytes: [u8]) -> Request {
   (word, rest) = bytes.trim().cut(' ')
@@ -45,6 +57,10 @@ pub fn parse(bytes: [u8]) -> Request {
     :meters => :command(:meters)
     :new => :command(:new)
     :submit => :submit(Poet.of(argument) else fail Refusal.bad_name)
+    :editor => :sign_in(argument)
+    :inbox => :for_editor(:inbox(if argument.is_empty() { 0 } else { parse_number(argument) }))
+    :read => :for_editor(:read(parse_number(argument)))
+    :remove => :for_editor(:remove(parse_number(argument)))
     :help => :help
     :quit => :quit
   }

@@ -23,6 +23,8 @@ pub table Refusal | message: Str {
   bad_name        | "A poet's name has 1 to 200 bytes of printable text."
   quota           | "Too many poems have come from your address. Try again in an hour."
   inbox_full      | "The editor's inbox is full. Try again later."
+  not_editor      | "That's for editors, who sign in with EDITOR."
+  no_poem         | "No waiting poem has that receipt."
   not_saved       | "The desk couldn't confirm that this was saved. It's safe to send it again."
 }
 

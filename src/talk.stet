@@ -2,9 +2,11 @@
 import error
 import net
 import tasks
+import server/config
 import server/listener
 import server/rate
 import server/rules
+import ./editor { Editor }
 import ./inbox { Poet, database }
 import ./meters { Meter }
 import ./protocol
@@ -21,9 +23,13 @@ pub const options: listener.Options = listener.Options {
   limits: tasks.Limits { cpu: :per_slice(10s), memory: 8 << 20 },
 }
 
-pub fn handle_connection(edit connection: listener.Connection, meters: Frozen<List<Meter>>) {
+pub fn handle_connection(
+  edit connection: listener.Connection,
+  meters: Frozen<List<Meter>>,
+  editors: config.Tokens,
+) {
   connection.send("OK Ghazal submission desk. HELP lists the commands.\n")
-  var session = Session(meters), is_stranger = true
+  var session = Session(meters), signed_in: Editor? = none, is_stranger = true
   loop {
     connection.mark_idle()  // A shutdown doesn't wait for a connection that is between requests.
     request = read_request(edit connection) catch Refusal(refusal) {
@@ -42,6 +48,15 @@ pub fn handle_connection(edit connection: listener.Connection, meters: Frozen<Li
       :submit(poet) => {
         connection.flush()  // Earlier replies needn't wait for the disk.
         submit(edit session, poet, connection.source())
+      }
+      :sign_in(token) => {
+        signed_in = editor.sign_in(connection.socket, token, editors)
+        if signed_in is none { return connection.send("BYE That token wasn't accepted.\n") }
+        Reply { status: "OK Welcome." }
+      }
+      :for_editor(command) => {
+        connection.flush()
+        if signed_in is some(who) { who.run(command) } else { Refusal.not_editor.reply() }
       }
       :help => Reply { details: protocol.help(), status: "OK" }
       :quit => return connection.send("BYE Khuda hafiz.\n")
