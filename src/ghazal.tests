@@ -30,3 +30,44 @@ test "a couplet that's withdrawn whole is left out" {
   expect finish(draft_of(6, [2, 3])).lines() == ghalib[..2] + ghalib[4..]
   expect finish(draft_of(5, [4])).lines() == ghalib[..4]
 }
+
+test "the table in meters.txt accepts well-known openings, each in its own meter" {
+  (first, second, expected) = each(
+    (
+      "ha-zaa=ron~ khvaa=hi-shen~ ai=sii~ ki- har= khvaa=hish= pe- dam= nik=le~",
+      "ba-hut= nik=le~ mi-re~ ar=maa=n- le=kin= phir= bhii~ kam= nik=le~",
+      "hazaj-salim: -am nikle",
+    ),
+    (
+      "baa=zii=cha~ e~ at=faa=l- hai~ dun=yaa= mi-re~ aa=ge~",
+      "ho=taa= hai~ sha-b o~ ro=z- ta-maa=shaa= mi-re~ aa=ge~",
+      "hazaj-akhrab-makfuf: -aa mire aage",
+    ),
+    (
+      "naq=sh- far=yaa=dii~ hai~ kis= kii~ sho=khi- e~ tah=rii=r- kaa~",
+      "kaa=gha-zii~ hai~ pai=ra-han= har= pai=ka-r e~ tas=vii=r- kaa~",
+      "ramal-mahzuf: -iir kaa",
+    ),
+    (
+      "ye~ na- thii~ ha-maa=rii~ qis=mat= ki- vi-saa=l e~ yaa=r- ho=taa~",
+      "a-ga-r au=r- jii=te~ rah=te~ ya-hii~ in=ti-zaa=r- ho=taa~",
+      "ramal-mashkul: -aar hotaa",
+    ),
+    (
+      "mud=dat= hu-ii~ hai~ yaa=r- ko~ mih=maan= ki-ye~ hu-e~",
+      "jo=sh e~ qa-dah= se~ baz=m- cha-raa=ghaan= ki-ye~ hu-e~",
+      "muzari-makfuf: -aan kiye hue",
+    ),
+    (
+      "ul=Tii~ ho~ ga-iin~ sab= tad=bii=ren~ kuchh= na- da-vaa= ne~ kaa=m- ki-yaa~",
+      "de=khaa~ is= bii=maa=ri- e~ dil= ne~ aa=khir= kaa=m- ta-maa=m- ki-yaa~",
+      "hindi: -aam kiyaa",
+    ),
+  )
+  var poem = Draft(editors_meters())
+  for line in [first, second] { poem.add(verse.parse(line)) }
+
+  Ghazal { meters, scheme, .. } = finish(poem)
+  names = meters.map(meter => meter.name).join(" ")
+  expect "{names}: -{scheme.rhyme} {scheme.refrain.join(" ")}" == expected
+}

@@ -1,0 +1,159 @@
+// Plays random dialogues against a slow model, which is written from the spec and shares no code
+// with the desk. It checks what the poet is told, which is where the proofs stop.
+import random
+import ./meter_table
+import ./protocol
+import ./session { Session }
+
+const table_text = "a (=|-) =\nb = (|-) -\nc - (= =|- -)\nd = = (=|-)"
+
+const patterns: List<(Str, List<Str>)> = [
+  ("a", ["==", "-="]),
+  ("b", ["=-", "=--"]),
+  ("c", ["-==", "---"]),
+  ("d", ["===", "==-"]),
+]
+
+// Each word is one syllable, and rhymes by all but its first letter.
+const vocabulary: List<Str> = ["gul", "pul", "kul", "dar", "par", "hai"]
+
+data Verse { words: List<Text>, marks: Text }
+data Form { rhyme: Text, refrain: List<Text> }
+
+fn random_verse(edit rng: random.Rng) -> Verse {
+  size = 2 + rng.below(2)
+  var words = List<Text>(), marks = ""
+  for i in 0..size {
+    is_refrain = i == size - 1 and rng.below(2) == 0
+    words.push(if is_refrain { "hai" } else { vocabulary[rng.below(vocabulary.size)] })
+    marks.push("=-~~~"[rng.below(5)])
+  }
+
+  Verse { words, marks }
+}
+
+fn typed(verse: Verse) -> Text {
+  List.filled_by(verse.words.size, i => "{verse.words[i]}{Char(verse.marks[i])}").join(" ")
+}
+
+fn edits(marks: Str, pattern: Str) -> Int {
+  if marks.is_empty() or pattern.is_empty() { return marks.size + pattern.size }
+  change = if marks[0] == '~' or marks[0] == pattern[0] { 0 } else { 1 }
+  min(
+    change + edits(marks[1..], pattern[1..]),
+    1 + min(edits(marks[1..], pattern), edits(marks, pattern[1..])),
+  )
+}
+
+fn edits_to(verse: Verse, meter: Str) -> Int {
+  (_, choices) = patterns.first_where(((name, _)) => name == meter) else panic("no such meter")
+  choices.map(pattern => edits(verse.marks, pattern)).min() else panic("no pattern")
+}
+
+// The poem's lines, by their numbers from 1.
+type Poem = Map<Int, Verse>
+
+fn meters_of(poem: Poem) -> List<Text> {
+  patterns
+    .map(((name, _)) => Text(name))
+    .filter(name => poem.all((_, verse) => edits_to(verse, name) == 0))
+}
+
+fn form_of(poem: Poem) -> Form? {
+  var one = (try poem.get(1)).words.reversed(), other = (try poem.get(2)).words.reversed()
+  var refrain = List<Text>()
+  while (try one.first()) == (try other.first()) {
+    refrain.insert(0, one.remove(0))
+    _ = other.remove(0)
+  }
+
+  if one[0][1..] == other[0][1..] { Form { rhyme: one[0][1..], refrain } } else { none }
+}
+
+fn is_sound(poem: Poem) -> Bool {
+  if meters_of(poem).is_empty() { return false }
+  if not poem.has(1) or not poem.has(2) { return true }
+
+  form = form_of(poem) else return false
+  ending = ([form.rhyme] + form.refrain).join(" ")
+  poem.all((number, verse) => number % 2 == 1 or verse.words.join(" ").ends_with(ending))
+}
+
+fn or_none(words: [Text]) -> Text {
+  if words.is_empty() { "(none)" } else { words.join(" ") }
+}
+
+fn summary(poem: Poem) -> Text {
+  var text = "  meters: {or_none(meters_of(poem))}\n"
+  if form_of(poem) is some(form) {
+    text.add("  rhyme: -{form.rhyme}\n  refrain: {or_none(form.refrain)}\n")
+  }
+
+  text
+}
+
+fn say(edit desk: Session, request: Str) -> Text {
+  :command(command) = protocol.parse(request) else panic("{request} isn't for a session")
+  desk.run(command).on_wire()
+}
+
+fn offer(edit desk: Session, edit poem: Poem, verse: Verse) {
+  var number = 1
+  while poem.has(number) { number += 1 }
+
+  var longer = copy poem
+  longer[number] = verse
+  reply = say(edit desk, "LINE {typed(verse)}")
+  if is_sound(longer) {
+    poem = longer
+    expect reply == "{summary(poem)}OK line {number}\n"
+    return
+  }
+
+  expect reply.contains("\nREPAIR line {number}:")
+  fewest = meters_of(poem).map(meter => edits_to(verse, meter)).min()
+  expect reply.count("^") == fewest and reply.count("\n  meter: ") == fewest
+  if reply.lines()[0].strip_prefix("  closest: ") is some(meter) {
+    expect meters_of(poem).has(meter) and edits_to(verse, meter) == fewest
+  }
+
+  expect say(edit desk, "DROP") == "OK line {number} is next\n"
+}
+
+fn withdraw(edit desk: Session, edit poem: Poem, number: Int) {
+  reply = say(edit desk, "WITHDRAW {number}")
+  before = meters_of(poem)
+  if poem.swap_remove(number) is none {
+    expect reply.starts_with("ERR no_line ")
+    return
+  }
+
+  restored = meters_of(poem).filter(meter => not before.has(meter))
+  expect reply == "  restored: {or_none(restored)}\n{summary(poem)}OK withdrew line {number}\n"
+}
+
+fn accepted_lines(poem: Poem) -> List<Text>? {
+  is_whole =
+    poem.all((number, _) => poem.has(if number % 2 == 1 { number + 1 } else { number - 1 }))
+  if not is_whole or not poem.has(1) { return none }
+  poem.keys().sorted().map(number => typed(poem.get(number) else panic("it's a key")))
+}
+
+fn finished_lines(desk: Session) -> List<Text>? {
+  poem = desk.finished() catch _ { return none }
+  poem.lines()
+}
+
+test "the desk agrees with the model after every step" (seed: u64) {
+  var rng = random.new(seed), poem = Poem()
+  var desk = Session(Frozen.of(meter_table.parse(table_text)))
+  for _ in 0..80 {
+    if rng.below(8) == 0 {
+      withdraw(edit desk, edit poem, 1 + rng.below(poem.size + 2))
+    } else {
+      offer(edit desk, edit poem, random_verse(edit rng))
+    }
+
+    expect finished_lines(desk) == accepted_lines(poem)
+  }
+}
