@@ -204,6 +204,7 @@ test "a first line that isn't a command closes the connection, and the next isn'
 
 test "a later slip is refused, and the dialogue goes on" {
   with_server(() => {
+    expect send("poet", "SUBMIT").starts_with("ERR bad_name ")
     expect send("poet", "HELP").ends_with("OK")
     expect send("poet", "HLEP").starts_with("ERR unknown ")
     expect send("poet", "QUIT now").starts_with("ERR usage ")

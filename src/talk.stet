@@ -37,7 +37,7 @@ pub fn handle_connection(
 
       // A stranger may be speaking some other protocol, so its later lines mustn't run as commands.
       // But once a poet has begun, a slip of the finger doesn't cost them their work.
-      if is_stranger and refusal is not :usage { return }
+      if is_stranger and refusal is :unknown | :too_long { return }
       if refusal is :too_long { connection.skip_line() }
       continue
     }
