@@ -20,6 +20,7 @@ pub const options: listener.Options = listener.Options {
   request_read_timeout: 5m,
   shutdown_timeout: 4s,
   files_per_connection: 0,
+  memory_per_connection: 1_500_000,  // The largest poem takes about 1.2 MB.
   limits: tasks.Limits { cpu: :per_slice(10s), memory: 8 << 20 },
 }
 

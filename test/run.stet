@@ -1,0 +1,98 @@
+// Runs the built server over real sockets, with the largest table, the largest poem and many poets
+// at once. Tests of behavior, races and failures are in src/.
+//
+// It starts in an empty folder, with the program's path in PROGRAM and a free port in PORT.
+import exec
+import io
+import net
+import settings
+import tasks
+import unix
+import server/listener
+
+const token: Literal = "0123456789abcdef0123456789abcdef"
+
+// One meter of 64 syllables and 4,096 patterns, which differ only near the end.
+fn largest_table() -> Text { "largest {"=".repeat(52)}{"(=|-)".repeat(12)}\n" }
+
+// A line of 64 words and 400 bytes. With the mark "-", it fits only the table's last pattern.
+fn largest_line(place: Int, mark: Str) -> Text {
+  last = if place % 2 == 0 { "g" } else { "p" }
+  "abab= ".repeat(52) + "abab{mark} ".repeat(11) + last.repeat(19) + "ul{mark}"
+}
+
+fn read_reply(edit client: listener.Connection) -> Text {
+  var reply = ""
+  loop {
+    line = client.read_line(4_096).utf8_lossy()
+    reply.add(line)
+    if not line.starts_with(" ") { return reply }
+    reply.add("\n")
+  }
+}
+
+fn ask(edit client: listener.Connection, request: Str, wanted: Str) -> Text {
+  client.send("{request}\n")
+  reply = read_reply(edit client)
+  if not reply.contains(wanted) { panic("wanted {wanted}, but got {reply}") }
+  reply
+}
+
+fn with_client<E>(port: net.Port, talk: fn(edit listener.Connection) fails E) {
+  socket = net.connect("127.0.0.1", port)
+  var client = listener.wrap_outgoing(socket.id(), 60s)
+  _ = read_reply(edit client)
+  talk(edit client)
+}
+
+fn type_in(edit client: listener.Connection, line_count: Int, mark: Str) {
+  for place in 0..line_count {
+    _ = ask(edit client, "LINE {largest_line(place, mark)}", "OK line {place + 1}")
+  }
+}
+
+fn with_server<E>(port: net.Port, work: fn() fails E) {
+  program = Env.get("PROGRAM") else panic("PROGRAM isn't set")
+  command = exec.any_program(program, ["--listen", "127.0.0.1:{port}", "--meters", "meters.txt"])
+  editors = exec.EnvVar { name: "EDITORS", value: "hali:{token}" }
+  how = exec.Start { output: :pipe, error: :inherit, settings: [editors] }
+  :started(server) = exec.start(command, how) else panic("the server didn't start")
+  if Exec.stream(server, :output)?.next() is none { panic("the server didn't start") }
+
+  work()
+
+  // On Windows, :term is a kill.
+  stopped = exec.stop(server, :term, 10s)
+  if stopped is not :exited(0) and Process.system() is not :windows {
+    panic("the server didn't stop cleanly")
+  }
+}
+
+fn main() {
+  port = settings.port("PORT") else panic("PORT isn't set")
+  io.save("meters.txt", largest_table())
+  if largest_line(0, "-").size != 400 { panic("the line isn't the largest") }
+
+  with_server(port, () => {
+    with_client(port, client => {
+      type_in(edit client, 100, "-")
+      _ = ask(edit client, "SHOW", "  100: abab=")
+      _ = ask(edit client, "WITHDRAW 100", "OK withdrew line 100")
+      _ = ask(edit client, "LINE {largest_line(99, "-").replace("=", "-")}", "syllable 52, ")
+      _ = ask(edit client, "FIX 1-52 {"abab= ".repeat(52)}", "OK line 100")
+      _ = ask(edit client, "SUBMIT {"n".repeat(200)}", "OK receipt 1")
+    })
+
+    _ = tasks.map_index(120, i => with_client(port, client => {
+      type_in(edit client, 10, "=")
+      _ = ask(edit client, "SUBMIT poet {i}", "OK receipt ")
+    }))
+  })
+
+  with_server(port, () => with_client(port, client => {
+    _ = ask(edit client, "EDITOR {token}", "OK Welcome.")
+    _ = ask(edit client, "INBOX", "OK 100 of 121 waiting")
+    _ = ask(edit client, "READ 1", "  100: {largest_line(99, "-")}\n")
+    _ = ask(edit client, "REMOVE 1", "OK removed poem 1")
+  }))
+}
