@@ -71,7 +71,12 @@ fn Repair.prompt(self, place: Size) -> Reply {
 fn Session.fix(edit self, first: Int, last: Int, replacement: Str) -> Reply {
   repair = @repair else fail Refusal.no_repair
   if not (1 <= first <= last <= repair.line.syllables.size) { fail Refusal.no_syllable }
-  @offer(repair.line.spliced(first - 1, last, replacement))
+
+  // The poet never typed this line whole, so they're shown what it came to.
+  line = repair.line.spliced(first - 1, last, replacement)
+  var answer = @offer(line)
+  answer.details.insert(0, "now: {line.marked()}")
+  answer
 }
 
 fn Session.drop_repair(edit self) -> Reply {

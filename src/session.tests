@@ -87,6 +87,7 @@ test "a failed line stays under repair until all of its faults are fixed" {
   prompt = "\nREPAIR line 4: FIX it, type the LINE again or DROP it."
   expect session.say("LINE yaa= i-laa=hii~ ye~ maa=raa= kyuun= hai~").ends_with(prompt)
   expect session.say("FIX 6 maa=j-") == """
+      now: yaa= i-laa=hii~ ye~ maa=j-raa= kyuun= hai~
       no.   1     2   3     4     5    6     7   8     9       10
       line  yaa=  i-  laa=  hii~  ye~  maa=  j-  raa=  kyuun=  hai~
       refrain: the line doesn't end with "kyaa hai"{prompt}
@@ -121,6 +122,21 @@ test "a FIX that's refused leaves the line under repair as it was" {
   }
 
   expect session.say("SHOW") == before
+}
+
+test "whatever is sent as a FIX, the reply is well formed and only a line that passes gets in" (
+  first: u8,
+  count: u8,
+  replacement: Text,
+) {
+  var session = session_after(ghalib[..1])
+  _ = session.say("LINE aa=khi-r is= dar= kii~ da-vaa= kyaa= hai~")
+  from = first % 11
+  rows = session.say("FIX {from}-{from + count % 3} {replacement}{each("", "dar=d-")}").lines()
+  status = rows[rows.size - 1]
+  expect rows.count(row => not row.starts_with("  ")) == 1
+  expect session.draft.places.size == if status == "OK line 2" { 2 } else { 1 }
+  expect (session.repair is none) == (status == "OK line 2")
 }
 
 test "a withdrawal restores the meters that only that line ruled out" {
