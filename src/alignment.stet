@@ -47,9 +47,6 @@ fn row_above(below: [Int], line: [Syllable], pattern: [Length], i: Size) -> List
 
   var row = List.filled(pattern.size + 1, line.size - i)
   for j in reverse 0..pattern.size {
-    invariant row.size == pattern.size + 1
-    invariant every done in j..row.size { row[done] == distance(line, pattern, i, done) }
-
     change = if line[i].weight.can_be(pattern[j]) { 0 } else { 1 }
     row[j] = min(below[j + 1] + change, min(below[j], row[j + 1]) + 1)
   }

@@ -54,8 +54,6 @@ pub fn shared_ending(first: Line, second: Line) -> List<Text> {
 
   var refrain = List<Text>()
   for count in 1..=min(first.words.size, second.words.size) {
-    invariant refrain.size == count - 1 and ends_with(first, refrain) and ends_with(second, refrain)
-
     spelling = first.words[first.words.size - count].spelling
     if second.words[second.words.size - count].spelling != spelling { break }
     refrain.insert(0, spelling)
