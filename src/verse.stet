@@ -20,12 +20,60 @@ pub data Syllable {
   weight: Weight,
 }
 
-pub data Word {
-  spelling: Text,            // without the marks
-  vowel_starts: List<Size>,  // where each of its vowels begins, counting "aa" or "ai" as one
+pub type Word {
+  pub readonly spelling: Text,            // without the marks
+  pub readonly vowel_starts: List<Size>,  // where each vowel begins, counting "aa" or "ai" as one
+}
+  // Its vowels lie inside it, and are listed in order.
+  claim every start in @vowel_starts { start < @spelling.size }
+  claim every j in 0..@vowel_starts.size {
+    every i in 0..j { @vowel_starts[i] < @vowel_starts[j] }
+  }
+
+// The meter is judged by the syllables and the rhyme by the words, and what's saved is the text
+// that the syllables make. These claims say that all three are the same line.
+pub type Line { pub readonly syllables: List<Syllable>, pub readonly words: List<Word> }
+  // The words are those of that text.
+  claim are_words_of(@words, written(@syllables))
+
+  // No mark is hidden among a syllable's letters.
+  claim are_unmarked(@syllables)
+
+// The text that these syllables make, with their marks.
+pub spec fn written(syllables: [Syllable]) -> [u8] {
+  syllables.flat_map(syllable => syllable.letters.bytes + [syllable.weight.mark])
 }
 
-pub type Line { pub readonly syllables: List<Syllable>, pub readonly words: List<Word> }
+spec fn is_unmarked(letters: [u8]) -> Bool {
+  every byte in letters { is_letter(byte) or byte == ' ' }
+}
+
+spec fn are_unmarked(syllables: [Syllable]) -> Bool {
+  every syllable in syllables { is_unmarked(syllable.letters.bytes) }
+}
+
+spec fn are_words_of(words: [Word], text: [u8]) -> Bool {
+  spec typed = text.word_list()
+  words.size == typed.size and every i in 0..words.size { spells(words[i], typed[i]) }
+}
+
+// The word has just the letters that were typed, and knows where each of their vowels begins.
+spec fn spells(word: Word, typed: [u8]) -> Bool {
+  word.spelling == typed.filter(byte => is_letter(byte))
+    and word.vowel_starts == vowel_starts_in(typed)
+}
+
+// A vowel begins at each of a, e, i, o and u that doesn't come straight after another. The
+// positions count letters, and not marks.
+spec fn vowel_starts_in(typed: [u8]) -> [Int] {
+  last = typed.last() else return []
+  before = typed[..typed.size - 1]
+  if is_vowel(last) and not (before.last() is some(previous) and is_vowel(previous)) {
+    vowel_starts_in(before) + [before.count(byte => is_letter(byte))]
+  } else {
+    vowel_starts_in(before)
+  }
+}
 
 pub table Slip | message: Str {
   empty        | "A line needs at least one syllable."
@@ -40,15 +88,26 @@ fn is_letter(byte: u8) -> Bool { byte is 'a'..='z' | 'A'..='Z' | '\'' }
 fn is_vowel(letter: u8) -> Bool { letter.lower_ascii() is 'a' | 'e' | 'i' | 'o' | 'u' }
 
 pub fn parse(text: Str) -> Line {
+  // The line is all that was typed, with one space between its words.
+  claim if succeeds { written(result.syllables) == text.word_list().join(" ") }
+
   if text.size > max_line_size { fail Slip.too_long }
 
   var syllables = List<Syllable>(), letters = ""
-  for index, word in text.words().list() {
+  typed = text.words().list()
+  for index, word in typed {
+    invariant written(syllables) + letters.bytes == text.word_list()[..index].join(" ")
+    invariant are_unmarked(syllables) and is_unmarked(letters.bytes)
+
     // Letters that the last word left over have to lean on a vowel.
     if not letters.is_empty() and not is_vowel(word[0]) { fail Slip.unmarked }
     if index > 0 { letters.push(' ') }
 
-    for byte in word.bytes {
+    spec done = written(syllables) + letters.bytes
+    for at, byte in word.bytes {
+      invariant written(syllables) + letters.bytes == done + word.bytes[..at]
+      invariant are_unmarked(syllables) and is_unmarked(letters.bytes)
+
       if is_letter(byte) {
         letters.push(byte)
         continue
@@ -66,12 +125,21 @@ pub fn parse(text: Str) -> Line {
   if not letters.is_empty() { fail Slip.unmarked }
   if syllables.is_empty() { fail Slip.empty }
   if syllables.size > max_syllables { fail Slip.too_long }
-  Line { syllables, words: text.words().map(word => without_marks(word)) }
+  proof rejoined_words(text)
+  Line { syllables, words: typed.map(word => without_marks(word)) }
+}
+
+proof fn rejoined_words(text: [u8]) {
+  claim text.word_list().join(" ").word_list() == text.word_list()
 }
 
 fn without_marks(typed: Str) -> Word {
+  claim spells(result, typed)
+
   var word = Word { spelling: "", vowel_starts: [] }
   for at, byte in typed.bytes {
+    invariant spells(word, typed.bytes[..at])
+
     if not is_letter(byte) { continue }
 
     // A mark parts two vowels, as in "hu-aa=".
@@ -85,9 +153,31 @@ fn without_marks(typed: Str) -> Word {
 
 pub fn Syllable.marked(self) -> Text { "{@letters}{Char(@weight.mark)}" }
 
-fn marked(syllables: [Syllable]) -> Text { syllables.map(syllable => syllable.marked()).join("") }
+fn marked(syllables: [Syllable]) -> Text {
+  claim result == written(syllables)
 
-pub fn Line.marked(self) -> Text { marked(@syllables) }
+  syllables.map(syllable => syllable.marked()).join("")
+}
+
+pub fn Line.marked(self) -> Text {
+  claim result == written(@syllables)
+
+  marked(@syllables)
+}
+
+// The marks that an editor reads are the weights that the meter was judged by.
+pub proof fn marks_are_weights(syllables: [Syllable]) {
+  require are_unmarked(syllables)
+  claim written(syllables).filter(byte => byte is '=' | '-' | '~')
+    == syllables.map(syllable => syllable.weight.mark)
+
+  if syllables.last() is some(last) {
+    marks_are_weights(syllables[..syllables.size - 1])
+    prove written(syllables)
+      == written(syllables[..syllables.size - 1]) + last.letters.bytes + [last.weight.mark]
+    prove last.letters.bytes.filter(byte => byte is '=' | '-' | '~').size == 0
+  }
+}
 
 // Returns the line with `replacement` for the syllables from `start` up to `end`. A space before
 // the first of them stays.

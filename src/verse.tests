@@ -50,6 +50,24 @@ test "a line that's read keeps all that was typed" (keys: List<Key>) {
   expect line.marked() == text.words().list().join(" ")
 }
 
+table Sound | letters: Str {
+  open      | "kaa"
+  closed    | "Dar"
+  bare      | "i"
+  throaty   | "'ish"
+}
+
+data Typed { sound: Sound, weight: Weight, starts_word: Bool }
+type Sounds = List<Typed> where 1 <= it.size <= 64
+
+// The claims about `parse` would hold if it refused every line.
+test "any line of marked syllables is read" (sounds: Sounds) {
+  text = sounds
+    .map(it => "{if it.starts_word { " " } else { "" }}{it.sound.letters}{Char(it.weight.mark)}")
+    .join("")
+  expect parse(text).syllables.map(syllable => syllable.weight) == sounds.map(it => it.weight)
+}
+
 test "syllables are replaced, added or removed, and the words around them stay apart" {
   line = parse("aa=khi-r is= dar=d- kii~")
   expect line.spliced(3, 4, "gar=").marked() == "aa=khi-r is= gar=d- kii~"
