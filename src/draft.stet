@@ -4,7 +4,7 @@
 // A line's place counts from 0. A withdrawn line leaves a gap, so that no other line changes its
 // place in its couplet.
 import ./meters { Meter }
-import ./rhyme { Scheme, keeps }
+import ./rhyme { Scheme, is_set_by, keeps }
 import ./verse { Line, scans }
 
 pub const max_lines = 100
@@ -19,7 +19,7 @@ pub type Draft {
 
   // The scheme is known just when the opening couplet is whole, and it's the one that that sets.
   claim if @places is [some(first), some(second), ..] {
-    @scheme is not none and @scheme == rhyme.learn(first, second)
+    @scheme is some(scheme) and is_set_by(scheme, first, second)
   } else {
     @scheme is none
   }
@@ -39,6 +39,14 @@ spec fn all_keep(places: [Line?], scheme: Scheme) -> Bool {
   every i in 0..places.size {
     if (i == 0 or i % 2 == 1) and places[i] is some(line) { keeps(line, scheme) }
   }
+}
+
+// The lines share one of the meters, and keep this scheme if their opening couplet is whole.
+pub spec fn has_form(places: [Line?], meters: [Meter], scheme: Scheme) -> Bool {
+  (any meter in meters { is_open(places, meter) })
+    and if places is [some(first), some(second), ..] {
+      is_set_by(scheme, first, second) and all_keep(places, scheme)
+    }
 }
 
 pub fn Draft.new(take meters: Frozen<List<Meter>>) -> Draft {
@@ -89,6 +97,11 @@ pub fn Draft.add(edit self, line: Line) {
       and if filled is [some(first), some(second), ..] {
         rhyme.learn(first, second) is some(scheme) and all_keep(filled, scheme)
       })
+
+  // A line that keeps the poem's form is never refused. This doesn't rest on what `learn` finds.
+  claim every scheme: Scheme {
+    if place < max_lines and has_form(filled, @meters.value, scheme) { succeeds }
+  }
 
   claim if succeeds { @places == filled } else { identical(self, old self) }
   claim identical(@meters, old @meters)

@@ -1,7 +1,7 @@
 // A poem that the desk accepts. Only `finish` can make one, and the inbox takes nothing else.
 import ./draft { Draft }
 import ./meters { Meter }
-import ./rhyme { Scheme, keeps }
+import ./rhyme { Scheme, is_set_by, keeps }
 import ./verse { Line, scans }
 
 pub data Couplet { first: Line, second: Line }
@@ -21,6 +21,9 @@ pub type Ghazal {
   // later couplet.
   claim not @couplets.is_empty() and keeps(@couplets[0].first, @scheme)
   claim every couplet in @couplets { keeps(couplet.second, @scheme) }
+
+  // They're the whole refrain and the longest rhyme that the opening lines share.
+  claim not @couplets.is_empty() and is_set_by(@scheme, @couplets[0].first, @couplets[0].second)
 
 pub data MissingLine { place: Size }
 
@@ -51,7 +54,7 @@ pub fn finish(poem: Draft) -> Ghazal {
     invariant if n == 0 {
       couplets.is_empty()
     } else {
-      not couplets.is_empty() and keeps(couplets[0].first, scheme)
+      not couplets.is_empty() and is_set_by(scheme, couplets[0].first, couplets[0].second)
     }
 
     invariant couplets.flat_map(couplet => [couplet.first, couplet.second])

@@ -15,11 +15,32 @@ pub spec fn ends_with(line: Line, refrain: [Text]) -> Bool {
 // The line ends with the refrain, and the word before that ends with the rhyme.
 pub spec fn keeps(line: Line, scheme: Scheme) -> Bool {
   spec at = line.words.size - scheme.refrain.size - 1
-  ends_with(line, scheme.refrain) and at >= 0 and has_rhyme(line.words[at], scheme.rhyme)
+  ends_with(line, scheme.refrain) and at >= 0 and rhymes_on(line.words[at], scheme.rhyme)
 }
 
-// A rhyme starts where a vowel does, so "kaam" doesn't have the rhyme "am".
+// A rhyme is a word's ending from one of its vowels on, so "kaam" doesn't have the rhyme "am".
+spec fn rhymes_on(word: Word, rhyme: [u8]) -> Bool {
+  any start in word.vowel_starts { word.spelling.bytes[start..] == rhyme }
+}
+
+// Both lines keep the scheme, and its refrain is all the words that end them both.
+pub spec fn is_shared(scheme: Scheme, first: Line, second: Line) -> Bool {
+  keeps(first, scheme)
+    and keeps(second, scheme)
+    and first.words[first.words.size - scheme.refrain.size - 1].spelling
+      != second.words[second.words.size - scheme.refrain.size - 1].spelling
+}
+
+// These opening lines set this scheme: they share it, and share no longer rhyme.
+pub spec fn is_set_by(scheme: Scheme, first: Line, second: Line) -> Bool {
+  is_shared(scheme, first, second) and every other: Scheme {
+    if is_shared(other, first, second) { other.rhyme.size <= scheme.rhyme.size }
+  }
+}
+
 fn has_rhyme(word: Word, rhyme: Str) -> Bool {
+  claim result == rhymes_on(word, rhyme)
+
   word.spelling.ends_with(rhyme) and word.vowel_starts.has(word.spelling.size - rhyme.size)
 }
 
@@ -68,10 +89,29 @@ pub fn learn(first: Line, second: Line) -> Scheme? {
   claim if result is some(scheme) { keeps(first, scheme) and keeps(second, scheme) }
   claim if result is some(scheme) { scheme.refrain == shared_ending(first, second) }
 
+  // It learns the longest rhyme, and never refuses an opening that has one.
+  claim if result is some(scheme) { is_set_by(scheme, first, second) }
+  claim every scheme: Scheme {
+    if is_shared(scheme, first, second) { result is not none }
+  }
+
+  // No opening sets two schemes.
+  claim every scheme: Scheme {
+    if is_set_by(scheme, first, second) { result == scheme }
+  }
+
   refrain = shared_ending(first, second)
   one = try first.words.get(first.words.size - refrain.size - 1)
   other = try second.words.get(second.words.size - refrain.size - 1)
-  for start in one.vowel_starts {
+  prove every scheme: Scheme {
+    if is_shared(scheme, first, second) { scheme.refrain == refrain }
+  }
+
+  for at, start in one.vowel_starts {
+    invariant every tried in one.vowel_starts[..at] {
+      not rhymes_on(other, one.spelling.bytes[tried..])
+    }
+
     rhyme = one.spelling[start..]
     if has_rhyme(other, rhyme) { return Scheme { rhyme, refrain } }
   }
