@@ -27,6 +27,17 @@ pub type Draft {
   // Both opening lines and the second line of each later couplet keep it.
   claim if @scheme is some(scheme) { all_keep(@places, scheme) }
 
+pub spec fn is_filled(places: [Line?], place: Int) -> Bool {
+  0 <= place < places.size and places[place] is not none
+}
+
+// The places, with the line in this one, which may be just past their end.
+pub spec fn with_line(places: [Line?], place: Int, line: Line) -> [Line?] {
+  require 0 <= place <= places.size
+
+  places[..place] + [some(line)] + places[min(place + 1, places.size)..]
+}
+
 spec fn rules_out(held: Line?, meter: Meter) -> Bool {
   held is some(line) and not scans(line, meter)
 }
@@ -73,7 +84,12 @@ pub fn Draft.remaining(self) -> List<Meter> {
 }
 
 // A new line fills the first gap, or else goes at the end.
-pub fn Draft.next_place(self) -> Size { @places.find_where(held => held is none) else @places.size }
+pub fn Draft.next_place(self) -> Size {
+  claim result <= @places.size and not is_filled(@places, result)
+  claim every earlier in 0..result { is_filled(@places, earlier) }
+
+  @places.find_where(held => held is none) else @places.size
+}
 
 pub type RhymeFault =
   | unrhymed_opening(refrain: List<Text>)     // The words before this refrain don't rhyme.
@@ -87,8 +103,7 @@ pub type Rejection = full | faulty(Faults)
 
 pub fn Draft.add(edit self, line: Line) {
   spec place = old @next_place()
-  spec filled =
-    (old @places)[..place] + [some(line)] + (old @places)[min(place + 1, old @places.size)..]
+  spec filled = with_line(old @places, place, line)
 
   // A line is taken exactly when there's room, and the poem keeps its meter and scheme with it.
   claim succeeds
@@ -105,6 +120,11 @@ pub fn Draft.add(edit self, line: Line) {
 
   claim if succeeds { @places == filled } else { identical(self, old self) }
   claim identical(@meters, old @meters)
+
+  // No line is ever replaced or moved.
+  claim every i, held in old @places {
+    if held is not none { @places.get(i) == some(held) }
+  }
 
   next = @next_place()
   if next >= max_lines { fail Rejection.full }
@@ -149,7 +169,7 @@ pub data NoSuchLine {}
 
 // Returns the meters that this restores.
 pub fn Draft.withdraw(edit self, place: Int) -> List<Meter> {
-  claim succeeds == (0 <= place < old @places.size and (old @places)[place] is not none)
+  claim succeeds == is_filled(old @places, place)
   claim if fails { identical(self, old self) }
 
   // Only that line goes.

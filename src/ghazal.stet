@@ -1,5 +1,5 @@
 // A poem that the desk accepts. Only `finish` can make one, and the inbox takes nothing else.
-import ./draft { Draft }
+import ./draft { Draft, is_filled }
 import ./meters { Meter }
 import ./rhyme { Scheme, is_set_by, keeps }
 import ./verse { Line, scans }
@@ -26,10 +26,6 @@ pub type Ghazal {
   claim not @couplets.is_empty() and is_set_by(@scheme, @couplets[0].first, @couplets[0].second)
 
 pub data MissingLine { place: Size }
-
-spec fn is_filled(places: [Line?], place: Int) -> Bool {
-  0 <= place < places.size and places[place] is not none
-}
 
 // A later couplet is left out if both of its lines were withdrawn.
 pub fn finish(poem: Draft) -> Ghazal {

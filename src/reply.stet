@@ -3,6 +3,8 @@
 
 pub data Reply { details: List<Text> = [], status: Text }
 
+pub spec fn Reply.is_refusal(self) -> Bool { @status.starts_with("ERR ") }
+
 pub fn Reply.on_wire(self) -> Text {
   var text = ""
   for detail in @details { text.add("  {detail}\n") }
@@ -28,4 +30,8 @@ pub table Refusal | message: Str {
   not_saved       | "The desk couldn't confirm that this was saved. It's safe to send it again."
 }
 
-pub fn Refusal.reply(self) -> Reply { Reply { status: "ERR {@name} {@message}" } }
+pub fn Refusal.reply(self) -> Reply {
+  claim result.is_refusal()
+
+  Reply { status: "ERR {@name} {@message}" }
+}

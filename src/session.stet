@@ -1,11 +1,12 @@
 // A poet's side of the dialogue: what each command does to their draft, and what they're told.
 // Nothing here waits.
 import ./diagnosis
-import ./draft { Draft }
+import ./draft { Draft, has_form, is_filled, max_lines, with_line }
 import ./ghazal { Ghazal }
 import ./meters { Meter }
 import ./protocol { Command }
 import ./reply { Refusal, Reply }
+import ./rhyme { Scheme }
 import ./verse { Line }
 
 pub type Session {
@@ -18,7 +19,63 @@ type Repair { line: Line, diagnosis: List<Text> }
 
 pub fn Session.new(meters: Frozen<List<Meter>>) -> Session { Session { draft: Draft(meters) } }
 
+// What comes of offering a line. It goes in the first gap, or else the draft stays as it was, and
+// the reply says which. One that keeps the poem's form is taken, if there's room.
+spec fn was_offered(line: Line, before: Session, after: Session, reply: Reply) -> Bool {
+  spec place = before.draft.next_place()
+  spec filled = with_line(before.draft.places, place, line)
+  if reply.status.starts_with("OK ") {
+    reply.status == "OK line {place + 1}" and after.draft.places == filled and after.repair is none
+  } else {
+    identical(after.draft, before.draft)
+      and reply.is_refusal() == (place >= max_lines)
+      and if place < max_lines {
+        after.repair?.line == line
+          and every scheme: Scheme { not has_form(filled, before.draft.meters.value, scheme) }
+      }
+  }
+}
+
 pub fn Session.run(edit self, command: Command) -> Reply {
+  // A command that's refused leaves the draft and its repair alone.
+  claim if result.is_refusal() { identical(self, old self) }
+
+  // WITHDRAW n takes out line n and no other, if it's there and no line is under repair.
+  claim if command is :withdraw(n) {
+    if old @repair is none and is_filled(old @draft.places, n - 1) {
+      result.status == "OK withdrew line {n}"
+        and @draft.places == (old @draft.places).with_item_at(n - 1, none)
+        and @repair is none
+    } else {
+      result.is_refusal()
+    }
+  }
+
+  // LINE offers the line that was typed, and FIX offers the one that it makes.
+  claim if command is :line(text) {
+    if verse.parse(text) returns line { was_offered(line, old self, self, result) }
+  }
+
+  claim if command is :line(text) and verse.parse(text) fails { result.is_refusal() }
+
+  claim if command is :fix(first, last, replacement) {
+    if old @repair is some(repair) and 1 <= first <= last <= repair.line.syllables.size {
+      if repair.line.spliced(first - 1, last, replacement) returns line {
+        was_offered(line, old self, self, result)
+      } else {
+        result.is_refusal()
+      }
+    } else {
+      result.is_refusal()
+    }
+  }
+
+  // Of the other commands, only NEW changes the draft. None of them changes the table.
+  claim if command is :drop { identical(@draft, old @draft) and @repair is none }
+  claim if command is :show | :meters { identical(self, old self) }
+  claim if command is :new { @draft.places.is_empty() and @repair is none }
+  claim identical(@draft.meters, old @draft.meters)
+
   match command {
     :line(text) => @offer(verse.parse(text))
     :fix(first, last, replacement) => @fix(first, last, replacement)
@@ -49,6 +106,10 @@ pub fn Session.finished(self) -> Ghazal fails Reply {
 }
 
 fn Session.offer(edit self, line: Line) -> Reply {
+  claim fails == (old @draft.next_place() >= max_lines)
+  claim if fails { identical(self, old self) } else { was_offered(line, old self, self, result) }
+  claim identical(@draft.meters, old @draft.meters)
+
   place = @draft.next_place()
   @draft.add(line) catch rejection {
     :faulty(faults) = rejection else fail Refusal.poem_full
