@@ -4,7 +4,7 @@ import ./verse { Syllable }
 
 // The fewest syllables that have to be changed, removed or added for the line, from syllable i on,
 // to follow the pattern from j on.
-spec fn distance(line: [Syllable], pattern: [Length], i: Int, j: Int) -> Int {
+pub spec fn distance(line: [Syllable], pattern: [Length], i: Int, j: Int) -> Int {
   claim result >= 0
   decreases max(line.size - i, 0) + max(pattern.size - j, 0)
 
@@ -17,6 +17,17 @@ spec fn distance(line: [Syllable], pattern: [Length], i: Int, j: Int) -> Int {
     distance(line, pattern, i + 1, j + 1) + change,
     min(distance(line, pattern, i + 1, j), distance(line, pattern, i, j + 1)) + 1,
   )
+}
+
+// Only a line that follows a pattern is at no distance from it.
+pub proof fn zero_distance_fits(line: [Syllable], pattern: [Length], from: Int) {
+  require 0 <= from <= min(line.size, pattern.size)
+  decreases line.size - from
+  claim if distance(line, pattern, from, from) == 0 {
+    line.size == pattern.size and every i in from..line.size { line[i].weight.can_be(pattern[i]) }
+  }
+
+  if from < min(line.size, pattern.size) { zero_distance_fits(line, pattern, from + 1) }
 }
 
 spec fn is_row(row: [Int], line: [Syllable], pattern: [Length], i: Int) -> Bool {
@@ -81,6 +92,17 @@ pub fn closest(line: [Syllable], candidates: [Candidate]) -> Candidate? {
 }
 
 pub fn candidates_in(meters: [Meter]) -> List<Candidate> {
+  // They're all of these meters' patterns, and no others.
+  claim every meter in meters {
+    every pattern in meter.patterns { result.has(Candidate { meter: meter.name, pattern }) }
+  }
+
+  claim every candidate in result {
+    any meter in meters {
+      meter.name == candidate.meter and meter.patterns.has(candidate.pattern)
+    }
+  }
+
   var candidates = List<Candidate>()
   for meter in meters {
     for pattern in meter.patterns { candidates.push(Candidate { meter: meter.name, pattern }) }
@@ -94,6 +116,10 @@ pub fn candidates_in(meters: [Meter]) -> List<Candidate> {
 pub data Column { syllable: Syllable?, length: Length? }
 
 pub fn Column.departs(self) -> Bool {
+  claim result
+    != ((@syllable?.weight, @length) is (some(:long | :flexible), some(:long))
+      | (some(:short | :flexible), some(:short)))
+
   not (@syllable is some(syllable) and @length is some(length) and syllable.weight.can_be(length))
 }
 

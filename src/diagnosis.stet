@@ -1,13 +1,15 @@
 // Explains to a poet why a line failed.
 import unicode
-import ./alignment { Column }
-import ./draft { Draft, Faults, RhymeFault }
+import ./alignment { Column, distance }
+import ./draft { Draft, Faults, RhymeFault, fits_none, is_open }
 import ./rhyme { Scheme }
 import ./verse { Line, Syllable }
 
 pub fn explain(draft: Draft, line: Line, faults: Faults) -> List<Text> {
+  claim if faults.is_off_meter { compare(draft, line).described().is_prefix_of(result) }
+
   var details = if faults.is_off_meter {
-    explain_meter(draft, line) + ruled_out_fits(draft, line)
+    compare(draft, line).described() + ruled_out_fits(draft, line)
   } else {
     tabulate(numbered(line.syllables.map(syllable => some(syllable))))  // FIX needs the numbers.
   }
@@ -16,15 +18,40 @@ pub fn explain(draft: Draft, line: Line, faults: Faults) -> List<Text> {
   details
 }
 
-fn explain_meter(draft: Draft, line: Line) -> List<Text> {
+// A line, set beside a pattern of the named meter.
+pub data Comparison { meter: Text, columns: List<Column> }
+
+pub fn compare(draft: Draft, line: Line) -> Comparison {
+  spec shown = result.columns.filter_map(column => column.length)
+  spec departure_count = result.columns.count(column => column.departs())
+
+  // It sets the whole line beside a whole pattern of a meter that remains, and names that meter.
+  claim result.columns.filter_map(column => column.syllable) == line.syllables
+  claim any meter in draft.meters.value {
+    is_open(draft.places, meter) and meter.name == result.meter and meter.patterns.has(shown)
+  }
+
+  // **Repair.** No pattern of a meter that remains can be reached with fewer changes.
+  claim every meter in draft.meters.value {
+    if is_open(draft.places, meter) {
+      every pattern in meter.patterns { departure_count <= distance(line.syllables, pattern, 0, 0) }
+    }
+  }
+
+  // A poet whose line fails is always shown something to mend.
+  claim if fits_none(draft, line) { departure_count > 0 }
+
   remaining = draft.remaining()
   candidates = alignment.candidates_in(remaining)
   closest = alignment.closest(line.syllables, candidates) else panic("some meter always remains")
-  columns = alignment.align(line.syllables, closest.pattern)
+  proof alignment.zero_distance_fits(line.syllables, closest.pattern, 0)
+  Comparison { meter: closest.meter, columns: alignment.align(line.syllables, closest.pattern) }
+}
 
-  var details = side_by_side(columns)
-  details.insert(0, "closest: {closest.meter}")
-  details + departures(columns)
+pub fn Comparison.described(self) -> List<Text> {
+  var details = side_by_side(@columns)
+  details.insert(0, "closest: {@meter}")
+  details + departures(@columns)
 }
 
 fn side_by_side(columns: [Column]) -> List<Text> {

@@ -42,7 +42,7 @@ spec fn rules_out(held: Line?, meter: Meter) -> Bool {
   held is some(line) and not scans(line, meter)
 }
 
-spec fn is_open(places: [Line?], meter: Meter) -> Bool {
+pub spec fn is_open(places: [Line?], meter: Meter) -> Bool {
   every held in places { not rules_out(held, meter) }
 }
 
@@ -58,6 +58,11 @@ pub spec fn has_form(places: [Line?], meters: [Meter], scheme: Scheme) -> Bool {
     and if places is [some(first), some(second), ..] {
       is_set_by(scheme, first, second) and all_keep(places, scheme)
     }
+}
+
+// The line fits none of the meters that remain.
+pub spec fn fits_none(draft: Draft, line: Line) -> Bool {
+  every meter in draft.meters.value { not (is_open(draft.places, meter) and scans(line, meter)) }
 }
 
 pub fn Draft.new(take meters: Frozen<List<Meter>>) -> Draft {
@@ -120,6 +125,8 @@ pub fn Draft.add(edit self, line: Line) {
 
   claim if succeeds { @places == filled } else { identical(self, old self) }
   claim identical(@meters, old @meters)
+
+  claim if fails :faulty(faults) { faults.is_off_meter == fits_none(old self, line) }
 
   // No line is ever replaced or moved.
   claim every i, held in old @places {

@@ -1,7 +1,7 @@
 // A poet's side of the dialogue: what each command does to their draft, and what they're told.
 // Nothing here waits.
 import ./diagnosis
-import ./draft { Draft, has_form, is_filled, max_lines, with_line }
+import ./draft { Draft, fits_none, has_form, is_filled, max_lines, with_line }
 import ./ghazal { Ghazal }
 import ./meters { Meter }
 import ./protocol { Command }
@@ -13,6 +13,11 @@ pub type Session {
   draft: Draft,
   repair: Repair? = none,  // The draft doesn't change while there's one.
 }
+  // A repair is never out of date. If its line is off meter, it begins by comparing that with the
+  // meters that remain now.
+  claim if @repair is some(repair) and fits_none(@draft, repair.line) {
+    diagnosis.compare(@draft, repair.line).described().is_prefix_of(repair.diagnosis)
+  }
 
 // A line that failed. It's no part of the poem until it passes.
 type Repair { line: Line, diagnosis: List<Text> }
@@ -30,7 +35,9 @@ spec fn was_offered(line: Line, before: Session, after: Session, reply: Reply) -
     identical(after.draft, before.draft)
       and reply.is_refusal() == (place >= max_lines)
       and if place < max_lines {
-        after.repair?.line == line
+        after.repair is some(repair)
+          and repair.line == line
+          and reply.details.last_items(repair.diagnosis.size) == repair.diagnosis
           and every scheme: Scheme { not has_form(filled, before.draft.meters.value, scheme) }
       }
   }
