@@ -2,7 +2,7 @@
 import ./draft { Draft, is_filled }
 import ./meters { Meter }
 import ./rhyme { Scheme, is_set_by, keeps }
-import ./verse { Line, scans }
+import ./verse { Line, scans, written }
 
 pub data Couplet { first: Line, second: Line }
 
@@ -68,5 +68,11 @@ pub fn finish(poem: Draft) -> Ghazal {
 }
 
 pub fn Ghazal.lines(self) -> List<Text> {
+  claim result.size == 2 * @couplets.size
+  claim every n, couplet in @couplets {
+    result[2 * n] == written(couplet.first.syllables)
+      and result[2 * n + 1] == written(couplet.second.syllables)
+  }
+
   @couplets.flat_map(couplet => [couplet.first.marked(), couplet.second.marked()])
 }

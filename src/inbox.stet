@@ -57,11 +57,45 @@ pub Inbox is saved_state.Stored {
 
 pub data Full {}
 
+// A poem is waiting under this receipt, with this poet's name and these lines.
+pub spec fn Inbox.holds(self, receipt: Int, poet: Poet, lines: [Text]) -> Bool {
+  @poems.row(receipt) is some(saved) and saved.poet == poet and saved.lines == lines
+}
+
 // Returns the poem's receipt. A poet whose reply was lost can send the poem again, and gets the
 // same one.
 pub fn Inbox.file(edit self, poet: Poet, poem: Ghazal, now: Moment) -> Int {
+  spec is_waiting = any receipt: Int { (old self).holds(receipt, poet, poem.lines()) }
+
+  // The receipt names this poem, and only a full inbox refuses one.
+  claim if succeeds { @holds(result, poet, poem.lines()) }
+  claim fails == (not is_waiting and old @poems.size() >= max_waiting)
+
+  // A poem that's already waiting isn't filed again.
+  claim every receipt: Int {
+    if (old self).holds(receipt, poet, poem.lines()) { succeeds and result == receipt }
+  }
+
+  claim if fails or is_waiting { identical(self, old self) }
+
+  // Any other gets the next receipt, and is saved with its meters and scheme. No other poem
+  // changes.
+  claim if succeeds and not is_waiting {
+    result == old @last_receipt + 1
+      and @last_receipt == result
+      and (old @poems).row(result) is none
+      and @poems.differs_only_at(old @poems, result)
+      and @poems.row(result) is some(saved)
+      and saved.meters == poem.meters.map(meter => meter.name)
+      and saved.scheme == poem.scheme
+      and saved.received == now
+  }
+
+  // The fingerprint only finds the poem. If another had the same one, the store would refuse this.
   lines = poem.lines()
-  if @poems.find(it => it.fingerprint, fingerprint(poet, lines)) is some((receipt, _)) {
+  if @poems.find(it => it.fingerprint, fingerprint(poet, lines)) is some((receipt, saved))
+      and saved.poet == poet
+      and saved.lines == lines {
     return receipt
   }
 

@@ -1,4 +1,5 @@
 import ./draft { Draft }
+import ./meter_table
 import ./samples { editors_meters, ghalib }
 import ./verse
 
@@ -15,6 +16,15 @@ test "a poem keeps its receipt if it's filed again, and another poem or poet get
   expect inbox.file("Mir", poem_of(2), Moment.epoch()) == 3
   expect inbox.file("Asad", poem_of(2), Moment.epoch() + 1h) == 1
   expect inbox.poems.size() == 3
+}
+
+test "a poem that's sent again under another table keeps the meters that it was saved with" {
+  var inbox = Inbox {}, draft = Draft(Frozen.of(meter_table.parse("renamed (=|-)-==-=-===")))
+  for line in ghalib[..2] { draft.add(verse.parse(line)) }
+
+  expect inbox.file("Asad", poem_of(2), Moment.epoch()) == 1
+  expect inbox.file("Asad", ghazal.finish(draft), Moment.epoch()) == 1
+  expect inbox.poems.get(1)?.meters == ["khafif"]
 }
 
 test "a full inbox takes no new poem, but still knows the ones that it has" {

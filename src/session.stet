@@ -106,6 +106,10 @@ pub fn Session.clear(edit self) { self = Session(@draft.meters) }
 
 // Fails with what to tell the poet, if the poem isn't ready.
 pub fn Session.finished(self) -> Ghazal fails Reply {
+  claim if succeeds { @repair is none and result == ghazal.finish(@draft) }
+  claim if @repair is none and ghazal.finish(@draft) succeeds { succeeds }
+  claim if fails refusal { refusal.is_refusal() }
+
   if @repair is not none { fail Refusal.in_repair.reply() }
   ghazal.finish(@draft) catch missing {
     fail Reply { status: "ERR unfinished Line {missing.place + 1} is missing." }

@@ -6,8 +6,9 @@ import server/config
 import server/listener
 import server/rate
 import server/rules
+import server/saved_state
 import ./editor { Editor }
-import ./inbox { Poet, database }
+import ./inbox { Inbox, Poet, database }
 import ./meters { Meter }
 import ./protocol
 import ./reply { Refusal, Reply }
@@ -72,8 +73,22 @@ fn read_request(edit connection: listener.Connection) -> protocol.Request {
   protocol.parse(bytes)
 }
 
+spec fn gives(reply: Reply, receipt: Int) -> Bool {
+  reply.details.is_empty() and reply.status == "OK receipt {receipt}"
+}
+
 // The receipt is only given once the poem is on disk. Until then, the poet keeps their draft.
 fn submit(edit session: Session, poet: Poet, address: u64) -> Reply {
+  claim if result.is_refusal() { identical(session, old session) }
+
+  // What's filed is this poet's poem, and their receipt is the one that the store saved for it.
+  claim before Inbox.file(_, name, filed, _) { name == poet and filed == (old session).finished() }
+  claim if not result.is_refusal() {
+    any saved_state.Database<Inbox>.change<Int>(_, _, _) returned receipt {
+      gives(result, receipt) and Inbox.file returned receipt
+    }
+  }
+
   poem = session.finished() catch refusal { return refusal }
   if not rate.spend(submissions, "{address}", 1) { return Refusal.quota.reply() }
 
