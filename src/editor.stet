@@ -3,7 +3,7 @@ import net
 import server/auth_throttle
 import server/config
 import server/rules
-import ./inbox { database }
+import ./inbox { Inbox, database }
 import ./protocol { EditorCommand }
 import ./reply { Refusal, Reply }
 
@@ -13,6 +13,8 @@ const poems_per_page = 100
 pub type Editor { name: Text }
 
 pub fn sign_in(socket: net.Conn, token: Str, tokens: config.Tokens) -> Editor? {
+  claim (result is not none) == auth_throttle.verify_token_text(_, token, tokens) returned :valid(_)
+
   match auth_throttle.verify_token_text(socket, token, tokens) {
     :valid(name) => Editor { name }
     :invalid | :try_later => none
@@ -20,27 +22,29 @@ pub fn sign_in(socket: net.Conn, token: Str, tokens: config.Tokens) -> Editor? {
 }
 
 pub fn Editor.run(self, command: EditorCommand) -> Reply {
+  // Only REMOVE removes a poem, and only the one that it names.
+  claim before Inbox.remove(_, _, receipt) { command == :remove(receipt) }
+
   match command {
-    :inbox(after) => list_poems(after)
-    :read(receipt) => read_poem(receipt)
+    :inbox(after) => @list_poems(after)
+    :read(receipt) => @read_poem(receipt)
     :remove(receipt) => @remove_poem(receipt)
   }
 }
 
-fn list_poems(after: Int) -> Reply {
+fn Editor.list_poems(self, after: Int) -> Reply {
   state = database.state()
   var details = List<Text>()
-  for row in state.poems.all().after(after).limit(poems_per_page) {
-    poem = row.value()
+  state.visit_after(self, after, poems_per_page, (receipt, poem) => {
     size = (poem.lines.size / 2).with_noun("couplet", "couplets")
-    details.push("{row.key()}: {size} by {poem.poet}")
-  }
+    details.push("{receipt}: {size} by {poem.poet}")
+  })
 
-  Reply { details, status: "OK {details.size} of {state.poems.size()} waiting" }
+  Reply { details, status: "OK {details.size} of {state.waiting_count(self)} waiting" }
 }
 
-fn read_poem(receipt: Int) -> Reply {
-  poem = database.state().poems.get(receipt) else return Refusal.no_poem.reply()
+fn Editor.read_poem(self, receipt: Int) -> Reply {
+  poem = database.state().poem(self, receipt) else return Refusal.no_poem.reply()
   var details: List<Text> = [
     "poet: {poem.poet}",
     "received: {poem.received}",
@@ -54,7 +58,7 @@ fn read_poem(receipt: Int) -> Reply {
 fn Editor.remove_poem(self, receipt: Int) -> Reply {
   was_there = database.change(rules.no_caller(), (state, tx) => {
     tx.allow_when_full()  // This is how an editor makes room.
-    state.remove(receipt)
+    state.remove(self, receipt)
   }) catch e {
     Log.line("can't remove a poem: {e}")
     return Refusal.not_saved.reply()

@@ -2,6 +2,7 @@
 import sha256
 import server/saved_state
 import server/store
+import ./editor { Editor }
 import ./ghazal { Ghazal }
 import ./rhyme { Scheme }
 
@@ -30,10 +31,13 @@ fn fingerprint(poet: Poet, lines: [Text]) -> [u8; 32] {
   sha256.sha256("{poet}\n{lines.join("\n")}")
 }
 
+// The poems are private to this module, and each method that shows or removes one takes an Editor.
 pub type Inbox {
-  pub readonly poems: store.Table<Int, Submission, store.InMemory, Indexes> =
-    store.Table(max_rows: max_waiting),
+  poems: store.Table<Int, Submission, store.InMemory, Indexes> = store.Table(max_rows: max_waiting),
   last_receipt: Int = 0,
+
+  // Who made the latest removal, by its receipt. It's how the rules tell that an editor asked.
+  last_removal: store.Table<Int, Editor, store.Unsaved> = store.Table(),
 }
 
 pub Inbox is store.Tables
@@ -41,17 +45,27 @@ pub Inbox is store.Tables
 pub const database = saved_state.Database<Inbox>.new()
 
 pub Inbox is saved_state.Stored {
-  // This runs after every change, and nothing is saved if a rule is broken.
+  // These are proved for every change. They also run after each one, and nothing is saved if a
+  // rule is broken.
   fn rules(before: Inbox, after: Inbox, edit tx: saved_state.Tx) {
     are_fixed = after.poems.all_changes(before.poems, (_, was, now) => was is none or now is none)
-    tx.guard_rule("a saved poem is never edited", are_fixed)
+    kept_fixed = tx.keeps_rule("a saved poem is never edited", are_fixed)
+    proved require kept_fixed
+
+    are_kept = after.poems.all_changes(before.poems, (receipt, _, now) => {
+      now is not none or after.last_removal.has(receipt)
+    })
+
+    kept_waiting = tx.keeps_rule("only an editor removes a poem", are_kept)
+    proved require kept_waiting
 
     are_fresh = after.last_receipt >= before.last_receipt
       and after.poems.all_changes(before.poems, (receipt, was, _) => {
         was is not none or before.last_receipt < receipt <= after.last_receipt
       })
 
-    tx.guard_rule("a receipt is never used twice", are_fresh)
+    kept_fresh = tx.keeps_rule("a receipt is never used twice", are_fresh)
+    proved require kept_fresh
   }
 }
 
@@ -114,8 +128,35 @@ pub fn Inbox.file(edit self, poet: Poet, poem: Ghazal, now: Moment) -> Int {
 }
 
 // Returns false if there's no such poem.
-pub fn Inbox.remove(edit self, receipt: Int) -> Bool {
-  was_there = @poems.has(receipt)
+pub fn Inbox.remove(edit self, editor: Editor, receipt: Int) -> Bool {
+  claim result == ((old @poems).row(receipt) is not none)
+  claim @poems.row(receipt) is none
+  claim every other: Int {
+    other == receipt or @poems.row(other) == (old @poems).row(other)
+  }
+
+  if not @poems.has(receipt) { return false }
   @poems.remove(receipt)
-  was_there
+  @last_removal.clear()
+  @last_removal.put(receipt, editor)
+  true
+}
+
+pub fn Inbox.poem(self, _reader: Editor, receipt: Int) -> Submission? {
+  claim result == @poems.row(receipt)
+
+  @poems.get(receipt)
+}
+
+pub fn Inbox.waiting_count(self, _reader: Editor) -> Size { @poems.size() }
+
+// Calls `visit` with the first `limit` poems after this receipt.
+pub fn Inbox.visit_after(
+  self,
+  _reader: Editor,
+  after: Int,
+  limit: Size,
+  visit: fn(Int, Submission),
+) {
+  for row in @poems.all().after(after).limit(limit) { visit(row.key(), row.value()) }
 }

@@ -55,3 +55,14 @@ test "the store refuses to edit a poem, or to take back a receipt" {
 
   expect not is_allowed(inbox => { inbox.last_receipt = 0 })
 }
+
+test "the store refuses to delete a poem, unless an editor removed that one" (editor: Editor) {
+  another = poem_of(4)
+  expect is_allowed(inbox => { _ = inbox.remove(editor, 1) })
+  expect not is_allowed(inbox => inbox.poems.remove(1))
+  expect not is_allowed(inbox => inbox.poems.clear())
+  expect not is_allowed(inbox => {
+    _ = inbox.remove(editor, inbox.file("Mir", another, Moment.epoch()))
+    inbox.poems.remove(1)
+  })
+}

@@ -186,6 +186,44 @@ test "whatever fails, a poem with a receipt is kept, and one that's sent again i
   })
 }
 
+test "whatever fails, a removal takes no other poem, and one that was confirmed stays done" {
+  with_server(() => {
+    for name in ["Asad", "Mir"] {
+      type_in(name, ghalib[..2])
+      expect send(name, "SUBMIT {name}").starts_with("OK receipt ")
+    }
+
+    reply = simulate(() => send("remover", "EDITOR {token}\nREMOVE 1"))
+    power_loss()
+    start([])
+    if reply.ends_with("OK removed poem 1") {
+      expect as_editor("READ 1").starts_with("ERR no_poem ")
+    }
+
+    expect as_editor("INBOX 1").starts_with("  2: 1 couplet by Mir\nOK 1 of ")
+  })
+}
+
+test "a poem that's sent again while two editors remove it goes once, and any new receipt holds" {
+  with_server(() => {
+    type_in("poet", ghalib[..2])
+    expect send("poet", "SUBMIT Asad") == "OK receipt 1"
+    type_in("poet", ghalib[..2])
+    for name in ["one", "other"] { expect send(name, "EDITOR {token}") == "OK Welcome." }
+
+    requests = [("poet", "SUBMIT Asad"), ("one", "REMOVE 1"), ("other", "REMOVE 1")]
+    replies = simulate(only: [], () => tasks.map(requests, ((who, request)) => send(who, request)))
+    expect replies[1..].sorted()
+      == ["ERR no_poem No waiting poem has that receipt.", "OK removed poem 1"]
+    if replies[0] == "OK receipt 1" {
+      expect as_editor("INBOX") == "OK 0 of 0 waiting"
+    } else {
+      expect replies[0] == "OK receipt 2"
+      expect as_editor("INBOX") == "  2: 1 couplet by Asad\nOK 1 of 1 waiting"
+    }
+  })
+}
+
 test "a bad table stops the server from starting" {
   scenarios.run(main, autostart: false, files: [("bad.txt", "one = =\ntwo = x\n")], () => {
     ended = run_command("--listen 127.0.0.1:8090 --meters bad.txt")
