@@ -69,37 +69,35 @@ pub Inbox is saved_state.Stored {
   }
 }
 
-pub data Full {}
-
 // A poem is waiting under this receipt, with this poet's name and these lines.
 pub spec fn Inbox.holds(self, receipt: Int, poet: Poet, lines: [Text]) -> Bool {
   @poems.row(receipt) is some(saved) and saved.poet == poet and saved.lines == lines
 }
 
-// Returns the poem's receipt. A poet whose reply was lost can send the poem again, and gets the
-// same one.
-pub fn Inbox.file(edit self, poet: Poet, poem: Ghazal, now: Moment) -> Int {
+// Returns the poem's receipt, or none if there's no room for it. A poet whose reply was lost can
+// send the poem again, and gets the same receipt.
+pub fn Inbox.file(edit self, poet: Poet, poem: Ghazal, now: Moment) -> Int? {
   spec is_waiting = any receipt: Int { (old self).holds(receipt, poet, poem.lines()) }
 
   // The receipt names this poem, and only a full inbox refuses one.
-  claim if succeeds { @holds(result, poet, poem.lines()) }
-  claim fails == (not is_waiting and old @poems.size() >= max_waiting)
+  claim if result is some(receipt) { @holds(receipt, poet, poem.lines()) }
+  claim (result is none) == (not is_waiting and old @poems.size() >= max_waiting)
 
   // A poem that's already waiting isn't filed again.
   claim every receipt: Int {
-    if (old self).holds(receipt, poet, poem.lines()) { succeeds and result == receipt }
+    if (old self).holds(receipt, poet, poem.lines()) { result == receipt }
   }
 
-  claim if fails or is_waiting { identical(self, old self) }
+  claim if result is none or is_waiting { identical(self, old self) }
 
   // Any other gets the next receipt, and is saved with its meters and scheme. No other poem
   // changes.
-  claim if succeeds and not is_waiting {
-    result == old @last_receipt + 1
-      and @last_receipt == result
-      and (old @poems).row(result) is none
-      and @poems.differs_only_at(old @poems, result)
-      and @poems.row(result) is some(saved)
+  claim if result is some(receipt) and not is_waiting {
+    receipt == old @last_receipt + 1
+      and @last_receipt == receipt
+      and (old @poems).row(receipt) is none
+      and @poems.differs_only_at(old @poems, receipt)
+      and @poems.row(receipt) is some(saved)
       and saved.meters == poem.meters.map(meter => meter.name)
       and saved.scheme == poem.scheme
       and saved.received == now
@@ -113,7 +111,7 @@ pub fn Inbox.file(edit self, poet: Poet, poem: Ghazal, now: Moment) -> Int {
     return receipt
   }
 
-  if @poems.size() >= max_waiting { fail Full {} }
+  if @poems.size() >= max_waiting { return none }
   @last_receipt += 1
   meters = poem.meters.map(meter => meter.name)
   @poems.insert(@last_receipt, Submission {
@@ -125,6 +123,41 @@ pub fn Inbox.file(edit self, poet: Poet, poem: Ghazal, now: Moment) -> Int {
   })
 
   @last_receipt
+}
+
+// Two inboxes look the same to a poet who submits these lines under this name. That's when both
+// have that poem under one receipt, or neither has it and both are full, or neither has it and both
+// have room and the same next receipt.
+spec fn look_the_same(one: Inbox, other: Inbox, poet: Poet, lines: [Text]) -> Bool {
+  if any receipt: Int {
+    one.holds(receipt, poet, lines) or other.holds(receipt, poet, lines)
+  } {
+    any receipt: Int {
+      one.holds(receipt, poet, lines) and other.holds(receipt, poet, lines)
+    }
+  } else if one.poems.size() >= max_waiting {
+    other.poems.size() >= max_waiting
+  } else {
+    other.poems.size() < max_waiting and one.last_receipt == other.last_receipt
+  }
+}
+
+// **Privacy.** A poet gets the same answer from any two inboxes that look the same, whatever else
+// is in them. Nothing calls this: it's here for its claim.
+pub fn tells_no_more(
+  edit one: Inbox,
+  edit other: Inbox,
+  poet: Poet,
+  poem: Ghazal,
+  now: Moment,
+) -> ProofOnly<Bool> fails nothing {
+  claim result
+
+  lines = poem.lines()
+  spec is_same = look_the_same(one, other, poet, lines)
+  first = one.file(poet, poem, now)
+  second = other.file(poet, poem, now)
+  proof_only(if is_same { first == second })
 }
 
 // Returns false if there's no such poem.

@@ -31,12 +31,12 @@ test "a full inbox takes no new poem, but still knows the ones that it has" {
   var inbox = Inbox {}
   poem = poem_of(2)
   for n in 1..=10_000 { _ = inbox.file("poet {n}", poem, Moment.epoch()) }
-  expect inbox.file("Asad", poem, Moment.epoch()) fails Full {}
+  expect inbox.file("Asad", poem, Moment.epoch()) is none
   expect inbox.file("poet 7", poem, Moment.epoch()) == 7
 }
 
 // Returns whether the rules allow this edit to an inbox that holds one poem.
-fn is_allowed(make_edit: fn(edit Inbox) fails Full) -> Bool {
+fn is_allowed(make_edit: fn(edit Inbox)) -> Bool {
   var before = Inbox {}
   _ = before.file("Asad", poem_of(2), Moment.epoch())
 
@@ -62,7 +62,8 @@ test "the store refuses to delete a poem, unless an editor removed that one" (ed
   expect not is_allowed(inbox => inbox.poems.remove(1))
   expect not is_allowed(inbox => inbox.poems.clear())
   expect not is_allowed(inbox => {
-    _ = inbox.remove(editor, inbox.file("Mir", another, Moment.epoch()))
+    expect inbox.file("Mir", another, Moment.epoch()) == 2
+    expect inbox.remove(editor, 2)
     inbox.poems.remove(1)
   })
 }

@@ -9,6 +9,7 @@ import tasks
 import server/config
 import server/listener
 import server/saved_state
+import ./editor { Editor }
 import ./inbox { database }
 import ./meter_table
 import ./meters { Meter }
@@ -27,6 +28,9 @@ fn load_meters(file: cli.File) -> List<Meter> {
 }
 
 fn run_listener(address: net.Address, meters: Frozen<List<Meter>>, editors: config.Tokens) {
+  // A connection only reaches the saved poems by submitting one, or as an editor.
+  claim never uses saved_state.Store except [talk.submit, Editor.run]
+
   has_listened = listener.serve(
     address.host,
     address.port,

@@ -122,6 +122,28 @@ test "an address may submit 200 poems in an hour" {
   })
 }
 
+test "a full inbox only tells a poet that it's full, or the receipt of a poem that it has" {
+  set_time_limit(120s)
+  with_server(() => {
+    opening = "LINE {ghalib[0]}\nLINE {ghalib[1]}"
+    for hour in 0..50 {
+      requests = List.filled_by(200, n => "{opening}\nSUBMIT poet {hour * 200 + n + 1}")
+      expect send("crowd {hour}", requests.join("\n")).ends_with("OK receipt {hour * 200 + 200}")
+      wait(61m)
+    }
+
+    type_in("poet", ghalib[..2])
+    expect send("poet", "SUBMIT Asad")
+      == "ERR inbox_full The editor's inbox is full. Try again later."
+    type_in("again", ghalib[..2])
+    expect send("again", "SUBMIT poet 7") == "OK receipt 7"
+
+    // The poet still has their draft when there's room for it.
+    expect as_editor("REMOVE 1") == "OK removed poem 1"
+    expect send("poet", "SUBMIT Asad") == "OK receipt 10001"
+  })
+}
+
 test "an editor reads a poem after a power cut, and its receipt isn't used again once it's removed" {
   with_server(() => {
     type_in("poet", ghalib[..4])
@@ -168,6 +190,53 @@ test "nobody else can list, read or remove a poem" {
     }
 
     expect as_editor("INBOX").ends_with("OK 1 of 1 waiting")
+  })
+}
+
+// Returns all that a stranger is sent, when these poems were submitted before they came. They try
+// every command, and submit poems that are near the waiting ones but not the same.
+fn told_to_stranger(secrets: [(Text, List<Text>)]) -> Text {
+  var told = ""
+  with_server(() => {
+    for (name, lines) in secrets {
+      type_in("author", lines)
+      expect send("author", "SUBMIT {name}").starts_with("OK receipt ")
+    }
+
+    var requests: List<Text> = ["HELP", "METERS", "SHOW", "INBOX", "INBOX 1"]
+    for n in 0..=3 { requests.append(["READ {n}", "REMOVE {n}"]) }
+    for (name, count) in [("Asad", 2), ("Asad", 6), ("asad", 4), ("Mir", 4), ("Mir", 4)] {
+      for line in ghalib[..count] { requests.push("LINE {line}") }
+      requests.append(["LINE dil=", "FIX 1 gul=", "SUBMIT {name}", "DROP", "SUBMIT {name}"])
+    }
+
+    requests.append(["LINE {ghalib[0]}", "WITHDRAW 1", "NEW", "EDITOR hali"])
+    told = send("stranger", requests.join("\n"))
+  })
+
+  told
+}
+
+test "a stranger is told the same, whichever two poems are waiting" {
+  others: List<Text> = [
+    "ha-zaa=ron~ khvaa=hi-shen~ ai=sii~ ki- har= khvaa=hish= pe- dam= nik=le~",
+    "ba-hut= nik=le~ mi-re~ ar=maa=n- le=kin= phir= bhii~ kam= nik=le~",
+  ]
+  told = told_to_stranger([("Asad", ghalib[..4]), ("Mir", ghalib[..2])])
+  expect told == told_to_stranger([("Zauq", others), ("Dagh", others + others)])
+  expect told.lines().filter_map(row => row.strip_prefix("OK receipt "))
+    == ["3", "4", "5", "6", "6"]
+}
+
+test "whoever sends a waiting poem's name and lines gets its receipt, and nothing more of it" {
+  with_server(() => {
+    for connection in ["author", "stranger"] {
+      type_in(connection, ghalib[..2])
+      expect send(connection, "SUBMIT Asad") == "OK receipt 1"
+    }
+
+    expect send("stranger", "READ 1").starts_with("ERR not_editor ")
+    expect as_editor("INBOX") == "  1: 1 couplet by Asad\nOK 1 of 1 waiting"
   })
 }
 

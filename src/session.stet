@@ -108,7 +108,11 @@ pub fn Session.clear(edit self) { self = Session(@draft.meters) }
 pub fn Session.finished(self) -> Ghazal fails Reply {
   claim if succeeds { @repair is none and result == ghazal.finish(@draft) }
   claim if @repair is none and ghazal.finish(@draft) succeeds { succeeds }
-  claim if fails refusal { refusal.is_refusal() }
+  claim if fails refusal {
+    refusal.is_refusal()
+      and (refusal.status.starts_with("ERR unfinished ")
+        or refusal.status.starts_with("ERR in_repair "))
+  }
 
   if @repair is not none { fail Refusal.in_repair.reply() }
   ghazal.finish(@draft) catch missing {

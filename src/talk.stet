@@ -1,5 +1,4 @@
 // Handles one connection: it reads each request, carries it out, and sends the reply.
-import error
 import net
 import tasks
 import server/config
@@ -30,6 +29,9 @@ pub fn handle_connection(
   meters: Frozen<List<Meter>>,
   editors: config.Tokens,
 ) {
+  // An editor's command is only run after a sign-in on this same connection.
+  claim before Editor.run(_, _) { editor.sign_in returned some(_) }
+
   connection.send("OK Ghazal submission desk. HELP lists the commands.\n")
   var session = Session(meters), signed_in: Editor? = none, is_stranger = true
   loop {
@@ -73,38 +75,51 @@ fn read_request(edit connection: listener.Connection) -> protocol.Request {
   protocol.parse(bytes)
 }
 
-spec fn gives(reply: Reply, receipt: Int) -> Bool {
-  reply.details.is_empty() and reply.status == "OK receipt {receipt}"
+// The reply passes on the inbox's answer, and nothing else.
+spec fn tells(reply: Reply, answer: Int?) -> Bool {
+  if answer is some(receipt) {
+    reply.details.is_empty() and reply.status == "OK receipt {receipt}"
+  } else {
+    is_for(reply, :inbox_full)
+  }
 }
+
+spec fn is_for(reply: Reply, refusal: Refusal) -> Bool { reply == refusal.reply() }
 
 // The receipt is only given once the poem is on disk. Until then, the poet keeps their draft.
 fn submit(edit session: Session, poet: Poet, address: u64) -> Reply {
   claim if result.is_refusal() { identical(session, old session) }
 
-  // What's filed is this poet's poem, and their receipt is the one that the store saved for it.
-  claim before Inbox.file(_, name, filed, _) { name == poet and filed == (old session).finished() }
-  claim if not result.is_refusal() {
-    any saved_state.Database<Inbox>.change<Int>(_, _, _) returned receipt {
-      gives(result, receipt) and Inbox.file returned receipt
+  // What's filed is this poet's poem, in one change at most.
+  claim before Inbox.file(_, name, sent, _) { name == poet and sent == (old session).finished() }
+  claim never uses saved_state.Store except [saved_state.Database.change]
+  claim saved_state.Database.change.calls.size <= 1
+
+  // A receipt, or the news that the inbox is full, is what `file` answered in a change that was
+  // saved. Any other reply is made before the store is asked, or says only that the change failed.
+  claim if not result.is_refusal() or is_for(result, :inbox_full) {
+    any saved_state.Database<Inbox>.change<Int?>(_, _, _) returned answer {
+      tells(result, answer) and Inbox.file returned answer
     }
+  }
+
+  claim if result.is_refusal() and not is_for(result, :inbox_full) {
+    saved_state.Database.change never called
+      or (is_for(result, :not_saved) and saved_state.Database.change failed _)
   }
 
   poem = session.finished() catch refusal { return refusal }
   if not rate.spend(submissions, "{address}", 1) { return Refusal.quota.reply() }
 
-  receipt = database.change(
+  filed = database.change(
     rules.no_caller(),
     (state, tx) => state.file(poet, poem, tx.now),
   ) catch e {
-    match e {
-      inbox.Full(_) => return Refusal.inbox_full.reply()
-      error.Error(failure) => {
-        Log.line("can't save a poem: {failure}")
-        return Refusal.not_saved.reply()
-      }
-    }
+    Log.line("can't save a poem: {e}")
+    return Refusal.not_saved.reply()
   }
 
+  receipt = filed else return Refusal.inbox_full.reply()
   session.clear()
   Reply { status: "OK receipt {receipt}" }
 }
