@@ -15,6 +15,14 @@ test "a word is spelled without its marks, and knows where its vowels begin" {
   ]
 }
 
+// The claims share these two tests with the code, so they wouldn't notice a slip in either.
+test "the letters are a to z in both cases and the apostrophe, and five of them are vowels" {
+  all_bytes = List.filled_by(256, n => u8(n))
+  expect all_bytes.filter(byte => is_letter(byte))
+    == "'ABCDEFGHIJKLMNOPQRSTUVWXYZabcdefghijklmnopqrstuvwxyz".bytes
+  expect all_bytes.filter(byte => is_vowel(byte)) == "AEIOUaeiou".bytes
+}
+
 test "slips in the notation are named" {
   slips: List<(Str, Slip)> = [
     (" ", :empty),
