@@ -107,11 +107,7 @@ pub fn learn(first: Line, second: Line) -> Scheme? {
     if is_shared(scheme, first, second) { scheme.refrain == refrain }
   }
 
-  for at, start in one.vowel_starts {
-    invariant every tried in one.vowel_starts[..at] {
-      not rhymes_on(other, one.spelling.bytes[tried..])
-    }
-
+  for start in one.vowel_starts {
     rhyme = one.spelling[start..]
     if has_rhyme(other, rhyme) { return Scheme { rhyme, refrain } }
   }

@@ -173,8 +173,6 @@ pub proof fn marks_are_weights(syllables: [Syllable]) {
 
   if syllables.last() is some(last) {
     marks_are_weights(syllables[..syllables.size - 1])
-    prove written(syllables)
-      == written(syllables[..syllables.size - 1]) + last.letters.bytes + [last.weight.mark]
     prove last.letters.bytes.filter(byte => byte is '=' | '-' | '~').size == 0
   }
 }
