@@ -8,6 +8,8 @@
   the opening couplet alone is accepted.
 - **How does a poem reach the editor?** The spec doesn't say. The desk saves accepted poems, and
   editors sign in on the same port to read them.
+- **May a poet know how many poems have been filed?** Receipts count up from 1, so each new one tells
+  them. Random receipts would hide that, but editors page through the inbox by receipt.
 
 ## Rules that must always hold
 1. An accepted poem has at least one meter of the editor's table that fits every line.
@@ -19,6 +21,7 @@
 5. A repair shows a pattern that no other remaining pattern is closer than, and where the line
    really departs from it.
 6. A poem that got a receipt is kept, once, until an editor removes it, and only editors can read it.
+7. A poet learns no more of the inbox than README.md says.
 
 ## Other rules
 - The desk trusts the poet's marks. It doesn't judge a syllable's length from its letters.

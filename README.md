@@ -61,23 +61,64 @@ A reply is any number of indented lines, and then one that begins with `OK`, `RE
 `BYE`. A poem that hasn't been submitted lasts only as long as its connection. NOTES.md has the
 limits and the smaller rules.
 
+## What a poet can learn of the inbox
+Only editors can list, read or remove poems. The one reply to anyone else that depends on the inbox
+is SUBMIT's, and it tells them this much:
+- **Whether that very poem is waiting.** Whoever submits a waiting poem's exact name and marked lines
+  gets its old receipt, on any connection. That makes it safe to submit again after a lost reply.
+  It also lets someone who has the name and the lines confirm that they were sent, and that no
+  editor has removed them yet. A wrong guess is filed as a new poem, if there's room.
+- **Otherwise, whether the inbox is full.** So someone who fills it learns how many poems were waiting.
+- **If it isn't, how many poems have ever been filed,** since receipts count up from 1.
+
+The desk doesn't hide how long a reply takes, or that it couldn't save, as when its disk or its
+memory is full.
+
 ## What's proved
-These hold for every table and every line, once they've been read, in calls that return.
-- An accepted poem has at least one of the table's meters that fits every line. It has just the
-  lines of the poet's draft, in their order, and a draft of whole couplets with an opening is always
-  accepted.
+These hold for every table and every command, once they've been read, in calls that return.
+
+**A line**
+- A line that's read is all that was typed, with one space between its words. The words that its
+  rhyme and refrain are judged by, and the marks that its meter is judged by, are those of the text
+  that's saved.
+- An opening couplet sets its whole refrain and its longest rhyme, as defined above.
+- While there's room, a line is taken exactly when the poem keeps a meter, and the rhyme and refrain
+  of its opening, with it. So an opening that has a meter and a rhyme is never refused, unless a
+  later couplet that's already there breaks its rhyme or refrain.
+
+**The commands**
+- LINE and FIX put a line that's taken in the first gap, or else at the end, and replace no other.
+  One that isn't taken changes nothing in the poem.
+- WITHDRAW n takes out line n, if it's there and nothing is under repair, and moves no other. That
+  restores exactly the meters that it alone had ruled out.
+- A command on the draft that gets `ERR`, including SUBMIT, leaves the draft and its repair alone.
+- The repair of a line that's off meter sets the whole line beside a whole pattern of a meter that
+  remains. It finds at least one departure, and no remaining pattern could be reached with fewer
+  syllables changed, added or removed. Laying that out as text is only tested.
+
+**An accepted poem**
+- It has at least one of the table's meters that fits every line. It has just the lines of the poet's
+  draft, in their order, and a draft of whole couplets with an opening always passes, if no line is
+  under repair. The quota, a full inbox or a failed save can still refuse it.
 - Its refrain ends both opening lines and the second line of each later couplet, and the word before
   the refrain has the rhyme.
-- Withdrawing a line restores exactly the meters that it alone had ruled out, and moves no other line.
-- While there's room, a line is taken exactly when the poem keeps a meter, and the rhyme and refrain
-  of its opening, with it. A line that isn't taken changes nothing.
-- Of the patterns that a repair compares, it picks one that needs the fewest syllables changed, added
-  or removed. It sets the whole line beside the whole pattern, with just that many departures.
 
-Two rules are checked on every save: a saved poem is never edited, and a receipt is never used twice.
+**The inbox.** These take the store's word for what its tables and changes do.
+- A receipt is only given after the store has confirmed the change, and names a poem with that
+  poet's name and lines. A new poem is saved with its meters, rhyme and refrain, and changes no
+  other. One that's already waiting keeps its receipt and all that was saved with it.
+- No change edits a saved poem, uses a receipt twice, or deletes a poem without a signed-in editor.
+  These three are also checked on every save. REMOVE n deletes no poem but n.
+- A connection only reaches the inbox by SUBMIT, or after the server library has accepted an editor's
+  token on it. Unless the save fails, SUBMIT's reply depends on the inbox in just the three ways above.
 
-The rest is only tested. That includes reading the table and the syllables, which words count as
-rhyming, which gap a line fills, that a repair compares just the remaining meters' patterns, the
-replies' words, editors' sign-in, and that a poem with a receipt survives a crash and is filed once.
-The tests compare random dialogues with a slow model, and simulate crashes, bad disks and poets who
-submit at once.
+## What's only tested
+- Reading the table, and dividing a request into its command and arguments.
+- Which lines the notation allows, which letters are vowels, and how FIX splices its syllables in.
+- The replies' other words, such as the lists of meters, the explanation of a broken rhyme and what
+  INBOX and READ print, and that each reply is sent.
+- That only the right tokens sign in, and that SUBMIT does save a finished poem.
+- That a poem with a receipt survives a crash, and that a failed save or removal harms no other.
+
+The tests compare random dialogues with a slow model, and a stranger's whole dialogue under two
+different inboxes. They simulate crashes, bad disks, and poets and editors who act at once.
