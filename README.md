@@ -83,8 +83,8 @@ These hold for every table and every command, once they've been read, in calls t
   that's saved.
 - An opening couplet sets its whole refrain and its longest rhyme, as defined above.
 - While there's room, a line is taken exactly when the poem keeps a meter, and the rhyme and refrain
-  of its opening, with it. So an opening that has a meter and a rhyme is never refused, unless a
-  later couplet that's already there breaks its rhyme or refrain.
+  of its opening, with it. So an opening that has a meter and a rhyme is never refused, unless it's
+  at odds with later couplets that are already there.
 
 **The commands**
 - LINE and FIX put a line that's taken in the first gap, or else at the end, and replace no other.
