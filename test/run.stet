@@ -15,6 +15,13 @@ const token: Literal = "0123456789abcdef0123456789abcdef"
 // One meter of 64 syllables and 4,096 patterns, which differ only near the end.
 fn largest_table() -> Text { "largest {"=".repeat(52)}{"(=|-)".repeat(12)}\n" }
 
+// 4,096 meters with the longest names. The first is all long syllables, and the others all short.
+fn table_of_most_meters() -> Text {
+  List
+    .filled_by(4_096, n => "m{n.zero_pad(39)} {(if n == 0 { "=" } else { "-" }).repeat(64)}\n")
+    .join("")
+}
+
 // A line of 64 words and 400 bytes. With the mark "-", it fits only the table's last pattern.
 fn largest_line(place: Int, mark: Str) -> Text {
   last = if place % 2 == 0 { "g" } else { "p" }
@@ -68,6 +75,17 @@ fn with_server<E>(port: net.Port, work: fn() fails E) {
   }
 }
 
+// The last line fits 4,095 meters, and each of the 99 before it ruled them all out.
+fn try_longest_repair(port: net.Port) {
+  io.save("meters.txt", table_of_most_meters())
+  with_server(port, () => with_client(port, client => {
+    type_in(edit client, 99, "=")
+    repair = ask(edit client, "LINE {largest_line(99, "-").replace("=", "-")}", "REPAIR line 100")
+    if repair.count(", 98, 99 ruled out\n") != 4_095 { panic("a meter wasn't named") }
+    _ = ask(edit client, "LINE {largest_line(99, "=")}", "OK line 100")
+  }))
+}
+
 fn main() {
   port = settings.port("PORT") else panic("PORT isn't set")
   io.save("meters.txt", largest_table())
@@ -95,4 +113,6 @@ fn main() {
     _ = ask(edit client, "READ 1", "  100: {largest_line(99, "-")}\n")
     _ = ask(edit client, "REMOVE 1", "OK removed poem 1")
   }))
+
+  try_longest_repair(port)
 }
