@@ -15,10 +15,14 @@ const token: Literal = "0123456789abcdef0123456789abcdef"
 // One meter of 64 syllables and 4,096 patterns, which differ only near the end.
 fn largest_table() -> Text { "largest {"=".repeat(52)}{"(=|-)".repeat(12)}\n" }
 
-// 4,096 meters with the longest names. The first is all long syllables, and the others all short.
-fn table_of_most_meters() -> Text {
+// Meters with the longest names, and `gap` spaces after each of their 64 syllables. The first is
+// all long syllables, and the others all short.
+fn table_of(meter_count: Size, gap: Size) -> Text {
   List
-    .filled_by(4_096, n => "m{n.zero_pad(39)} {(if n == 0 { "=" } else { "-" }).repeat(64)}\n")
+    .filled_by(meter_count, n => {
+      syllable = "{if n == 0 { "=" } else { "-" }}{" ".repeat(gap)}"
+      "m{n.zero_pad(39)} {syllable.repeat(64)}\n"
+    })
     .join("")
 }
 
@@ -31,7 +35,7 @@ fn largest_line(place: Int, mark: Str) -> Text {
 fn read_reply(edit client: listener.Connection) -> Text {
   var reply = ""
   loop {
-    line = client.read_line(4_096).utf8_lossy()
+    line = client.read_line(4 << 20).utf8_lossy()
     reply.add(line)
     if not line.starts_with(" ") { return reply }
     reply.add("\n")
@@ -75,15 +79,33 @@ fn with_server<E>(port: net.Port, work: fn() fails E) {
   }
 }
 
-// The last line fits 4,095 meters, and each of the 99 before it ruled them all out.
-fn try_longest_repair(port: net.Port) {
-  io.save("meters.txt", table_of_most_meters())
-  with_server(port, () => with_client(port, client => {
-    type_in(edit client, 99, "=")
-    repair = ask(edit client, "LINE {largest_line(99, "-").replace("=", "-")}", "REPAIR line 100")
-    if repair.count(", 98, 99 ruled out\n") != 4_095 { panic("a meter wasn't named") }
-    _ = ask(edit client, "LINE {largest_line(99, "=")}", "OK line 100")
-  }))
+// Gives each command when its reply is at its longest. Each has to be answered in full, and the
+// poet's draft has to last until it's filed.
+fn try_longest_replies(edit client: listener.Connection, meter_count: Size, poet: Str) {
+  // This line fits every meter but the first, and each of the 99 before it ruled them all out.
+  type_in(edit client, 99, "=")
+  for request in ["LINE {largest_line(99, "-").replace("=", "-")}", "FIX 1 a-", "SHOW"] {
+    repair = ask(edit client, request, "\nREPAIR line 100")
+    if repair.count(", 98, 99 ruled out\n") != meter_count - 1 { panic("a note is missing") }
+  }
+
+  listing = ask(edit client, "METERS", "\nOK 1 of {meter_count} remain")
+  if listing.count("\n") != meter_count { panic("a meter is missing") }
+  _ = ask(edit client, "LINE {largest_line(99, "=")}", "\nOK line 100")
+  _ = ask(edit client, "SUBMIT {poet}", "OK receipt ")
+
+  // The withdrawal restores every meter, and this poem keeps them all.
+  last_meter = "m{(meter_count - 1).zero_pad(39)}"
+  type_in(edit client, 1, "=")
+  _ = ask(edit client, "WITHDRAW 1", "{last_meter}\nOK withdrew line 1")
+  for place in 0..2 {
+    line = largest_line(place, "~").replace("=", "~")
+    _ = ask(edit client, "LINE {line}", "{last_meter}\n")
+  }
+
+  receipt = ask(edit client, "SUBMIT {poet}", "OK receipt ").trim_prefix("OK receipt ")
+  _ = ask(edit client, "EDITOR {token}", "OK Welcome.")
+  _ = ask(edit client, "READ {receipt}", "{last_meter}\n")
 }
 
 fn main() {
@@ -114,5 +136,11 @@ fn main() {
     _ = ask(edit client, "REMOVE 1", "OK removed poem 1")
   }))
 
-  try_longest_repair(port)
+  // A table can be large by its number of meters, by the width of its rows, or by both.
+  for (meter_count, gap) in [(2, 0), (2, 30_000), (256, 250), (4_096, 0), (4_096, 7)] {
+    io.save("meters.txt", table_of(meter_count, gap))
+    with_server(port, () => with_client(port, client => {
+      try_longest_replies(edit client, meter_count, "poet of {meter_count} by {gap}")
+    }))
+  }
 }
