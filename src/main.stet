@@ -34,7 +34,7 @@ fn run_listener(address: net.Address, meters: Frozen<List<Meter>>, editors: conf
   has_listened = listener.serve(
     address.host,
     address.port,
-    talk.options,
+    talk.options_for(meters.value),
     port => Console.line("listening on {address.line_with_port(port)}"),
     connection => talk.handle_connection(edit connection, meters, editors),
     talk.send_goodbye,

@@ -6,6 +6,7 @@ import server/listener
 import server/rate
 import server/rules
 import server/saved_state
+import ./draft { max_lines }
 import ./editor { Editor }
 import ./inbox { Inbox, Poet, database }
 import ./meters { Meter }
@@ -15,13 +16,22 @@ import ./session { Session }
 
 const submissions = rate.Rate { name: "submissions", n: 200, per: 1h }  // from each address
 
-pub const options: listener.Options = listener.Options {
-  idle_timeout: 30m,  // A poet may think for a long time about one line.
-  request_read_timeout: 5m,
-  shutdown_timeout: 4s,
-  files_per_connection: 0,
-  memory_per_connection: 1_500_000,  // The largest poem takes about 1.2 MB.
-  limits: tasks.Limits { cpu: :per_slice(10s), memory: 8 << 20 },
+// A connection that runs out of memory loses its poem, and how much it needs depends on the table.
+// The longest replies have a row for each meter, with its notation or with the numbers of all the
+// lines that ruled it out.
+pub fn options_for(meters: [Meter]) -> listener.Options {
+  listing_size = meters.sum(meter => meter.name.size + meter.notation.size + 5 * max_lines)
+  listener.Options {
+    idle_timeout: 30m,  // A poet may think for a long time about one line.
+    request_read_timeout: 5m,
+    shutdown_timeout: 4s,
+    files_per_connection: 0,
+
+    // The largest poem takes about 1.2 MB. A few copies of a reply are held while it's sent, and
+    // more while it's built.
+    memory_per_connection: 1_500_000 + 4 * listing_size,
+    limits: tasks.Limits { cpu: :per_slice(10s), memory: (8 << 20) + 16 * listing_size },
+  }
 }
 
 pub fn handle_connection(
