@@ -255,6 +255,19 @@ test "whatever fails, a poem with a receipt is kept, and one that's sent again i
   })
 }
 
+test "whatever fails, a poem that's sent twice at once is on disk if either gets a receipt" {
+  with_server(() => {
+    for i in 0..2 { type_in("poet-{i}", ghalib[..2]) }
+    replies = simulate(() => tasks.map_index(2, i => send("poet-{i}", "SUBMIT Asad")))
+    power_loss()
+    start([])
+    for reply in replies.filter(reply => reply.starts_with("OK")) {
+      expect reply == "OK receipt 1"
+      expect as_editor("INBOX") == "  1: 1 couplet by Asad\nOK 1 of 1 waiting"
+    }
+  })
+}
+
 test "whatever fails, a removal takes no other poem, and one that was confirmed stays done" {
   with_server(() => {
     for name in ["Asad", "Mir"] {
@@ -321,12 +334,44 @@ test "a later slip is refused, and the dialogue goes on" {
   })
 }
 
+// These are refused before they reach the session, so its claims don't cover them.
+test "a request that can't be read, or is for editors, leaves the draft and its repair alone" {
+  with_server(() => {
+    type_in("poet", ghalib[..3])
+    expect send("poet", "LINE dil=").contains("\nREPAIR ")
+    before = send("poet", "SHOW")
+    for request in [
+      "",
+      "HLEP",
+      "WITHDRAW two",
+      "NEW poem",
+      "SUBMIT",
+      "NEW".pad_end(501),
+      "READ 1",
+    ] {
+      expect send("poet", request).starts_with("ERR ")
+      expect send("poet", "SHOW") == before
+    }
+  })
+}
+
 test "a poet may think for half an hour" {
   with_server(() => {
     _ = send("poet", "HELP")
     wait(29m)
     expect send("poet", "HELP").ends_with("OK")
     wait(31m)
+    expect receive("poet") == "BYE The desk has waited too long.\n"
+  })
+}
+
+test "a command that has begun has five minutes to arrive" {
+  with_server(() => {
+    _ = send("poet", "HELP")
+    _ = write_bytes("poet", "LINE dil", 1s)
+    wait(4m)
+    expect receive("poet") == ""
+    wait(2m)
     expect receive("poet") == "BYE The desk has waited too long.\n"
   })
 }

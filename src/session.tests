@@ -97,6 +97,13 @@ test "a failed line stays under repair until all of its faults are fixed" {
   expect session.say("SHOW") == session_after(ghalib[..4]).say("SHOW")
 }
 
+test "a second space after FIX's numbers begins a new word" {
+  var session = session_after(ghalib[..1])
+  _ = session.say("LINE da-vaa=kyaa=")
+  expect session.say("FIX 3 kyuun= ").starts_with("  now: da-vaa=kyuun=\n")
+  expect session.say("FIX 3  kyaa=").starts_with("  now: da-vaa= kyaa=\n")
+}
+
 test "a repair also ends if the line is typed again or dropped, or the poem is thrown away" {
   var session = session_after(ghalib[..1])
   _ = session.say("LINE dil=")
