@@ -12,6 +12,9 @@ EDITORS holds `name:token` pairs, with commas between them. meters.txt is the ed
 explains its own notation. It's read at startup. There's no TLS, so editors should connect from the
 same machine or through a tunnel.
 
+The waiting poems are held in memory too. A full inbox of the largest ones takes about 500 MB, so
+allow the desk 1 GB. With less, it may refuse poems sooner, or cut off a poet who has a long draft.
+
 ## A dialogue
 Connect with any line-based client, such as `nc 127.0.0.1 7040`. Here, `>` marks what the poet types.
 
@@ -75,7 +78,8 @@ The desk doesn't hide how long a reply takes, or that it couldn't save, as when 
 memory is full.
 
 ## What's proved
-These hold for every table and every command, once they've been read, in calls that return.
+These hold for every table and every command, once they've been read, as long as the desk doesn't
+crash or run out of time or memory.
 
 **A line**
 - A line that's read is all that was typed, with one space between its words. The words that its
@@ -114,6 +118,8 @@ These hold for every table and every command, once they've been read, in calls t
 
 ## What's only tested
 - Reading the table, and dividing a request into its command and arguments.
+- That a connection keeps its draft from one command to the next, even after a request that can't be
+  read, and that it has the memory for the longest replies.
 - Which lines the notation allows, which letters are vowels, and how FIX splices its syllables in.
 - The replies' other words, such as the lists of meters, the explanation of a broken rhyme and what
   INBOX and READ print, and that each reply is sent.
