@@ -53,6 +53,7 @@ be none. The rhyme is the longest ending that the two words before it share, fro
 |-|-|
 | `LINE syllables` | Fills the poem's first gap, or else adds a line. A line that fails goes under repair. |
 | `FIX n[-m] syllables` | Replaces syllable n, or n to m, of the line under repair, with any number of syllables or none, and tries it again. |
+| `FIX syllables` | Replaces the whole line under repair, and tries it again. |
 | `DROP` | Gives up the line under repair. |
 | `WITHDRAW n` | Takes out line n, and names the meters that this restores. It leaves a gap. |
 | `SHOW`, `METERS` | Show the poem so far, and the table with the meters that remain. |

@@ -5,21 +5,21 @@ import ./reply { Refusal }
 pub const max_request_size = 500
 
 // The names are the protocol's, and HELP lists the rows.
-table Verb | arguments: Str    | purpose: Str {
-  line     | "syllables"       | "add a line: each syllable ends with = (long), - (short) or ~ (flexible)"
-  fix      | "n[-m] syllables" | "replace syllable n, or n to m, of the line under repair"
-  drop     | ""                | "give up the line under repair"
-  withdraw | "n"               | "take line n out, and leave a gap for the next LINE"
-  show     | ""                | "show the poem so far"
-  meters   | ""                | "list the editor's meters, and mark those that remain"
-  submit   | "name"            | "send the poem to the editor, under this name"
-  new      | ""                | "throw the poem away, and begin another"
-  editor   | "token"           | "sign in as an editor, for the next three commands"
-  inbox    | "[n]"             | "list the accepted poems, or those after receipt n"
-  read     | "n"               | "show the poem with receipt n"
-  remove   | "n"               | "delete the poem with receipt n"
-  help     | ""                | "list the commands"
-  quit     | ""                | "leave"
+table Verb | arguments: Str      | purpose: Str {
+  line     | "syllables"         | "add a line: each syllable ends with = (long), - (short) or ~ (flexible)"
+  fix      | "[n[-m]] syllables" | "replace the line under repair, or just its syllable n, or n to m"
+  drop     | ""                  | "give up the line under repair"
+  withdraw | "n"                 | "take line n out, and leave a gap for the next LINE"
+  show     | ""                  | "show the poem so far"
+  meters   | ""                  | "list the editor's meters, and mark those that remain"
+  submit   | "name"              | "send the poem to the editor, under this name"
+  new      | ""                  | "throw the poem away, and begin another"
+  editor   | "token"             | "sign in as an editor, for the next three commands"
+  inbox    | "[n]"               | "list the accepted poems, or those after receipt n"
+  read     | "n"                 | "show the poem with receipt n"
+  remove   | "n"                 | "delete the poem with receipt n"
+  help     | ""                  | "list the commands"
+  quit     | ""                  | "leave"
 }
 
 pub type Request =
@@ -34,6 +34,7 @@ pub type Request =
 pub type Command =
   | line(Text)
   | fix(first: Int, last: Int, replacement: Text)
+  | retype(Text)  // a FIX with no numbers
   | drop
   | withdraw(line_number: Int)
   | show
@@ -67,6 +68,8 @@ pub fn parse(bytes: [u8]) -> Request {
 }
 
 fn parse_fix(argument: Str) -> Command {
+  if argument.get(0) is some(byte) and not byte.is_digit() { return :retype(argument) }
+
   (range, replacement) = argument.cut(' ')
   (first, last) = range.cut('-')
   :fix(parse_number(first), parse_number(last else first), replacement else "")

@@ -77,6 +77,14 @@ pub fn Session.run(edit self, command: Command) -> Reply {
     }
   }
 
+  claim if command is :retype(text) {
+    if old @repair is not none and verse.parse(text) returns line {
+      was_offered(line, old self, self, result)
+    } else {
+      result.is_refusal()
+    }
+  }
+
   // Of the other commands, only NEW changes the draft. None of them changes the table.
   claim if command is :drop { identical(@draft, old @draft) and @repair is none }
   claim if command is :show | :meters { identical(self, old self) }
@@ -86,6 +94,7 @@ pub fn Session.run(edit self, command: Command) -> Reply {
   match command {
     :line(text) => @offer(verse.parse(text))
     :fix(first, last, replacement) => @fix(first, last, replacement)
+    :retype(text) => @retype(text)
     :drop => @drop_repair()
     :withdraw(line_number) => @withdraw(line_number)
     :show => @show()
@@ -147,9 +156,16 @@ fn Repair.prompt(self, place: Size) -> Reply {
 fn Session.fix(edit self, first: Int, last: Int, replacement: Str) -> Reply {
   repair = @repair else fail Refusal.no_repair
   if not (1 <= first <= last <= repair.line.syllables.size) { fail Refusal.no_syllable }
+  @offer_fixed(repair.line.spliced(first - 1, last, replacement))
+}
 
-  // The poet never typed this line whole, so they're shown what it came to.
-  line = repair.line.spliced(first - 1, last, replacement)
+fn Session.retype(edit self, text: Str) -> Reply {
+  if @repair is none { fail Refusal.no_repair }
+  @offer_fixed(verse.parse(text))
+}
+
+// The poet may not have typed this line whole, so they're shown what it came to.
+fn Session.offer_fixed(edit self, line: Line) -> Reply {
   var answer = @offer(line)
   answer.details.insert(0, "now: {line.marked()}")
   answer

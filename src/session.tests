@@ -97,6 +97,20 @@ test "a failed line stays under repair until all of its faults are fixed" {
   expect session.say("SHOW") == session_after(ghalib[..4]).say("SHOW")
 }
 
+test "a FIX with no numbers replaces the whole line, and answers as any FIX does" {
+  var session = session_after(ghalib[..1])
+  _ = session.say("LINE dil= hai=")
+  var by_numbers = copy session
+  for text in ["gul= hai~", "'ish=q-", ghalib[1]] {
+    answer = session.say("FIX {text}")
+    expect answer.starts_with("  now: {text}\n")
+    expect answer == by_numbers.say("FIX 1-2 {text}")
+  }
+
+  expect session.say("SHOW") == session_after(ghalib[..2]).say("SHOW")
+  expect session.say("FIX {each(ghalib[2], "gul")}").starts_with("ERR no_repair ")
+}
+
 test "a second space after FIX's numbers begins a new word" {
   var session = session_after(ghalib[..1])
   _ = session.say("LINE da-vaa=kyaa=")
@@ -120,11 +134,18 @@ test "a FIX that's refused leaves the line under repair as it was" {
     expect session.say("FIX {range} gul=").starts_with("ERR no_syllable ")
   }
 
-  for request in ["FIX", "FIX gul=", "FIX 1- gul=", "FIX -1 gul="] {
+  for request in ["FIX", "FIX 1gul=", "FIX 1- gul="] {
     expect session.say(request).starts_with("ERR usage ")
   }
 
-  for request in ["FIX 1 gul", "FIX 1-2", "FIX 1 {"a=".repeat(64)}", "LINE gul"] {
+  for request in [
+    "FIX 1 gul",
+    "FIX 1-2",
+    "FIX 1 {"a=".repeat(64)}",
+    "FIX gul",
+    "FIX -1 gul=",
+    "LINE gul",
+  ] {
     expect session.say(request).starts_with("ERR notation ")
   }
 
