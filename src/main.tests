@@ -4,7 +4,7 @@ import tasks
 import server/scenarios {
   checkpoint, run_command, power_loss, start, send_sigterm, set_disk_fault, wait, write_bytes,
 }
-import ./samples { editors_table, ghalib }
+import ./samples { editors_table, ghalib, pasted_ghalib }
 
 with scenarios
 
@@ -76,6 +76,72 @@ test "only a finished poem gets a receipt, and then the page is blank" {
 
     expect send("poet", "SUBMIT Asad") == "OK receipt 1"
     expect send("poet", "SUBMIT Asad") == "ERR unfinished Line 1 is missing."
+  })
+}
+
+// Sends the lines and a SUBMIT all at once, without reading a reply in between.
+fn paste(lines: [Text]) -> Text {
+  send("poet", lines.map(line => "LINE {line}\n").join("") + "SUBMIT Asad")
+}
+
+// Returns each reply's status, without the words that explain it.
+fn statuses(replies: Str) -> List<Text> {
+  replies.lines().filter(row => not row.starts_with(" ")).map(row => {
+    row.cut(':').0.words().list().first_items(if row.starts_with("ERR") { 2 } else { 3 }).join(" ")
+  })
+}
+
+fn filed_lines() -> List<Text> {
+  as_editor("READ 1").lines().filter_map(row => {
+    (number, line) = row.trim().cut_text(": ")
+    _ = try number.to_int()
+    Text(try line)
+  })
+}
+
+test "a pasted poem isn't filed until its line that's off meter is fixed" {
+  with_server(() => {
+    var lines = copy pasted_ghalib
+    lines[2] = lines[2].replace("au=r-", "aur=")
+    replies = statuses(paste(lines))
+    expect replies[..3] == ["OK line 1", "OK line 2", "REPAIR line 3"]
+    expect replies[3..] == ["ERR in_repair"; 4]
+    expect as_editor("INBOX") == "OK 0 of 0 waiting"
+
+    expect send("poet", "FIX 6 au=r-").ends_with("\nOK line 3")
+    expect statuses(paste(lines[3..])) == ["OK line 4", "OK line 5", "OK line 6", "OK receipt 1"]
+    expect filed_lines() == pasted_ghalib
+  })
+}
+
+test "a pasted line with a slip in its notation holds its place until it's retyped" {
+  with_server(() => {
+    var lines = copy pasted_ghalib
+    for place in [2, 4] { lines[place].add(",") }
+    learned = "  meters: khafif\n  rhyme: -aa\n  refrain: kyaa hai"
+    repair = """
+        notation: A line is made of the letters a to z and A to Z, apostrophes, spaces and marks.
+      REPAIR line 3: FIX it or DROP it.
+      """
+    replies = paste(lines)
+    expect replies.contains("\nOK line 2\n{repair}\n")
+    expect statuses(replies)[3..] == ["ERR in_repair"; 4]
+    expect statuses(send("poet", "WITHDRAW 1\nFIX 1 ham=\nFIX\nFIX ham"))
+      == ["ERR in_repair", "ERR no_syllable", "ERR usage", "ERR notation"]
+    expect send("poet", "SHOW") == "  1: {lines[0]}\n  2: {lines[1]}\n{learned}\n{repair}"
+
+    retyped = pasted_ghalib[2]
+    expect send("poet", "FIX {retyped}") == "  now: {retyped}\n{learned}\nOK line 3"
+    expect send("poet", "FIX {retyped}").starts_with("ERR no_repair ")
+  })
+}
+
+test "a blank row in a pasted poem holds no place" {
+  with_server(() => {
+    var lines = copy pasted_ghalib[..4]
+    lines.insert(2, "")
+    expect statuses(paste(lines))[2..] == ["ERR notation", "OK line 3", "OK line 4", "OK receipt 1"]
+    expect filed_lines() == pasted_ghalib[..4]
   })
 }
 

@@ -17,3 +17,13 @@ pub const ghalib: List<Text> = [
   "ham= ko~ un= se~ va-faa= kii~ hai~ um=mii=d-",
   "jo~ na-hiin~ jaa=n-te~ va-faa= kyaa= hai~",
 ]
+
+// The first three couplets of the same ghazal, as a poet pasted them in.
+pub const pasted_ghalib: List<Text> = [
+  "di-le~ naa=daan= tu-jhe~ hu-aa= kyaa= hai~",
+  "aa=khi-r is= dar=d- kii= da-vaa= kyaa= hai~",
+  "ham= hain~ mush=taa=q- au=r- vo~ be=zaa=r-",
+  "yaa= i-laa=hii~ ye~ maa=j-raa= kyaa= hai~",
+  "main~ bhii~ munh= men~ za-baa=n- rakh=taa~ huun~",
+  "kaa=sh- puu=chho~ ki- mud=da-'aa= kyaa= hai~",
+]
