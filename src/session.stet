@@ -7,7 +7,7 @@ import ./meters { Meter }
 import ./protocol { Command }
 import ./reply { Refusal, Reply }
 import ./rhyme { Scheme }
-import ./verse { Line }
+import ./verse { Line, written }
 
 pub type Session {
   draft: Draft,
@@ -46,6 +46,11 @@ spec fn was_offered(line: Line, before: Session, after: Session, reply: Reply) -
 pub fn Session.run(edit self, command: Command) -> Reply {
   // A command that's refused leaves the draft and its repair alone.
   claim if result.is_refusal() { identical(self, old self) }
+
+  // Only the poet's FIX, DROP or NEW replaces a line under repair, or gives it up.
+  claim if old @repair is not none and command is not :fix(_, _, _) | :retype(_) | :drop | :new {
+    identical(@repair, old @repair) and identical(@draft, old @draft)
+  }
 
   // WITHDRAW n takes out line n and no other, if it's there and no line is under repair.
   claim if command is :withdraw(n) {
@@ -127,6 +132,36 @@ pub fn Session.finished(self) -> Ghazal fails Reply {
   ghazal.finish(@draft) catch missing {
     fail Reply { status: "ERR unfinished Line {missing.place + 1} is missing." }
   }
+}
+
+spec fn has_text(text: [u8]) -> Bool { not text.word_list().is_empty() }
+
+spec fn is_as_typed(line: Line, text: [u8]) -> Bool {
+  written(line.syllables) == text.word_list().join(" ")
+}
+
+// **Pasting.** If a blank page is sent only LINEs, and can then be submitted, the poem has every
+// one of them that had any text, in order. Only tests call this: it's here for its claim.
+pub fn pasted(meters: Frozen<List<Meter>>, texts: [Text]) -> Ghazal fails Reply {
+  claim if succeeds {
+    spec filed = result.couplets.flat_map(couplet => [couplet.first, couplet.second])
+    spec sent = texts.filter(text => has_text(text))
+    filed.size == sent.size and every i in 0..sent.size { is_as_typed(filed[i], sent[i]) }
+  }
+
+  var session = Session(meters)
+  for at, text in texts {
+    invariant if session.repair is none {
+      spec sent = texts[..at].filter(it => has_text(it))
+      session.draft.places.size == sent.size and every i in 0..sent.size {
+        session.draft.places[i] is some(line) and is_as_typed(line, sent[i])
+      }
+    }
+
+    _ = session.run(:line(text))
+  }
+
+  session.finished()
 }
 
 fn Session.offer(edit self, line: Line) -> Reply {

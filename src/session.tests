@@ -201,3 +201,16 @@ test "a poem has fifty couplets at most" {
   _ = session.say("WITHDRAW 99")
   expect session.say("LINE {ghalib[0]}").ends_with("OK line 99")
 }
+
+test "a pasted poem is whole or refused, whichever row is bad and however long the poem is" {
+  couplet: List<Text> = ["ko= gul=", "se= pul="]
+  lines = couplet.repeat(each(1, 3, 50, 51))
+  row = each("", "ko- gul=", "ko= gul=,", "ko", "=", "\u{a0}", "a=".repeat(65), "a".repeat(401))
+  var texts = copy lines
+  texts.insert(each(0, 1, 2, lines.size), row)
+  if row.is_empty() and lines.size <= 100 {
+    expect pasted(small_table(), texts).lines() == lines
+  } else {
+    expect pasted(small_table(), texts) fails Reply { .. }
+  }
+}
