@@ -97,17 +97,25 @@ fn say(edit desk: Session, request: Str) -> Text {
   desk.run(command).on_wire()
 }
 
-fn offer(edit desk: Session, edit poem: Poem, verse: Verse) {
+fn next_number(poem: Poem) -> Int {
   var number = 1
   while poem.has(number) { number += 1 }
+  number
+}
 
+// Returns whether the line was taken.
+fn offer(edit desk: Session, edit poem: Poem, verb: Str, verse: Verse) -> Bool {
+  number = next_number(poem)
   var longer = copy poem
   longer[number] = verse
-  reply = say(edit desk, "LINE {typed(verse)}")
+  echo: Text = if verb == "FIX" { "  now: {typed(verse)}\n" } else { "" }
+  answer = say(edit desk, "{verb} {typed(verse)}")
+  expect answer.starts_with(echo)
+  reply = answer.trim_prefix(echo)
   if is_sound(longer) {
     poem = longer
     expect reply == "{summary(poem)}OK line {number}\n"
-    return
+    return true
   }
 
   expect reply.contains("\nREPAIR line {number}:")
@@ -115,6 +123,30 @@ fn offer(edit desk: Session, edit poem: Poem, verse: Verse) {
   expect reply.count("^") == fewest and reply.count("\n  meter: ") == fewest
   if reply.lines()[0].strip_prefix("  closest: ") is some(meter) {
     expect meters_of(poem).has(meter) and edits_to(verse, meter) == fewest
+  }
+
+  false
+}
+
+// Sends a line, which may have a slip. If it fails, this goes on until it's fixed or dropped.
+fn enter(edit desk: Session, edit poem: Poem, edit rng: random.Rng) {
+  number = next_number(poem)
+  verse = random_verse(edit rng)
+  if rng.below(8) == 0 {
+    expect say(edit desk, "LINE {typed(verse)},").contains("\nREPAIR line {number}:")
+  } else if offer(edit desk, edit poem, "LINE", verse) {
+    return
+  }
+
+  loop {
+    other = random_verse(edit rng)
+    for request in ["LINE {typed(other)}", "WITHDRAW 1"] {
+      expect say(edit desk, request).starts_with("ERR in_repair ")
+    }
+
+    expect finished_lines(desk) is none
+    if rng.below(2) == 0 { break }
+    if offer(edit desk, edit poem, "FIX", other) { return }
   }
 
   expect say(edit desk, "DROP") == "OK line {number} is next\n"
@@ -151,7 +183,7 @@ test "the desk agrees with the model after every step" (seed: u64) {
     if rng.below(8) == 0 {
       withdraw(edit desk, edit poem, 1 + rng.below(poem.size + 2))
     } else {
-      offer(edit desk, edit poem, random_verse(edit rng))
+      enter(edit desk, edit poem, edit rng)
     }
 
     expect finished_lines(desk) == accepted_lines(poem)

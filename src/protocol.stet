@@ -6,7 +6,7 @@ pub const max_request_size = 500
 
 // The names are the protocol's, and HELP lists the rows.
 table Verb | arguments: Str      | purpose: Str {
-  line     | "syllables"         | "add a line: each syllable ends with = (long), - (short) or ~ (flexible)"
+  line     | "syllables"         | "add a line, if none is under repair: each syllable ends with = (long), - (short) or ~ (flexible)"
   fix      | "[n[-m]] syllables" | "replace the line under repair, or just its syllable n, or n to m"
   drop     | ""                  | "give up the line under repair"
   withdraw | "n"                 | "take line n out, and leave a gap for the next LINE"

@@ -20,7 +20,7 @@ pub table Refusal | message: Str {
   no_line         | "The poem has no such line."
   no_syllable     | "The line under repair has no such syllables."
   no_repair       | "No line is under repair."
-  in_repair       | "A line is under repair. Mend it with FIX or LINE, or DROP it."
+  in_repair       | "A line is under repair. FIX it or DROP it."
   poem_full       | "A poem may have 50 couplets at most."
   bad_name        | "A poet's name has 1 to 200 bytes of printable text."
   quota           | "Too many poems have come from your address. Try again in an hour."

@@ -7,7 +7,7 @@ import ./meters { Meter }
 import ./protocol { Command }
 import ./reply { Refusal, Reply }
 import ./rhyme { Scheme }
-import ./verse { Line, written }
+import ./verse { Line, has_text, written }
 
 pub type Session {
   draft: Draft,
@@ -15,12 +15,15 @@ pub type Session {
 }
   // A repair is never out of date. If its line is off meter, it begins by comparing that with the
   // meters that remain now.
-  claim if @repair is some(repair) and fits_none(@draft, repair.line) {
-    diagnosis.compare(@draft, repair.line).described().is_prefix_of(repair.diagnosis)
+  claim if @repair is some(repair) and repair.line is some(line) and fits_none(@draft, line) {
+    diagnosis.compare(@draft, line).described().is_prefix_of(repair.diagnosis)
   }
 
-// A line that failed. It's no part of the poem until it passes.
-type Repair { line: Line, diagnosis: List<Text> }
+// A line that failed. It holds the draft's next place, but is no part of the poem until it passes.
+type Repair {
+  line: Line?,  // none if it has a slip in its notation
+  diagnosis: List<Text>,
+}
 
 pub fn Session.new(meters: Frozen<List<Meter>>) -> Session { Session { draft: Draft(meters) } }
 
@@ -63,16 +66,33 @@ pub fn Session.run(edit self, command: Command) -> Reply {
     }
   }
 
-  // LINE offers the line that was typed, and FIX offers the one that it makes.
+  // LINE offers the line that was typed, unless another is under repair.
   claim if command is :line(text) {
-    if verse.parse(text) returns line { was_offered(line, old self, self, result) }
+    if old @repair is not none {
+      result == Refusal.in_repair.reply()
+    } else if verse.parse(text) returns line {
+      was_offered(line, old self, self, result)
+    }
   }
 
-  claim if command is :line(text) and verse.parse(text) fails { result.is_refusal() }
+  // One with a slip goes under repair, if it has any text and there's room for it.
+  claim if command is :line(text) and old @repair is none and verse.parse(text) fails {
+    if has_text(text) and old @draft.next_place() < max_lines {
+      result.status.starts_with("REPAIR ")
+        and identical(@draft, old @draft)
+        and @repair is some(repair)
+        and repair.line is none
+    } else {
+      result.is_refusal()
+    }
+  }
 
+  // FIX offers the line that it makes.
   claim if command is :fix(first, last, replacement) {
-    if old @repair is some(repair) and 1 <= first <= last <= repair.line.syllables.size {
-      if repair.line.spliced(first - 1, last, replacement) returns line {
+    if old @repair is some(repair)
+        and repair.line is some(faulty)
+        and 1 <= first <= last <= faulty.syllables.size {
+      if faulty.spliced(first - 1, last, replacement) returns line {
         was_offered(line, old self, self, result)
       } else {
         result.is_refusal()
@@ -97,7 +117,7 @@ pub fn Session.run(edit self, command: Command) -> Reply {
   claim identical(@draft.meters, old @draft.meters)
 
   match command {
-    :line(text) => @offer(verse.parse(text))
+    :line(text) => @enter(text)
     :fix(first, last, replacement) => @fix(first, last, replacement)
     :retype(text) => @retype(text)
     :drop => @drop_repair()
@@ -134,8 +154,6 @@ pub fn Session.finished(self) -> Ghazal fails Reply {
   }
 }
 
-spec fn has_text(text: [u8]) -> Bool { not text.word_list().is_empty() }
-
 spec fn is_as_typed(line: Line, text: [u8]) -> Bool {
   written(line.syllables) == text.word_list().join(" ")
 }
@@ -164,6 +182,19 @@ pub fn pasted(meters: Frozen<List<Meter>>, texts: [Text]) -> Ghazal fails Reply 
   session.finished()
 }
 
+fn Session.enter(edit self, text: Str) -> Reply {
+  if @repair is not none { fail Refusal.in_repair }
+  line = verse.parse(text) catch slip {
+    place = @draft.next_place()
+    if slip is :empty or place >= max_lines { fail slip }
+    repair = Repair { line: none, diagnosis: ["notation: {slip.message}"] }
+    @repair = repair
+    return repair.prompt(place)
+  }
+
+  @offer(line)
+}
+
 fn Session.offer(edit self, line: Line) -> Reply {
   claim fails == (old @draft.next_place() >= max_lines)
   claim if fails { identical(self, old self) } else { was_offered(line, old self, self, result) }
@@ -182,16 +213,14 @@ fn Session.offer(edit self, line: Line) -> Reply {
 }
 
 fn Repair.prompt(self, place: Size) -> Reply {
-  Reply {
-    details: @diagnosis,
-    status: "REPAIR line {place + 1}: FIX it, type the LINE again or DROP it.",
-  }
+  Reply { details: @diagnosis, status: "REPAIR line {place + 1}: FIX it or DROP it." }
 }
 
 fn Session.fix(edit self, first: Int, last: Int, replacement: Str) -> Reply {
   repair = @repair else fail Refusal.no_repair
-  if not (1 <= first <= last <= repair.line.syllables.size) { fail Refusal.no_syllable }
-  @offer_fixed(repair.line.spliced(first - 1, last, replacement))
+  line = repair.line else fail Refusal.no_syllable
+  if not (1 <= first <= last <= line.syllables.size) { fail Refusal.no_syllable }
+  @offer_fixed(line.spliced(first - 1, last, replacement))
 }
 
 fn Session.retype(edit self, text: Str) -> Reply {

@@ -32,7 +32,7 @@ test "a line has to fit a meter that all the others fit, and not just the last" 
   var session = session_after(["ko= gul~", "se~ pul~"], small_table())
   before = session.say("SHOW")
   expect session.say("LINE ye- ghar=").starts_with("  closest: ll\n")
-  expect session.say("LINE ye- ghar").starts_with("ERR notation Every syllable ends with a mark")
+  expect session.say("FIX ye- ghar").starts_with("ERR notation Every syllable ends with a mark")
   _ = session.say("DROP")
   expect session.say("SHOW") == before
 }
@@ -51,16 +51,16 @@ test "the opening couplet sets the scheme, and only a couplet's second line is h
   expect session.say("LINE {ghalib[2]}").ends_with("OK line 3")
   expect session.say("LINE {ghalib[4]}")
     .contains("\n  refrain: the line doesn't end with \"kyaa hai\"\n")
-  expect session.say("LINE {ghalib[3].replace("raa=", "ruu=")}")
+  expect session.say("FIX {ghalib[3].replace("raa=", "ruu=")}")
     .contains("\n  rhyme: \"maajruu\" doesn't rhyme with -aa\n")
-  expect session.say("LINE {ghalib[3]}").ends_with("OK line 4")
+  expect session.say("FIX {ghalib[3]}").ends_with("OK line 4")
 }
 
 test "the opening lines have to rhyme" {
   var session = session_after(ghalib[..1])
   expect session.say("LINE {ghalib[2]}")
     .contains("\n  rhyme: the opening lines' last words don't rhyme\n")
-  expect session.say("LINE {ghalib[1].replace("vaa=", "vii=")}")
+  expect session.say("FIX {ghalib[1].replace("vaa=", "vii=")}")
     .contains("\n  rhyme: the opening lines need two words that rhyme before \"kyaa hai\"\n")
 }
 
@@ -84,7 +84,7 @@ test "a new opening line may change the scheme only if the later couplets keep i
 
 test "a failed line stays under repair until all of its faults are fixed" {
   var session = session_after(ghalib[..3])
-  prompt = "\nREPAIR line 4: FIX it, type the LINE again or DROP it."
+  prompt = "\nREPAIR line 4: FIX it or DROP it."
   expect session.say("LINE yaa= i-laa=hii~ ye~ maa=raa= kyuun= hai~").ends_with(prompt)
   expect session.say("FIX 6 maa=j-") == """
       now: yaa= i-laa=hii~ ye~ maa=j-raa= kyuun= hai~
@@ -120,10 +120,31 @@ test "a second space after FIX's numbers begins a new word" {
 
 test "a repair also ends if the line is typed again or dropped, or the poem is thrown away" {
   var session = session_after(ghalib[..1])
-  _ = session.say("LINE dil=")
+  _ = session.say("LINE {each("dil=", "dil")}")
   expect session.say("WITHDRAW 1").starts_with("ERR in_repair ")
-  expect not session.say(each("LINE {ghalib[1]}", "DROP", "NEW")).starts_with("ERR")
+  expect not session.say(each("FIX {ghalib[1]}", "DROP", "NEW")).starts_with("ERR")
   expect session.say(each("DROP", "FIX 1 gul=")).starts_with("ERR no_repair ")
+}
+
+test "during a repair, every LINE is refused and changes nothing" {
+  var session = session_after(ghalib[..1])
+  _ = session.say("LINE {each("dil=", "dil")}")
+  before = session.say("SHOW")
+  expect session.say("LINE {each(ghalib[1], "gul=", "gul", "")}")
+    == "ERR in_repair A line is under repair. FIX it or DROP it."
+  expect session.say("SHOW") == before
+}
+
+test "a line with a slip holds the first gap, and has numbers once it's retyped" {
+  var session = session_after(ghalib)
+  _ = session.say("WITHDRAW 3")
+  expect session.say("LINE {"a".repeat(401)}") == """
+      notation: A line may have 64 syllables and 400 bytes at most.
+    REPAIR line 3: FIX it or DROP it.
+    """
+  expect session.say("FIX 1 dil=").starts_with("ERR no_syllable ")
+  expect session.say("FIX dil=").ends_with("\nREPAIR line 3: FIX it or DROP it.")
+  expect session.say("FIX 1 {ghalib[2]}").ends_with("\nOK line 3")
 }
 
 test "a FIX that's refused leaves the line under repair as it was" {
@@ -138,14 +159,7 @@ test "a FIX that's refused leaves the line under repair as it was" {
     expect session.say(request).starts_with("ERR usage ")
   }
 
-  for request in [
-    "FIX 1 gul",
-    "FIX 1-2",
-    "FIX 1 {"a=".repeat(64)}",
-    "FIX gul",
-    "FIX -1 gul=",
-    "LINE gul",
-  ] {
+  for request in ["FIX 1 gul", "FIX 1-2", "FIX 1 {"a=".repeat(64)}", "FIX gul", "FIX -1 gul="] {
     expect session.say(request).starts_with("ERR notation ")
   }
 
@@ -198,6 +212,9 @@ test "only a line that's there can be withdrawn" {
 test "a poem has fifty couplets at most" {
   var session = session_after(List.filled_by(100, i => ghalib[i % 2]))
   expect session.say("LINE {ghalib[0]}").starts_with("ERR poem_full ")
+  expect session.say("LINE dil=").starts_with("ERR poem_full ")
+  expect session.say("LINE dil").starts_with("ERR notation ")
+  expect session.say("DROP").starts_with("ERR no_repair ")
   _ = session.say("WITHDRAW 99")
   expect session.say("LINE {ghalib[0]}").ends_with("OK line 99")
 }

@@ -87,14 +87,20 @@ fn is_letter(byte: u8) -> Bool { byte is 'a'..='z' | 'A'..='Z' | '\'' }
 
 fn is_vowel(letter: u8) -> Bool { letter.lower_ascii() is 'a' | 'e' | 'i' | 'o' | 'u' }
 
+pub spec fn has_text(text: [u8]) -> Bool { not text.word_list().is_empty() }
+
 pub fn parse(text: Str) -> Line {
   // The line is all that was typed, with one space between its words.
   claim if succeeds { written(result.syllables) == text.word_list().join(" ") }
 
+  // Only a line with no text is called empty, since that slip holds no place in a poem.
+  claim (fails :empty) == not has_text(text)
+
+  typed = text.words().list()
+  if typed.is_empty() { fail Slip.empty }
   if text.size > max_line_size { fail Slip.too_long }
 
   var syllables = List<Syllable>(), letters = ""
-  typed = text.words().list()
   for index, word in typed {
     invariant written(syllables) + letters.bytes == text.word_list()[..index].join(" ")
     invariant are_unmarked(syllables) and is_unmarked(letters.bytes)
@@ -123,7 +129,6 @@ pub fn parse(text: Str) -> Line {
   }
 
   if not letters.is_empty() { fail Slip.unmarked }
-  if syllables.is_empty() { fail Slip.empty }
   if syllables.size > max_syllables { fail Slip.too_long }
   proof rejoined_words(text)
   Line { syllables, words: typed.map(word => without_marks(word)) }

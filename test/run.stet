@@ -91,7 +91,7 @@ fn try_longest_replies(edit client: listener.Connection, meter_count: Size, poet
 
   listing = ask(edit client, "METERS", "\nOK 1 of {meter_count} remain")
   if listing.count("\n") != meter_count { panic("a meter is missing") }
-  _ = ask(edit client, "LINE {largest_line(99, "=")}", "\nOK line 100")
+  _ = ask(edit client, "FIX {largest_line(99, "=")}", "\nOK line 100")
   _ = ask(edit client, "SUBMIT {poet}", "OK receipt ")
 
   // The withdrawal restores every meter, and this poem keeps them all.
