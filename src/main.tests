@@ -145,6 +145,21 @@ test "a blank row in a pasted poem holds no place" {
   })
 }
 
+test "a pasted poem that's too long isn't filed short until the poet has had their say" {
+  with_server(() => {
+    (last, refusal) = each((ghalib[0], "ERR poem_full"), ("dil", "ERR notation"))
+    lines = ghalib[..2].repeat(50)
+    expect statuses(paste(lines + [last, ""]))[99..]
+      == ["OK line 100", refusal, "ERR notation", "ERR left_out"]
+    expect send("poet", "SUBMIT Asad").starts_with("ERR left_out ")
+    expect as_editor("INBOX") == "OK 0 of 0 waiting"
+
+    expect send("poet", "SHOW").ends_with("\nOK line 101 is next")
+    expect send("poet", "SUBMIT Asad") == "OK receipt 1"
+    expect filed_lines() == lines
+  })
+}
+
 test "poets who submit at once get different receipts, unless it's the same poet and poem" {
   with_server(() => {
     names = ["Asad", "Mir", "Asad"]

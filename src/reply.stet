@@ -11,7 +11,7 @@ pub fn Reply.on_wire(self) -> Text {
   text + "{@status}\n"
 }
 
-// Why a command was refused. A refused command changes nothing, though after `not_saved` the
+// Why a command was refused. A refused command changes no poem, though after `not_saved` the
 // desk can't be sure of that.
 pub table Refusal | message: Str {
   unknown         | "That isn't a command. Try HELP."
@@ -22,6 +22,7 @@ pub table Refusal | message: Str {
   no_repair       | "No line is under repair."
   in_repair       | "A line is under repair. FIX it or DROP it."
   poem_full       | "A poem may have 50 couplets at most."
+  left_out        | "The poem was full, so a line was left out. SHOW it before you SUBMIT it."
   bad_name        | "A poet's name has 1 to 200 bytes of printable text."
   quota           | "Too many poems have come from your address. Try again in an hour."
   inbox_full      | "The editor's inbox is full. Try again later."

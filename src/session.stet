@@ -12,6 +12,10 @@ import ./verse { Line, has_text, written }
 pub type Session {
   draft: Draft,
   repair: Repair? = none,  // The draft doesn't change while there's one.
+
+  // A LINE found the poem full, and the draft has had only LINEs since. That line has no place to
+  // hold, so this is what stops a pasted SUBMIT from filing the poem without it.
+  has_left_out: Bool = false,
 }
   // A repair is never out of date. If its line is off meter, it begins by comparing that with the
   // meters that remain now.
@@ -46,13 +50,17 @@ spec fn was_offered(line: Line, before: Session, after: Session, reply: Reply) -
   }
 }
 
+spec fn is_same_page(before: Session, after: Session) -> Bool {
+  identical(after.draft, before.draft) and identical(after.repair, before.repair)
+}
+
 pub fn Session.run(edit self, command: Command) -> Reply {
   // A command that's refused leaves the draft and its repair alone.
-  claim if result.is_refusal() { identical(self, old self) }
+  claim if result.is_refusal() { is_same_page(old self, self) }
 
   // Only the poet's FIX, DROP or NEW replaces a line under repair, or gives it up.
   claim if old @repair is not none and command is not :fix(_, _, _) | :retype(_) | :drop | :new {
-    identical(@repair, old @repair) and identical(@draft, old @draft)
+    is_same_page(old self, self)
   }
 
   // WITHDRAW n takes out line n and no other, if it's there and no line is under repair.
@@ -112,10 +120,17 @@ pub fn Session.run(edit self, command: Command) -> Reply {
 
   // Of the other commands, only NEW changes the draft. None of them changes the table.
   claim if command is :drop { identical(@draft, old @draft) and @repair is none }
-  claim if command is :show | :meters { identical(self, old self) }
+  claim if command is :show | :meters { is_same_page(old self, self) }
   claim if command is :new { @draft.places.is_empty() and @repair is none }
   claim identical(@draft.meters, old @draft.meters)
 
+  // Only a LINE that finds the poem full holds back a SUBMIT in this way, until any other command.
+  claim @has_left_out
+    == (command is :line(text)
+      and (old @has_left_out
+        or (old @repair is none and old @draft.next_place() >= max_lines and has_text(text))))
+
+  if command is not :line(_) { @has_left_out = false }
   match command {
     :line(text) => @enter(text)
     :fix(first, last, replacement) => @fix(first, last, replacement)
@@ -140,15 +155,20 @@ pub fn Session.clear(edit self) { self = Session(@draft.meters) }
 
 // Fails with what to tell the poet, if the poem isn't ready.
 pub fn Session.finished(self) -> Ghazal fails Reply {
-  claim if succeeds { @repair is none and result == ghazal.finish(@draft) }
-  claim if @repair is none and ghazal.finish(@draft) succeeds { succeeds }
+  claim if succeeds {
+    @repair is none and not @has_left_out and result == ghazal.finish(@draft)
+  }
+
+  claim if @repair is none and not @has_left_out and ghazal.finish(@draft) succeeds { succeeds }
   claim if fails refusal {
     refusal.is_refusal()
       and (refusal.status.starts_with("ERR unfinished ")
-        or refusal.status.starts_with("ERR in_repair "))
+        or refusal.status.starts_with("ERR in_repair ")
+        or (@has_left_out and refusal.status.starts_with("ERR left_out ")))
   }
 
   if @repair is not none { fail Refusal.in_repair.reply() }
+  if @has_left_out { fail Refusal.left_out.reply() }
   ghazal.finish(@draft) catch missing {
     fail Reply { status: "ERR unfinished Line {missing.place + 1} is missing." }
   }
@@ -169,7 +189,7 @@ pub fn pasted(meters: Frozen<List<Meter>>, texts: [Text]) -> Ghazal fails Reply 
 
   var session = Session(meters)
   for at, text in texts {
-    invariant if session.repair is none {
+    invariant if session.repair is none and not session.has_left_out {
       spec sent = texts[..at].filter(it => has_text(it))
       session.draft.places.size == sent.size and every i in 0..sent.size {
         session.draft.places[i] is some(line) and is_as_typed(line, sent[i])
@@ -184,8 +204,10 @@ pub fn pasted(meters: Frozen<List<Meter>>, texts: [Text]) -> Ghazal fails Reply 
 
 fn Session.enter(edit self, text: Str) -> Reply {
   if @repair is not none { fail Refusal.in_repair }
+
+  place = @draft.next_place()
+  if place >= max_lines and text.words().count() > 0 { @has_left_out = true }
   line = verse.parse(text) catch slip {
-    place = @draft.next_place()
     if slip is :empty or place >= max_lines { fail slip }
     repair = Repair { line: none, diagnosis: ["notation: {slip.message}"] }
     @repair = repair
