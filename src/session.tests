@@ -231,3 +231,49 @@ test "a pasted poem is whole or refused, whichever row is bad and however long t
     expect pasted(small_table(), texts) fails Reply { .. }
   }
 }
+
+// Returns the rows of a repair that name the closest meter, the departures and the notes.
+fn findings(answer: Str) -> List<Str> {
+  answer.lines()
+    .map(row => row.trim())
+    .filter(row => row.cut(':').0 is "closest" | "meter" | "note")
+}
+
+test "a flexible word at the end of a line isn't the uncounted syllable, but a short one is" {
+  var session = session_after([
+    "fa-qii=raa=na- aa=e~ sa-daa= kar= cha-le~",
+    "mi-yaan= khush= ra-ho~ ham= du-'aa= kar= cha-le~",
+  ])
+  repair = session.say("LINE jo~ tujh= bin= na- jii=ne~ ko~ kah=te~ the~ ham= bhii~")
+  expect repair.ends_with("\nREPAIR line 3: FIX it or DROP it.")
+  expect findings(repair) == [
+    "closest: mutaqarib-mahzuf",
+    "meter: syllable 12, \"bhii\", is extra",
+    "note: it fits mutaqarib-salim, which lines 1, 2 ruled out",
+  ]
+
+  fixed = session.say("FIX 11-12 mii=r-")
+  expect fixed.contains("\n  meters: mutaqarib-mahzuf\n") and fixed.ends_with("\nOK line 3")
+}
+
+test "a line that ends with a flexible word rules out the shorter meter, until it's withdrawn" {
+  var session = Session(editors_meters())
+  expect session.say("LINE si-taa=ron~ se~ aa=ge~ ja-haan= au=r- bhii~ hain~")
+    == "  meters: mutaqarib-salim\nOK line 1"
+  expect session.say("WITHDRAW 1").lines()[0].contains(" mutaqarib-mahzuf ")
+}
+
+test "a flexible word in the middle of a line isn't the uncounted syllable" {
+  var session = session_after(["saa=re~ ja-haan= se~ ach=chhaa~ hin=do=s-taan= ha-maa=raa~"])
+  text = "ham= bul=bu-len= hain~ is= kii~ bhii~ ye~ gul=si-taan= ha-maa=raa~"
+  expect findings(session.say("LINE {text}"))
+    == ["closest: muzari-akhrab", "meter: syllable 10, \"gul\", is extra"]
+  expect session.say("DROP") == "OK line 2 is next"
+  expect session.say("LINE {text.replace(" bhii~", "")}").ends_with("\nOK line 2")
+}
+
+test "a repair doesn't blame a syllable's length for a word too many" {
+  var session = session_after(ghalib[..1])
+  expect findings(session.say("LINE aa=khi-r is= dar=d- kii= ko- da-vaa= kyaa= hai~"))
+    == ["closest: khafif", "meter: syllable 8, \"da\", is extra"]
+}
