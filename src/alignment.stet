@@ -65,6 +65,8 @@ fn row_above(below: [Int], line: [Syllable], pattern: [Length], i: Size) -> List
   row
 }
 
+pub spec fn uncounted_in(pattern: [Length]) -> Int { pattern.count(length => length is :uncounted) }
+
 pub data Candidate { meter: Str, pattern: [Length] }
 
 // Of the patterns that are equally close, this takes the nearest in size, and then the first.
@@ -73,6 +75,15 @@ pub fn closest(line: [Syllable], candidates: [Candidate]) -> Candidate? {
   claim if result is some(chosen) {
     candidates.has(chosen) and every other in candidates {
       distance(line, chosen.pattern, 0, 0) <= distance(line, other.pattern, 0, 0)
+    }
+  }
+
+  // No pattern that's as close has fewer uncounted syllables.
+  claim if result is some(chosen) {
+    every other in candidates {
+      if distance(line, chosen.pattern, 0, 0) == distance(line, other.pattern, 0, 0) {
+        uncounted_in(chosen.pattern) <= uncounted_in(other.pattern)
+      }
     }
   }
 
@@ -118,7 +129,8 @@ pub data Column { syllable: Syllable?, length: Length? }
 pub fn Column.departs(self) -> Bool {
   claim result
     != ((@syllable?.weight, @length) is (some(:long | :flexible), some(:long))
-      | (some(:short | :flexible), some(:short)))
+      | (some(:short | :flexible), some(:short))
+      | (some(:short), some(:uncounted)))
 
   not (@syllable is some(syllable) and @length is some(length) and syllable.weight.can_be(length))
 }

@@ -1,6 +1,6 @@
 // Explains to a poet why a line failed.
 import unicode
-import ./alignment { Column, distance }
+import ./alignment { Column, distance, uncounted_in }
 import ./draft { Draft, Faults, RhymeFault, fits_none, is_open }
 import ./rhyme { Scheme }
 import ./verse { Line, Syllable }
@@ -35,6 +35,16 @@ pub fn compare(draft: Draft, line: Line) -> Comparison {
   claim every meter in draft.meters.value {
     if is_open(draft.places, meter) {
       every pattern in meter.patterns { departure_count <= distance(line.syllables, pattern, 0, 0) }
+    }
+  }
+
+  // Of those that are as close, none has fewer uncounted syllables.
+  claim every meter in draft.meters.value {
+    every pattern in meter.patterns {
+      if is_open(draft.places, meter)
+          and departure_count == distance(line.syllables, pattern, 0, 0) {
+        uncounted_in(shown) <= uncounted_in(pattern)
+      }
     }
   }
 
@@ -93,11 +103,11 @@ fn departures(columns: [Column]) -> List<Text> {
 
     details.push(match (column.syllable, column.length) {
       (some(syllable), some(length)) =>
-        "meter: syllable {number}, \"{syllable.letters.trim()}\", should be {length.name}"
+        "meter: syllable {number}, \"{syllable.letters.trim()}\", should be {length.word}"
       (some(syllable), none) => "meter: syllable {number}, \"{syllable.letters.trim()}\", is extra"
       (none, some(length)) if number == 0 =>
-        "meter: a {length.name} syllable is missing at the start"
-      (none, some(length)) => "meter: a {length.name} syllable is missing after syllable {number}"
+        "meter: a {length.word} syllable is missing at the start"
+      (none, some(length)) => "meter: a {length.word} syllable is missing after syllable {number}"
       (none, none) => panic("a column has a syllable or a length")
     })
   }

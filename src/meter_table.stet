@@ -63,29 +63,38 @@ fn expand(notation: Str, room: Int) -> List<Pattern> {
     if index > 0 {
       (choice, after) = piece.cut(')')
       fixed = after else fail Problem.unclosed_choice
-      patterns = continued(patterns, choice.split('|').list(), room)
+      patterns = continued(patterns, parse_choice(choice), room)
     }
 
-    patterns = continued(patterns, [fixed], room)
+    patterns = continued(patterns, [parse_lengths(fixed)], room)
   }
 
   patterns
 }
 
 // Returns each of `starts` followed by each of `options`.
-fn continued(starts: [Pattern], options: [Str], room: Int) -> List<Pattern> {
+fn continued(starts: [Pattern], options: [Pattern], room: Int) -> List<Pattern> {
   if starts.size * options.size > room { fail Problem.too_many_patterns }
 
   var patterns = List<Pattern>()
   for start in starts {
     for option in options {
-      pattern = start + parse_lengths(option)
+      pattern = start + option
       if pattern.size > max_syllables { fail Problem.too_long }
       patterns.push(pattern)
     }
   }
 
   patterns
+}
+
+fn parse_choice(choice: Str) -> List<Pattern> {
+  options = choice.split('|').map(option => parse_lengths(option))
+  match options {
+    [[], [:short]] => [[], [:uncounted]]
+    [[:short], []] => [[:uncounted], []]
+    else => options
+  }
 }
 
 fn parse_lengths(marks: Str) -> Pattern {

@@ -7,6 +7,22 @@ test "choices are spelled out, with the usual pattern first" {
   expect patterns_of("(=|- -) = (|-)") == ["==", "==-", "--=", "--=-"]
 }
 
+test "only the short syllable of a choice between it and nothing is uncounted, wherever that is" {
+  options: List<Str> = ["", "-", "=", "--", "-="]
+  choice = List.filled_by(each(1..=3), _ => options[each(0..options.size)])
+  space = each("", " / ")
+  (before, after) = each(("", "-"), ("-", ""), ("=", "-"))
+  patterns = parse("meter {before}({space}{choice.join("{space}|")}{space}){after}")[0].patterns
+
+  is_uncounted = choice.join("|") is "|-" | "-|"
+  expect patterns.size == choice.size
+  for i, option in choice {
+    marks = patterns[i].map(length => if length is :uncounted { "u" } else { length.mark })
+    expect marks.join("")
+      == before + (if is_uncounted and option == "-" { "u" } else { option }) + after
+  }
+}
+
 test "comments and blank lines are skipped" {
   found = parse("# meters\r\n\r\n  one \t = =  # the first\r\ntwo -\r\n")
   expect found.map(meter => "{meter.name}:{meter.notation}") == ["one:= =", "two:-"]

@@ -5,13 +5,15 @@ import ./meter_table
 import ./protocol
 import ./session { Session }
 
-const table_text = "a (=|-) =\nb = (|-) -\nc - (= =|- -)\nd = = (=|-)"
+const table_text = "a (=|-) =\nb = (|-) -\nc - (= =|- -)\nd = = (=|-)\ne - - (-|)"
 
+// "u" is an uncounted syllable.
 const patterns: List<(Str, List<Str>)> = [
   ("a", ["==", "-="]),
-  ("b", ["=-", "=--"]),
+  ("b", ["=-", "=u-"]),
   ("c", ["-==", "---"]),
   ("d", ["===", "==-"]),
+  ("e", ["--u", "--"]),
 ]
 
 // Each word is one syllable, and rhymes by all but its first letter.
@@ -38,7 +40,8 @@ fn typed(verse: Verse) -> Text {
 
 fn edits(marks: Str, pattern: Str) -> Int {
   if marks.is_empty() or pattern.is_empty() { return marks.size + pattern.size }
-  change = if marks[0] == '~' or marks[0] == pattern[0] { 0 } else { 1 }
+  fits = if pattern[0] == 'u' { marks[0] == '-' } else { marks[0] == '~' or marks[0] == pattern[0] }
+  change = if fits { 0 } else { 1 }
   min(
     change + edits(marks[1..], pattern[1..]),
     1 + min(edits(marks[1..], pattern), edits(marks, pattern[1..])),
@@ -57,6 +60,21 @@ fn meters_of(poem: Poem) -> List<Text> {
   patterns
     .map(((name, _)) => Text(name))
     .filter(name => poem.all((_, verse) => edits_to(verse, name) == 0))
+}
+
+// Returns the meter and the pattern that a repair should show.
+fn closest_to(verse: Verse, poem: Poem) -> (Text, Text) {
+  var ranked = List<((Int, Int, Int, Int), (Text, Text))>()
+  for (meter, choices) in patterns {
+    if not meters_of(poem).has(meter) { continue }
+    for pattern in choices {
+      size_gap = (pattern.size - verse.marks.size).abs()
+      rank = (edits(verse.marks, pattern), pattern.count("u"), size_gap, ranked.size)
+      ranked.push((rank, (meter, pattern.replace("u", "-"))))
+    }
+  }
+
+  ranked.sorted()[0].1
 }
 
 fn form_of(poem: Poem) -> Form? {
@@ -123,6 +141,8 @@ fn offer(edit desk: Session, edit poem: Poem, verb: Str, verse: Verse) -> Bool {
   expect reply.count("^") == fewest and reply.count("\n  meter: ") == fewest
   if reply.lines()[0].strip_prefix("  closest: ") is some(meter) {
     expect meters_of(poem).has(meter) and edits_to(verse, meter) == fewest
+    (closest, pattern) = closest_to(verse, poem)
+    expect meter == closest and reply.lines()[3].replace(" ", "") == "pattern{pattern}"
   }
 
   false

@@ -193,20 +193,28 @@ pub fn Line.spliced(self, start: Size, end: Size, replacement: Str) -> Line {
 }
 
 pub fn Weight.can_be(self, length: Length) -> Bool {
+  claim result == fills(self, length)
+
   match self {
     :long => length is :long
-    :short => length is :short
+    :short => length is :short | :uncounted
     :flexible => true
   }
 }
 
-// The claims are stated with this, and the code with `Line.fits`.
+// The claims are stated with these two, and the code with `Weight.can_be` and `Line.fits`.
+spec fn fills(weight: Weight, length: Length) -> Bool {
+  match length {
+    :long => weight is :long | :flexible
+    :short => weight is :short | :flexible
+    :uncounted => weight is :short
+  }
+}
+
 pub spec fn scans(line: Line, meter: Meter) -> Bool {
   any pattern in meter.patterns {
-    pattern.size == line.syllables.size and every i in 0..pattern.size {
-      line.syllables[i].weight is :flexible
-        or (line.syllables[i].weight is :long) == (pattern[i] is :long)
-    }
+    pattern.size == line.syllables.size
+      and every i in 0..pattern.size { fills(line.syllables[i].weight, pattern[i]) }
   }
 }
 
