@@ -2,8 +2,10 @@
 #
 #   =      a long syllable
 #   -      a short syllable
-#   (a|b)  a or b. List the usual one first, since it wins a tie for the closest pattern.
-#   (|-)   nothing or a short syllable: the uncounted one that may end a line or a half-line
+#   (a|b)  a or b. List the usual one first, since it wins a tie for the closest pattern,
+#          unless the other has fewer uncounted syllables or is nearer to the line in size.
+#   (|-)   nothing or a short syllable: the uncounted one that may end a line or a half-line.
+#          Only a syllable marked - fits there, and never a flexible one. (-|) means the same.
 #
 # Spaces, and the slashes between feet, are only for the eye.
 

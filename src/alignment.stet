@@ -69,7 +69,8 @@ pub spec fn uncounted_in(pattern: [Length]) -> Int { pattern.count(length => len
 
 pub data Candidate { meter: Str, pattern: [Length] }
 
-// Of the patterns that are equally close, this takes the nearest in size, and then the first.
+// Of the patterns that are equally close, this takes the one with the fewest uncounted syllables,
+// then the nearest in size, and then the first.
 pub fn closest(line: [Syllable], candidates: [Candidate]) -> Candidate? {
   claim (result is none) == candidates.is_empty()
   claim if result is some(chosen) {
@@ -87,16 +88,17 @@ pub fn closest(line: [Syllable], candidates: [Candidate]) -> Candidate? {
     }
   }
 
-  var ranks = List<(Int, Int)>()
+  var ranks = List<(Int, Int, Int)>()
   for at, candidate in candidates {
     invariant ranks.size == at
     invariant every done in 0..at {
       ranks[done].0 == distance(line, candidates[done].pattern, 0, 0)
+        and ranks[done].1 == uncounted_in(candidates[done].pattern)
     }
 
-    ranks.push(
-      (distances(line, candidate.pattern)[0][0], (candidate.pattern.size - line.size).abs())
-    )
+    pattern = candidate.pattern
+    uncounted = pattern.count(length => length is :uncounted)
+    ranks.push((distances(line, pattern)[0][0], uncounted, (pattern.size - line.size).abs()))
   }
 
   candidates[try ranks.find_min_by(rank => rank)]

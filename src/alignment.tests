@@ -30,7 +30,15 @@ test "a line that stops early or runs on departs at its end" {
   expect departures("-=====", "-===") == "....++"
 }
 
-test "a tie goes to the pattern that's nearest in size, and then to the first" {
+test "a tie goes to the pattern with the fewest uncounted syllables, in whichever meter" {
+  meters = meter_table.parse("one = (-|) = (-|) =\nother = - = = - =")
+  candidates = candidates_in(meters)
+  expect closest(line_of("=-=-="), candidates) == candidates[0]
+  expect closest(line_of("=-=~="), candidates[..4]) == candidates[1]
+  expect closest(line_of("=-=~="), candidates) == candidates[4]
+}
+
+test "any other tie goes to the pattern that's nearest in size, and then to the first" {
   meters = meter_table.parse("far - - - -\nlonger = = = =\nsame = (= -|- =)")
   candidates = candidates_in(meters)
   expect closest(line_of("==="), candidates) == candidates[2]

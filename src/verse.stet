@@ -198,7 +198,7 @@ pub fn Weight.can_be(self, length: Length) -> Bool {
   match self {
     :long => length is :long
     :short => length is :short | :uncounted
-    :flexible => true
+    :flexible => length is not :uncounted
   }
 }
 
