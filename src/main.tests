@@ -436,6 +436,19 @@ test "a request that can't be read, or is for editors, leaves the draft and its 
   })
 }
 
+test "a line in a request that can't be read holds no place" {
+  with_server(() => {
+    type_in("poet", ghalib[..2])
+    expect send("poet", "LNIE {ghalib[2]}").starts_with("ERR unknown ")
+    expect send("poet", "LINE {"a".repeat(496)}").starts_with("ERR too_long ")
+    expect write_bytes("poet", concat(["LINE dil", [0xff], "=\n"]), 10s)
+      .bytes()
+      .starts_with("ERR usage ")
+    expect send("poet", "LINE {ghalib[2]}").ends_with("\nOK line 3")
+    expect send("poet", "LINE {"a".repeat(495)}").contains("\nREPAIR line 4: ")
+  })
+}
+
 test "a poet may think for half an hour" {
   with_server(() => {
     _ = send("poet", "HELP")
