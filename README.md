@@ -15,6 +15,9 @@ same machine or through a tunnel.
 The waiting poems are held in memory too. A full inbox of the largest ones takes about 500 MB, so
 allow the desk 1 GB. With less, it may refuse poems sooner, or cut off a poet who has a long draft.
 
+**Anyone who can reach the desk can fill its inbox:** one address in 50 hours, or 50 addresses at
+once. Every new poem is then refused until editors remove some, which they do one at a time.
+
 ## A dialogue
 Connect with any line-based client, such as `nc 127.0.0.1 7040`. Here, `>` marks what the poet types.
 
@@ -29,7 +32,7 @@ Connect with any line-based client, such as `nc 127.0.0.1 7040`. Here, `>` marks
       pattern  =    -     =      =     -  =     -    =     =      =
       departs                          ^
       meter: a short syllable is missing after syllable 4
-    REPAIR line 2: FIX it, type the LINE again or DROP it.
+    REPAIR line 2: FIX it or DROP it.
     > FIX 4 dar=d-
       now: aa=khi-r is= dar=d- kii= da-vaa= kyaa= hai~
       meters: khafif
@@ -45,15 +48,16 @@ Connect with any line-based client, such as `nc 127.0.0.1 7040`. Here, `>` marks
 flexible, which can be either. Spaces divide words. If a word's last consonant is said with the next
 word's vowel, leave it unmarked, as in `aa=khi-r is=`. Use ASCII letters and apostrophes, and spell a
 sound the same way each time. Capitals are different letters, so `kaaT` doesn't rhyme with `baat`.
+Where a meter allows an uncounted short syllable, like the r of `mii=r-`, only one marked `-` fits.
 
 **Rhyme and refrain.** The refrain is all the whole words that end both opening lines, and there may
 be none. The rhyme is the longest ending that the two words before it share, from a vowel on.
 
 | Command | What it does |
 |-|-|
-| `LINE syllables` | Fills the poem's first gap, or else adds a line. A line that fails goes under repair. |
+| `LINE syllables` | Fills the poem's first gap, or else adds a line. A line that fails, even by a slip in its notation, goes under repair. |
 | `FIX n[-m] syllables` | Replaces syllable n, or n to m, of the line under repair, with any number of syllables or none, and tries it again. |
-| `FIX syllables` | Replaces the whole line under repair, and tries it again. |
+| `FIX syllables` | Replaces the whole line under repair, and tries it again. A line with a slip has no numbers, so it needs this form. |
 | `DROP` | Gives up the line under repair. |
 | `WITHDRAW n` | Takes out line n, and names the meters that this restores. It leaves a gap. |
 | `SHOW`, `METERS` | Show the poem so far, and the table with the meters that remain. |
@@ -64,6 +68,14 @@ be none. The rhyme is the longest ending that the two words before it share, fro
 A reply is any number of indented lines, and then one that begins with `OK`, `REPAIR`, `ERR word` or
 `BYE`. A poem that hasn't been submitted lasts only as long as its connection. NOTES.md has the
 limits and the smaller rules.
+
+**Pasting a poem.** A line under repair holds its place. Until a FIX passes, or the poet sends DROP or
+NEW, every LINE and SUBMIT gets `ERR in_repair`, so the later lines have to be sent again. A LINE with
+no text gets `ERR notation` and is passed over. If a poem runs past 50 couplets, SUBMIT gets
+`ERR left_out`, and the poet can SHOW the poem and then submit what it has.
+
+There's one limit: **an unknown command, one over 500 bytes or one that isn't UTF-8 holds no place.**
+It gets an `ERR`, but the later lines move up, and a pasted SUBMIT may file the poem without it.
 
 ## What a poet can learn of the inbox
 Only editors can list, read or remove poems. The one reply to anyone else that depends on the inbox
@@ -87,24 +99,31 @@ crash or run out of time or memory.
   rhyme and refrain are judged by, and the marks that its meter is judged by, are those of the text
   that's saved.
 - An opening couplet sets its whole refrain and its longest rhyme, as defined above.
-- While there's room, a line is taken exactly when the poem keeps a meter, and the rhyme and refrain
-  of its opening, with it. So an opening that has a meter and a rhyme is never refused, unless it's
-  at odds with later couplets that are already there.
+- While there's room and no other is under repair, a line is taken exactly when the poem keeps a
+  meter, and the rhyme and refrain of its opening, with it. So an opening that has a meter and a
+  rhyme is never refused, unless it's at odds with later couplets that are already there.
+- No flexible or long syllable fits as an uncounted one. Which of the table's syllables are uncounted
+  is only tested.
 
 **The commands**
 - LINE and FIX put a line that's taken in the first gap, or else at the end, and replace no other.
   One that isn't taken changes nothing in the poem.
-- WITHDRAW n takes out line n, if it's there and nothing is under repair, and moves no other. That
+- Only FIX, DROP or NEW replaces a line under repair, or gives it up.
+- If a blank page is sent only LINEs, and can then be submitted, the poem has every one of them that
+  had any text, in order.
+ out line n, if it's there and nothing is under repair, and moves no other. That
   restores exactly the meters that it alone had ruled out.
 - A command on the draft that gets `ERR`, including SUBMIT, leaves the draft and its repair alone.
 - The repair of a line that's off meter sets the whole line beside a whole pattern of a meter that
   remains. It finds at least one departure, and no remaining pattern could be reached with fewer
-  syllables changed, added or removed. Laying that out as text is only tested.
+  syllables changed, added or removed. None that's as close has fewer uncounted syllables. Laying
+  that out as text is only tested.
 
 **An accepted poem**
 - It has at least one of the table's meters that fits every line. It has just the lines of the poet's
   draft, in their order, and a draft of whole couplets with an opening always passes, if no line is
-  under repair. The quota, a full inbox or a failed save can still refuse it.
+  under repair or was just left out of a full poem. The quota, a full inbox or a failed save can
+  still refuse it.
 - Its refrain ends both opening lines and the second line of each later couplet, and the word before
   the refrain has the rhyme.
 
