@@ -1,10 +1,9 @@
 # Notes
 
 ## Open questions
-- **What should SUBMIT do after a pasted poem ran past 100 lines?** A full poem opens no repair, yet a
-  receipt mustn't hide missing lines (rule 8). So once a LINE with any text has found the poem full,
-  SUBMIT gets `ERR left_out`. That lasts until the poet sends SHOW, METERS, WITHDRAW, FIX, DROP or NEW,
-  and they can then submit the 100 lines. Filing those at once would need an exception to rule 8.
+- **May REVISE replace a revision whose lines have all been withdrawn?** A revision lasts until a
+  receipt or NEW, yet `not_blank` is only for a page with a line or a repair. The desk takes the
+  REVISE, and the page then revises the poem that it names. The first poem stays returned.
 
 ## Rules that must always hold
 1. An accepted poem has at least one meter of the editor's table that fits every line.
@@ -15,12 +14,18 @@
    refrain is never refused. A line that's refused changes nothing in the poem.
 5. A repair shows a pattern that no other remaining pattern is closer than, and where the line
    really departs from it.
-6. A poem that got a receipt is kept, once, until an editor removes it, and only editors can read it.
-7. A poet learns no more of the inbox than README.md says.
+6. A poem that got a receipt is kept, once, until an editor removes it. Only editors and the holder
+   of its key can read it or its answer.
+7. A poet learns no more of the inbox than README.md says. Others learn nothing of a keyed poem,
+   beyond the count of receipts and whether the desk is full.
 8. A line under repair is never replaced or given up but by the poet's FIX, DROP or NEW. If a poet
    sends a blank page only readable LINE commands and then SUBMIT, a receipt means that every line
    with any text was filed, in order.
 9. No flexible or long syllable ever fits as an uncounted one.
+10. A poem is answered once and revised once at most. Its lines and a confirmed answer last unchanged
+    until an editor removes it, even if people act at once or the desk crashes.
+11. A revision keeps every rule of meter, rhyme, refrain and withdrawal that a new poem does.
+12. A key is never printed, logged or saved readably.
 
 ## Other rules
 - The desk trusts the poet's marks. It doesn't judge a syllable's length from its letters.
@@ -41,6 +46,8 @@
 - A FIX with a slip in its notation gets `ERR notation`, and leaves the repair alone.
 - A full poem opens no repair. A LINE then gets `ERR notation` if it has a slip, or else
   `ERR poem_full`.
+- Once a LINE with any text has found the poem full, SUBMIT gets `ERR left_out`. That lasts until the
+  poet sends SHOW, METERS, WITHDRAW, FIX, DROP or NEW, and they can then submit the 100 lines.
 - During a repair, even a LINE with no text gets `ERR in_repair`. Anything but ASCII whitespace is
   text, so a row of no-break spaces goes under repair.
 - A second space after FIX's numbers begins a new word, as in `FIX 9  kyaa=`. A space at the end is
@@ -48,10 +55,19 @@
 - Of patterns that are equally close, a repair shows the one with the fewest uncounted syllables,
   then the nearest in size, and then the table's first. It prints an uncounted syllable as `-`. It
   also names any meter that the line fits, with the lines that ruled that out.
-- The same name and marked lines get the same receipt for as long as that poem is waiting, so it's
-  safe to submit again after `ERR not_saved` or a lost reply.
+- The same name, marked lines and key (or none both times) get the same receipt for as long as that
+  poem is waiting, so it's safe to submit again after `ERR not_saved` or a lost reply. That changes no
+  saved poem. If the draft was a revision, the receipt ends it, and the returned poem stays returned.
+- KEY's refusals, in order, are `bad_key`, `revising` and `quota`. A refused KEY leaves any earlier key
+  set, and doesn't count toward the quota. Setting the same key again does count. Capitals are
+  different letters in a key.
+- Anyone but an editor gets `ERR not_editor` for an answer, whatever its note. Spaces around a note
+  are dropped. Repeating a RETURN gets its OK even after the poem has been revised.
+- A page with nothing but gaps is blank enough for REVISE. A revision may be submitted under another
+  name, and needs room in the inbox as any new poem does. It may be returned and revised in its turn.
+- `revises:` and `revised as:` stay when the poem that they name is removed.
 - A saved poem keeps the names of its meters, even if it's sent again. It isn't checked again if the
-  table or the desk's rules change.
+  table or the desk's rules change, though REVISE checks the lines that it puts on the page.
 - Editors sign in on the same port as poets.
 - Commands may be in either case. A connection is closed after a wrong token, after 30 minutes of
   silence, if one command takes 5 minutes to arrive, or if it sends an unknown or overlong command
@@ -59,5 +75,5 @@
 - A poet's name can't have control characters or marks that set the text's direction, such as U+200F.
   It may be made of invisible characters, such as a no-break space.
 - A command has 500 bytes at most, a line 400 bytes and 64 syllables, a poem 50 couplets, a poet's
-  name 200 bytes, and the table 4,096 patterns. An address may submit 200 times an hour, and the
-  inbox holds 10,000 poems.
+  name 200 bytes, a note 400 bytes, and the table 4,096 patterns. An address may submit 200 times an
+  hour and set 200 keys, and the inbox holds 10,000 poems, answered or not.
