@@ -111,7 +111,7 @@ crash or run out of time or memory.
 - Only FIX, DROP or NEW replaces a line under repair, or gives it up.
 - If a blank page is sent only LINEs, and can then be submitted, the poem has every one of them that
   had any text, in order.
- out line n, if it's there and nothing is under repair, and moves no other. That
+- WITHDRAW n takes out line n, if it's there and nothing is under repair, and moves no other. That
   restores exactly the meters that it alone had ruled out.
 - A command on the draft that gets `ERR`, including SUBMIT, leaves the draft and its repair alone.
 - The repair of a line that's off meter sets the whole line beside a whole pattern of a meter that
