@@ -48,6 +48,7 @@ fn Editor.read_poem(self, receipt: Int) -> Reply {
   var details: List<Text> = [
     "poet: {poem.poet}",
     "received: {poem.received}",
+    "key: {if poem.owner is none { "no" } else { "yes" }}",
     "meters: {poem.meters.join(" ")}",
   ]
   details.append(poem.scheme.described())

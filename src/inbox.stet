@@ -1,9 +1,11 @@
 // The accepted poems, which are saved until an editor has dealt with them.
+import codec
 import sha256
 import server/saved_state
 import server/store
 import ./editor { Editor }
 import ./ghazal { Ghazal }
+import ./poet_key { Digest, PoetKey }
 import ./rhyme { Scheme }
 
 const max_waiting = 10_000
@@ -17,18 +19,20 @@ pub data Submission {
   lines: List<Text>,   // with their marks
   meters: List<Text>,  // by name, as the table stood at the time
   scheme: Scheme,
+  owner: Digest? = none,  // of the key that it was sent with
 }
 
 data Indexes { fingerprint: store.Index<[u8; 32]> }
 
 Indexes is store.Indexes<Int, Submission> {
   fn add_keys(edit self, _receipt: Int, submission: Submission) {
-    @fingerprint.add_unique(fingerprint(submission.poet, submission.lines))
+    @fingerprint.add_unique(fingerprint(submission.poet, submission.owner, submission.lines))
   }
 }
 
-fn fingerprint(poet: Poet, lines: [Text]) -> [u8; 32] {
-  sha256.sha256("{poet}\n{lines.join("\n")}")
+fn fingerprint(poet: Poet, owner: Digest?, lines: [Text]) -> [u8; 32] {
+  key = owner.map(digest => codec.hex(digest)) else ""
+  sha256.sha256("{poet}\n{key}\n{lines.join("\n")}")
 }
 
 // The poems are private to this module, and each method that shows or removes one takes an Editor.
@@ -69,23 +73,26 @@ pub Inbox is saved_state.Stored {
   }
 }
 
-// A poem is waiting under this receipt, with this poet's name and these lines.
-pub spec fn Inbox.holds(self, receipt: Int, poet: Poet, lines: [Text]) -> Bool {
-  @poems.row(receipt) is some(saved) and saved.poet == poet and saved.lines == lines
+// A poem is waiting under this receipt, with this poet's name and key, and these lines.
+pub spec fn Inbox.holds(self, receipt: Int, poet: Poet, key: PoetKey?, lines: [Text]) -> Bool {
+  @poems.row(receipt) is some(saved)
+    and saved.poet == poet
+    and saved.owner == key?.digest
+    and saved.lines == lines
 }
 
 // Returns the poem's receipt, or none if there's no room for it. A poet whose reply was lost can
 // send the poem again, and gets the same receipt.
-pub fn Inbox.file(edit self, poet: Poet, poem: Ghazal, now: Moment) -> Int? {
-  spec is_waiting = any receipt: Int { (old self).holds(receipt, poet, poem.lines()) }
+pub fn Inbox.file(edit self, poet: Poet, key: PoetKey?, poem: Ghazal, now: Moment) -> Int? {
+  spec is_waiting = any receipt: Int { (old self).holds(receipt, poet, key, poem.lines()) }
 
   // The receipt names this poem, and only a full inbox refuses one.
-  claim if result is some(receipt) { @holds(receipt, poet, poem.lines()) }
+  claim if result is some(receipt) { @holds(receipt, poet, key, poem.lines()) }
   claim (result is none) == (not is_waiting and old @poems.size() >= max_waiting)
 
   // A poem that's already waiting isn't filed again.
   claim every receipt: Int {
-    if (old self).holds(receipt, poet, poem.lines()) { result == receipt }
+    if (old self).holds(receipt, poet, key, poem.lines()) { result == receipt }
   }
 
   claim if result is none or is_waiting { identical(self, old self) }
@@ -105,8 +112,10 @@ pub fn Inbox.file(edit self, poet: Poet, poem: Ghazal, now: Moment) -> Int? {
 
   // The fingerprint only finds the poem. If another had the same one, the store would refuse this.
   lines = poem.lines()
-  if @poems.find(it => it.fingerprint, fingerprint(poet, lines)) is some((receipt, saved))
+  owner = key?.digest
+  if @poems.find(it => it.fingerprint, fingerprint(poet, owner, lines)) is some((receipt, saved))
       and saved.poet == poet
+      and saved.owner == owner
       and saved.lines == lines {
     return receipt
   }
@@ -120,20 +129,21 @@ pub fn Inbox.file(edit self, poet: Poet, poem: Ghazal, now: Moment) -> Int? {
     lines,
     meters,
     scheme: poem.scheme,
+    owner,
   })
 
   @last_receipt
 }
 
-// Two inboxes look the same to a poet who submits these lines under this name. That's when both
-// have that poem under one receipt, or neither has it and both are full, or neither has it and both
-// have room and the same next receipt.
-spec fn look_the_same(one: Inbox, other: Inbox, poet: Poet, lines: [Text]) -> Bool {
+// Two inboxes look the same to a poet who submits these lines under this name and key. That's when
+// both have that poem under one receipt, or neither has it and both are full, or neither has it and
+// both have room and the same next receipt.
+spec fn look_the_same(one: Inbox, other: Inbox, poet: Poet, key: PoetKey?, lines: [Text]) -> Bool {
   if any receipt: Int {
-    one.holds(receipt, poet, lines) or other.holds(receipt, poet, lines)
+    one.holds(receipt, poet, key, lines) or other.holds(receipt, poet, key, lines)
   } {
     any receipt: Int {
-      one.holds(receipt, poet, lines) and other.holds(receipt, poet, lines)
+      one.holds(receipt, poet, key, lines) and other.holds(receipt, poet, key, lines)
     }
   } else if one.poems.size() >= max_waiting {
     other.poems.size() >= max_waiting
@@ -148,15 +158,16 @@ pub fn tells_no_more(
   edit one: Inbox,
   edit other: Inbox,
   poet: Poet,
+  key: PoetKey?,
   poem: Ghazal,
   now: Moment,
 ) -> ProofOnly<Bool> fails nothing {
   claim result
 
   lines = poem.lines()
-  spec is_same = look_the_same(one, other, poet, lines)
-  first = one.file(poet, poem, now)
-  second = other.file(poet, poem, now)
+  spec is_same = look_the_same(one, other, poet, key, lines)
+  first = one.file(poet, key, poem, now)
+  second = other.file(poet, key, poem, now)
   proof_only(if is_same { first == second })
 }
 

@@ -11,10 +11,10 @@ fn poem_of(line_count: Size) -> Ghazal {
 
 test "a poem keeps its receipt if it's filed again, and another poem or poet gets a new one" {
   var inbox = Inbox {}
-  expect inbox.file("Asad", poem_of(2), Moment.epoch()) == 1
-  expect inbox.file("Asad", poem_of(4), Moment.epoch()) == 2
-  expect inbox.file("Mir", poem_of(2), Moment.epoch()) == 3
-  expect inbox.file("Asad", poem_of(2), Moment.epoch() + 1h) == 1
+  expect inbox.file("Asad", none, poem_of(2), Moment.epoch()) == 1
+  expect inbox.file("Asad", none, poem_of(4), Moment.epoch()) == 2
+  expect inbox.file("Mir", none, poem_of(2), Moment.epoch()) == 3
+  expect inbox.file("Asad", none, poem_of(2), Moment.epoch() + 1h) == 1
   expect inbox.poems.size() == 3
 }
 
@@ -22,23 +22,23 @@ test "a poem that's sent again under another table keeps the meters that it was 
   var inbox = Inbox {}, draft = Draft(Frozen.of(meter_table.parse("renamed (=|-)-==-=-===")))
   for line in ghalib[..2] { draft.add(verse.parse(line)) }
 
-  expect inbox.file("Asad", poem_of(2), Moment.epoch()) == 1
-  expect inbox.file("Asad", ghazal.finish(draft), Moment.epoch()) == 1
+  expect inbox.file("Asad", none, poem_of(2), Moment.epoch()) == 1
+  expect inbox.file("Asad", none, ghazal.finish(draft), Moment.epoch()) == 1
   expect inbox.poems.get(1)?.meters == ["khafif"]
 }
 
 test "a full inbox takes no new poem, but still knows the ones that it has" {
   var inbox = Inbox {}
   poem = poem_of(2)
-  for n in 1..=10_000 { _ = inbox.file("poet {n}", poem, Moment.epoch()) }
-  expect inbox.file("Asad", poem, Moment.epoch()) is none
-  expect inbox.file("poet 7", poem, Moment.epoch()) == 7
+  for n in 1..=10_000 { _ = inbox.file("poet {n}", none, poem, Moment.epoch()) }
+  expect inbox.file("Asad", none, poem, Moment.epoch()) is none
+  expect inbox.file("poet 7", none, poem, Moment.epoch()) == 7
 }
 
 // Returns whether the rules allow this edit to an inbox that holds one poem.
 fn is_allowed(make_edit: fn(edit Inbox)) -> Bool {
   var before = Inbox {}
-  _ = before.file("Asad", poem_of(2), Moment.epoch())
+  _ = before.file("Asad", none, poem_of(2), Moment.epoch())
 
   var after = copy before, tx = saved_state.fake_tx("", Moment.epoch())
   make_edit(edit after)
@@ -48,7 +48,7 @@ fn is_allowed(make_edit: fn(edit Inbox)) -> Bool {
 
 test "the store refuses to edit a poem, or to take back a receipt" {
   another = poem_of(4)
-  expect is_allowed(inbox => { _ = inbox.file("Mir", another, Moment.epoch()) })
+  expect is_allowed(inbox => { _ = inbox.file("Mir", none, another, Moment.epoch()) })
   expect not is_allowed(inbox => {
     _ = inbox.poems.update(1, poem => { poem.poet = "Mir" })
   })
@@ -62,7 +62,7 @@ test "the store refuses to delete a poem, unless an editor removed that one" (ed
   expect not is_allowed(inbox => inbox.poems.remove(1))
   expect not is_allowed(inbox => inbox.poems.clear())
   expect not is_allowed(inbox => {
-    expect inbox.file("Mir", another, Moment.epoch()) == 2
+    expect inbox.file("Mir", none, another, Moment.epoch()) == 2
     expect inbox.remove(editor, 2)
     inbox.poems.remove(1)
   })

@@ -2,13 +2,16 @@
 // clock.
 import tasks
 import server/scenarios {
-  checkpoint, run_command, power_loss, start, send_sigterm, set_disk_fault, wait, write_bytes,
+  checkpoint, count_writes_containing, run_command, power_loss, start, send_sigterm, set_disk_fault,
+  wait, write_bytes,
 }
 import ./samples { editors_table, ghalib, pasted_ghalib }
 
 with scenarios
 
 const token = "0123456789abcdef0123456789abcdef"
+const key_a = "bulbul4gulshan7saba"
+const key_b = "parvaana9shama2raat"
 const greeting = "OK Ghazal submission desk. HELP lists the commands.\n"
 
 fn with_server(scenario: fn()) {
@@ -236,6 +239,7 @@ test "an editor reads a poem after a power cut, and its receipt isn't used again
     shown = as_editor("READ 1")
     expect shown.starts_with("  poet: غالب\n  received: 20")
     expect shown.lines()[2..].join("\n") == """
+        key: no
         meters: khafif
         rhyme: -aa
         refrain: kyaa hai
@@ -478,5 +482,74 @@ test "a shutdown doesn't wait for an idle poet" {
     expect since.exit_codes() == [0]
     expect checkpoint().at - since.at < 1000
     expect receive("poet") == "BYE The desk is closing.\n"
+  })
+}
+
+fn set_key(connection: Str, key: Str) { expect send(connection, "KEY {key}") == "OK key set" }
+
+// Adds the lines to the page, and returns the reply to SUBMIT.
+fn submit(connection: Str, lines: [Text]) -> Text {
+  type_in(connection, lines)
+  send(connection, "SUBMIT Asad")
+}
+
+test "a key has 16 to 64 letters and digits, and a bad one leaves the last one set" {
+  with_server(() => {
+    for key in ["Z9".repeat(8), "z0".repeat(32), key_a] { set_key("poet", key) }
+    expect submit("poet", ghalib) == "OK receipt 1"
+
+    for key in ["", "short", "a".repeat(15), "a".repeat(65), "{key_a} b", "{key_a}_", "{key_a}é"] {
+      expect send("poet", "KEY {key}") == "ERR bad_key A key has 16 to 64 ASCII letters and digits."
+    }
+
+    expect write_bytes("poet", concat(["KEY {key_a}", [0xff], "\n"]), 10s)
+      .bytes()
+      .starts_with("ERR bad_key ")
+    expect send("poet", "NEW") == "OK The page is blank."
+    expect submit("poet", ghalib) == "OK receipt 1"
+
+    set_key("poet", key_a.upper_ascii())
+    expect submit("poet", ghalib) == "OK receipt 2"
+  })
+}
+
+// Files one poem three times, on the connections "a" with key A, "keyless", and "b" with key B.
+fn file_three() {
+  set_key("a", key_a)
+  set_key("b", key_b)
+  for i, connection in ["a", "keyless", "b"] {
+    expect submit(connection, pasted_ghalib[..4]) == "OK receipt {i + 1}"
+  }
+}
+
+test "a poem that's sent again only gets its receipt with the same key, or none both times" {
+  with_server(() => {
+    for _ in 0..2 { file_three() }
+    expect [1, 2, 3].map(n => Text(as_editor("READ {n}").lines()[2]))
+      == ["  key: yes", "  key: no", "  key: yes"]
+  })
+}
+
+test "a key is never printed, logged or saved" {
+  with_server(() => {
+    since = checkpoint()
+    file_three()
+    expect not as_editor("READ 1\nINBOX").contains(key_a)
+    expect since.places_reached(key_a).is_empty() and not since.output().contains(key_a)
+    expect count_writes_containing(key_a) == 0 and count_writes_containing("Asad") > 0
+  })
+}
+
+test "an address may set 200 keys in an hour, and can still submit under the last" {
+  with_server(() => {
+    expect send("guesser", "KEY short").starts_with("ERR bad_key ")
+    for n in 1..200 { set_key("guesser", n.zero_pad(16)) }
+    set_key("poet", key_a)
+    expect send("poet", "KEY {key_b}").starts_with("ERR quota ")
+    expect submit("poet", ghalib) == "OK receipt 1"
+
+    wait(61m)
+    set_key("later", key_a)
+    expect submit("later", ghalib) == "OK receipt 1"
   })
 }

@@ -1,5 +1,6 @@
 // Parses what a client sends into a request.
 import ./inbox { Poet }
+import ./poet_key { PoetKey }
 import ./reply { Refusal }
 
 pub const max_request_size = 500
@@ -14,6 +15,7 @@ table Verb | arguments: Str      | purpose: Str {
   meters   | ""                  | "list the editor's meters, and mark those that remain"
   submit   | "name"              | "send the poem to the editor, under this name"
   new      | ""                  | "throw the poem away, and begin another"
+  key      | "secret"            | "set the key that your next poems belong to: 16 to 64 ASCII letters and digits"
   editor   | "token"             | "sign in as an editor, for the next three commands"
   inbox    | "[n]"               | "list the accepted poems, or those after receipt n"
   read     | "n"                 | "show the poem with receipt n"
@@ -25,6 +27,7 @@ table Verb | arguments: Str      | purpose: Str {
 pub type Request =
   | command(Command)
   | submit(Poet)
+  | set_key(PoetKey)
   | sign_in(token: Text)
   | for_editor(EditorCommand)
   | help
@@ -46,7 +49,8 @@ pub type EditorCommand = inbox(after: Int) | read(receipt: Int) | remove(receipt
 pub fn parse(bytes: [u8]) -> Request {
   (word, rest) = bytes.trim().cut(' ')
   verb = Verb.from_name(word.utf8_lossy().lower_ascii()) else fail Refusal.unknown
-  argument = (rest else []).trim().utf8() else fail Refusal.usage
+  argument = (rest else []).trim().utf8()
+    else fail if verb is :key { Refusal.bad_key } else { Refusal.usage }
   if verb.arguments.is_empty() and not argument.is_empty() { fail Refusal.usage }
 
   match verb {
@@ -58,6 +62,7 @@ pub fn parse(bytes: [u8]) -> Request {
     :meters => :command(:meters)
     :new => :command(:new)
     :submit => :submit(Poet.of(argument) else fail Refusal.bad_name)
+    :key => :set_key(poet_key.from_secret(argument) else fail Refusal.bad_key)
     :editor => :sign_in(argument)
     :inbox => :for_editor(:inbox(if argument.is_empty() { 0 } else { parse_number(argument) }))
     :read => :for_editor(:read(parse_number(argument)))

@@ -24,6 +24,7 @@ pub table Refusal | message: Str {
   poem_full       | "A poem may have 50 couplets at most."
   left_out        | "The poem was full, so a line was left out. SHOW it before you SUBMIT it."
   bad_name        | "A poet's name has 1 to 200 bytes of printable text."
+  bad_key         | "A key has 16 to 64 ASCII letters and digits."
   quota           | "Too many poems have come from your address. Try again in an hour."
   inbox_full      | "The editor's inbox is full. Try again later."
   not_editor      | "That's for editors, who sign in with EDITOR."

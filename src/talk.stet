@@ -10,11 +10,14 @@ import ./draft { max_lines }
 import ./editor { Editor }
 import ./inbox { Inbox, Poet, database }
 import ./meters { Meter }
+import ./poet_key { PoetKey }
 import ./protocol
 import ./reply { Refusal, Reply }
 import ./session { Session }
 
-const submissions = rate.Rate { name: "submissions", n: 200, per: 1h }  // from each address
+// These are for each address.
+const submissions = rate.Rate { name: "submissions", n: 200, per: 1h }
+const keys_set = rate.Rate { name: "keys", n: 200, per: 1h }
 
 // A connection that runs out of memory loses its poem, and how much it needs depends on the table.
 // The longest replies have a row for each meter, with its notation or with the numbers of all the
@@ -43,7 +46,7 @@ pub fn handle_connection(
   claim before Editor.run(_, _) { editor.sign_in returned some(_) }
 
   connection.send("OK Ghazal submission desk. HELP lists the commands.\n")
-  var session = Session(meters), signed_in: Editor? = none, is_stranger = true
+  var session = Session(meters), key: PoetKey? = none, signed_in: Editor? = none, is_stranger = true
   loop {
     connection.mark_idle()  // A shutdown doesn't wait for a connection that is between requests.
     request = read_request(edit connection) catch Refusal(refusal) {
@@ -61,8 +64,9 @@ pub fn handle_connection(
       :command(command) => session.run(command)
       :submit(poet) => {
         connection.flush()  // Earlier replies needn't wait for the disk.
-        submit(edit session, poet, connection.source())
+        submit(edit session, poet, key, connection.source())
       }
+      :set_key(new_key) => set_key(edit key, new_key, connection.source())
       :sign_in(token) => {
         signed_in = editor.sign_in(connection.socket, token, editors)
         if signed_in is none { return connection.send("BYE That token wasn't accepted.\n") }
@@ -85,6 +89,20 @@ fn read_request(edit connection: listener.Connection) -> protocol.Request {
   protocol.parse(bytes)
 }
 
+// It doesn't look at the inbox, so its reply can't tell whether the key is known.
+fn set_key(edit key: PoetKey?, new_key: PoetKey, address: u64) -> Reply {
+  claim if result.is_refusal() { identical(key, old key) } else { identical(key, some(new_key)) }
+
+  if not rate.spend(keys_set, "{address}", 1) {
+    return Reply {
+      status: "ERR quota Too many keys have come from your address. Try again in an hour.",
+    }
+  }
+
+  key = new_key
+  Reply { status: "OK key set" }
+}
+
 // The reply passes on the inbox's answer, and nothing else.
 spec fn tells(reply: Reply, answer: Int?) -> Bool {
   if answer is some(receipt) {
@@ -97,11 +115,14 @@ spec fn tells(reply: Reply, answer: Int?) -> Bool {
 spec fn is_for(reply: Reply, refusal: Refusal) -> Bool { reply == refusal.reply() }
 
 // The receipt is only given once the poem is on disk. Until then, the poet keeps their draft.
-fn submit(edit session: Session, poet: Poet, address: u64) -> Reply {
+fn submit(edit session: Session, poet: Poet, key: PoetKey?, address: u64) -> Reply {
   claim if result.is_refusal() { identical(session, old session) }
 
-  // What's filed is this poet's poem, in one change at most.
-  claim before Inbox.file(_, name, sent, _) { name == poet and sent == (old session).finished() }
+  // What's filed is this poet's poem, under their key, in one change at most.
+  claim before Inbox.file(_, name, owner, sent, _) {
+    name == poet and identical(owner, key) and sent == (old session).finished()
+  }
+
   claim never uses saved_state.Store except [saved_state.Database.change]
   claim saved_state.Database.change.calls.size <= 1
 
@@ -123,7 +144,7 @@ fn submit(edit session: Session, poet: Poet, address: u64) -> Reply {
 
   filed = database.change(
     rules.no_caller(),
-    (state, tx) => state.file(poet, poem, tx.now),
+    (state, tx) => state.file(poet, key, poem, tx.now),
   ) catch e {
     Log.line("can't save a poem: {e}")
     return Refusal.not_saved.reply()
