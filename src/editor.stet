@@ -1,13 +1,14 @@
-// An editor's side of the dialogue. It's the only code that shows or removes a saved poem.
+// An editor's side of the dialogue. It's the only code that answers or removes a saved poem.
 import net
 import server/auth_throttle
 import server/config
 import server/rules
+import server/saved_state
+import ./answer { Verdict }
 import ./inbox { Inbox, database }
 import ./protocol { EditorCommand }
 import ./reply { Refusal, Reply }
-
-const poems_per_page = 100
+import ./report
 
 // Only `sign_in` can make one.
 pub type Editor { name: Text }
@@ -25,35 +26,46 @@ pub fn Editor.run(self, command: EditorCommand) -> Reply {
   // Only REMOVE removes a poem, and only the one that it names.
   claim before Inbox.remove(_, _, receipt) { command == :remove(receipt) }
 
+  // Only SELECT, DECLINE or RETURN answers a poem, and only with what the editor sent.
+  claim before Inbox.answer(_, _, receipt, given) {
+    command is :answer(named, verdict, note)
+      and named == receipt
+      and given.verdict == verdict
+      and (given.note else "") == note
+  }
+
   match command {
-    :inbox(after) => @list_poems(after)
+    :inbox(after) => report.list(database.state().waiting_after(self, after), :waiting)
+    :answered(after) => report.list(database.state().answered_after(self, after), :answered)
     :read(receipt) => @read_poem(receipt)
+    :answer(receipt, verdict, note) => @answer_poem(receipt, verdict, note)
     :remove(receipt) => @remove_poem(receipt)
   }
 }
 
-fn Editor.list_poems(self, after: Int) -> Reply {
-  state = database.state()
-  var details = List<Text>()
-  state.visit_after(self, after, poems_per_page, (receipt, poem) => {
-    size = (poem.lines.size / 2).with_noun("couplet", "couplets")
-    details.push("{receipt}: {size} by {poem.poet}")
-  })
-
-  Reply { details, status: "OK {details.size} of {state.waiting_count(self)} waiting" }
-}
-
 fn Editor.read_poem(self, receipt: Int) -> Reply {
   poem = database.state().poem(self, receipt) else return Refusal.no_poem.reply()
-  var details: List<Text> = [
-    "poet: {poem.poet}",
-    "received: {poem.received}",
-    "key: {if poem.owner is none { "no" } else { "yes" }}",
-    "meters: {poem.meters.join(" ")}",
-  ]
-  details.append(poem.scheme.described())
-  for place, line in poem.lines { details.push("{place + 1}: {line}") }
-  Reply { details, status: "OK poem {receipt}" }
+  report.poem(receipt, poem)
+}
+
+fn Editor.answer_poem(self, receipt: Int, verdict: Verdict, note: Str) -> Reply {
+  // The OK only comes once the inbox has taken the answer, in a change that was saved.
+  claim if not result.is_refusal() {
+    saved_state.Database<Inbox>.change<Refusal?>(_, _, _) returned none
+      and Inbox.answer returned none
+  }
+
+  given = answer.with_note(verdict, note) else return Refusal.bad_note.reply()
+  refused = database.change(
+    rules.no_caller(),
+    (state, _) => state.answer(self, receipt, given),
+  ) catch e {
+    Log.line("can't save an answer: {e}")
+    return Refusal.not_saved.reply()
+  }
+
+  if refused is some(refusal) { return refusal.reply() }
+  Reply { status: "OK poem {receipt} {verdict.name}" }
 }
 
 fn Editor.remove_poem(self, receipt: Int) -> Reply {

@@ -1,14 +1,17 @@
-// The accepted poems, which are saved until an editor has dealt with them.
+// The accepted poems and their answers, which are kept until an editor removes them.
 import codec
 import sha256
 import server/saved_state
 import server/store
+import ./answer { Answer }
 import ./editor { Editor }
 import ./ghazal { Ghazal }
 import ./poet_key { Digest, PoetKey }
+import ./reply { Refusal }
 import ./rhyme { Scheme }
 
-const max_waiting = 10_000
+const max_kept = 10_000
+const poems_per_page = 100
 
 // How the editor is to know the poet, in any script. It's safe to print on a terminal.
 pub type Poet = Text where 1 <= it.size <= 200 and not it.chars.any(c => c.is_unsafe_to_print())
@@ -19,14 +22,36 @@ pub data Submission {
   lines: List<Text>,   // with their marks
   meters: List<Text>,  // by name, as the table stood at the time
   scheme: Scheme,
-  owner: Digest? = none,  // of the key that it was sent with
+  owner: Digest? = none,   // of the key that it was sent with
+  answer: Answer? = none,  // The poem is waiting until it has one.
 }
 
-data Indexes { fingerprint: store.Index<[u8; 32]> }
+pub fn Submission.status(self) -> Text {
+  if @answer is some(answer) { answer.verdict.name } else { "waiting" }
+}
+
+// A poem is answered once, and nothing else about it ever changes.
+fn Submission.may_become(self, next: Submission) -> Bool {
+  @answer is none and next == Submission { ..self, answer: next.answer }
+}
+
+// The keys of the index `pile`.
+const waiting = 0
+const answered = 1
+
+data Indexes {
+  fingerprint: store.Index<[u8; 32]>,  // of a waiting poem
+  pile: store.Index<Int>,
+}
 
 Indexes is store.Indexes<Int, Submission> {
   fn add_keys(edit self, _receipt: Int, submission: Submission) {
-    @fingerprint.add_unique(fingerprint(submission.poet, submission.owner, submission.lines))
+    if submission.answer is none {
+      @fingerprint.add_unique(fingerprint(submission.poet, submission.owner, submission.lines))
+      @pile.add(waiting)
+    } else {
+      @pile.add(answered)
+    }
   }
 }
 
@@ -35,9 +60,10 @@ fn fingerprint(poet: Poet, owner: Digest?, lines: [Text]) -> [u8; 32] {
   sha256.sha256("{poet}\n{key}\n{lines.join("\n")}")
 }
 
-// The poems are private to this module, and each method that shows or removes one takes an Editor.
+// The poems are private to this module, and each method that shows, answers or removes one takes an
+// Editor.
 pub type Inbox {
-  poems: store.Table<Int, Submission, store.InMemory, Indexes> = store.Table(max_rows: max_waiting),
+  poems: store.Table<Int, Submission, store.InMemory, Indexes> = store.Table(max_rows: max_kept),
   last_receipt: Int = 0,
 
   // Who made the latest removal, by its receipt. It's how the rules tell that an editor asked.
@@ -52,16 +78,19 @@ pub Inbox is saved_state.Stored {
   // These are proved for every change. They also run after each one, and nothing is saved if a
   // rule is broken.
   fn rules(before: Inbox, after: Inbox, edit tx: saved_state.Tx) {
-    are_fixed = after.poems.all_changes(before.poems, (_, was, now) => was is none or now is none)
-    kept_fixed = tx.keeps_rule("a saved poem is never edited", are_fixed)
+    are_fixed = after.poems.all_changes(before.poems, (_, was, now) => {
+      was is not some(earlier) or now is not some(later) or earlier.may_become(later)
+    })
+
+    kept_fixed = tx.keeps_rule("a saved poem only changes by being answered, once", are_fixed)
     proved require kept_fixed
 
     are_kept = after.poems.all_changes(before.poems, (receipt, _, now) => {
       now is not none or after.last_removal.has(receipt)
     })
 
-    kept_waiting = tx.keeps_rule("only an editor removes a poem", are_kept)
-    proved require kept_waiting
+    kept_poems = tx.keeps_rule("only an editor removes a poem", are_kept)
+    proved require kept_poems
 
     are_fresh = after.last_receipt >= before.last_receipt
       and after.poems.all_changes(before.poems, (receipt, was, _) => {
@@ -76,6 +105,7 @@ pub Inbox is saved_state.Stored {
 // A poem is waiting under this receipt, with this poet's name and key, and these lines.
 pub spec fn Inbox.holds(self, receipt: Int, poet: Poet, key: PoetKey?, lines: [Text]) -> Bool {
   @poems.row(receipt) is some(saved)
+    and saved.answer is none
     and saved.poet == poet
     and saved.owner == key?.digest
     and saved.lines == lines
@@ -88,7 +118,7 @@ pub fn Inbox.file(edit self, poet: Poet, key: PoetKey?, poem: Ghazal, now: Momen
 
   // The receipt names this poem, and only a full inbox refuses one.
   claim if result is some(receipt) { @holds(receipt, poet, key, poem.lines()) }
-  claim (result is none) == (not is_waiting and old @poems.size() >= max_waiting)
+  claim (result is none) == (not is_waiting and old @poems.size() >= max_kept)
 
   // A poem that's already waiting isn't filed again.
   claim every receipt: Int {
@@ -120,7 +150,7 @@ pub fn Inbox.file(edit self, poet: Poet, key: PoetKey?, poem: Ghazal, now: Momen
     return receipt
   }
 
-  if @poems.size() >= max_waiting { return none }
+  if @poems.size() >= max_kept { return none }
   @last_receipt += 1
   meters = poem.meters.map(meter => meter.name)
   @poems.insert(@last_receipt, Submission {
@@ -145,10 +175,10 @@ spec fn look_the_same(one: Inbox, other: Inbox, poet: Poet, key: PoetKey?, lines
     any receipt: Int {
       one.holds(receipt, poet, key, lines) and other.holds(receipt, poet, key, lines)
     }
-  } else if one.poems.size() >= max_waiting {
-    other.poems.size() >= max_waiting
+  } else if one.poems.size() >= max_kept {
+    other.poems.size() >= max_kept
   } else {
-    other.poems.size() < max_waiting and one.last_receipt == other.last_receipt
+    other.poems.size() < max_kept and one.last_receipt == other.last_receipt
   }
 }
 
@@ -169,6 +199,38 @@ pub fn tells_no_more(
   first = one.file(poet, key, poem, now)
   second = other.file(poet, key, poem, now)
   proof_only(if is_same { first == second })
+}
+
+// Returns why the answer can't be given, or none if the poem now has it. An editor whose reply was
+// lost can give the same answer again.
+pub fn Inbox.answer(edit self, _editor: Editor, receipt: Int, given: Answer) -> Refusal? {
+  spec was = (old @poems).row(receipt)
+
+  claim result
+    == if was is not some(saved) {
+      some(Refusal.no_poem)
+    } else if saved.answer is some(earlier) {
+      if earlier == given { none } else { some(Refusal.answered) }
+    } else if given.verdict is :returned and saved.owner is none {
+      some(Refusal.no_key)
+    } else {
+      none
+    }
+
+  // The poem has this answer and is otherwise as it was. No other poem changes.
+  claim if result is none {
+    was is some(saved) and @poems.row(receipt) == Submission { ..saved, answer: given }
+  }
+
+  claim @poems.differs_only_at(old @poems, receipt)
+  claim if result is not none or was?.answer is not none { identical(self, old self) }
+
+  saved = @poems.get(receipt) else return :no_poem
+  if saved.answer == given { return none }
+  if saved.answer is not none { return :answered }
+  if given.verdict is :returned and saved.owner is none { return :no_key }
+  @poems.put(receipt, Submission { ..saved, answer: given })
+  none
 }
 
 // Returns false if there's no such poem.
@@ -192,15 +254,32 @@ pub fn Inbox.poem(self, _reader: Editor, receipt: Int) -> Submission? {
   @poems.get(receipt)
 }
 
-pub fn Inbox.waiting_count(self, _reader: Editor) -> Size { @poems.size() }
+// A poem's row in a list. It leaves out the lines, so that a page stays small.
+pub data Entry { receipt: Int, status: Text, couplets: Size, poet: Poet }
 
-// Calls `visit` with the first `limit` poems after this receipt.
-pub fn Inbox.visit_after(
-  self,
-  _reader: Editor,
-  after: Int,
-  limit: Size,
-  visit: fn(Int, Submission),
-) {
-  for row in @poems.all().after(after).limit(limit) { visit(row.key(), row.value()) }
+// Some of the poems in a list, and how many the whole list has.
+pub data Page { entries: List<Entry>, total: Int }
+
+fn entry_for(receipt: Int, saved: Submission) -> Entry {
+  Entry { receipt, status: saved.status(), couplets: saved.lines.size / 2, poet: saved.poet }
+}
+
+fn Inbox.entries(self, receipts: [Int]) -> List<Entry> {
+  receipts.map(receipt => {
+    @poems.read(receipt, saved => entry_for(receipt, saved))
+      else panic("an index only has saved poems")
+  })
+}
+
+fn Inbox.page_of_pile(self, pile: Int, after: Int) -> Page {
+  receipts = @poems.all_with_key(it => it.pile, pile).after(after).limit(poems_per_page).keys()
+  Page { entries: @entries(receipts), total: @poems.count_by(it => it.pile, pile) }
+}
+
+pub fn Inbox.waiting_after(self, _reader: Editor, after: Int) -> Page {
+  @page_of_pile(waiting, after)
+}
+
+pub fn Inbox.answered_after(self, _reader: Editor, after: Int) -> Page {
+  @page_of_pile(answered, after)
 }

@@ -67,3 +67,27 @@ test "the store refuses to delete a poem, unless an editor removed that one" (ed
     inbox.poems.remove(1)
   })
 }
+
+const returned = Answer { verdict: :returned, note: "Line 2 is weak." }
+
+test "the store lets a poem be answered, but not with an edit beside it" (editor: Editor) {
+  expect is_allowed(inbox => {
+    expect inbox.answer(editor, 1, Answer { verdict: :selected, note: none }) is none
+  })
+
+  expect not is_allowed(inbox => {
+    _ = inbox.poems.update(1, poem => {
+      poem.answer = returned
+      poem.lines.reverse()
+    })
+  })
+}
+
+test "an answer can't be changed or taken back" {
+  var inbox = Inbox {}
+  _ = inbox.file("Asad", none, poem_of(2), Moment.epoch())
+  poem = Submission { ..(inbox.poems.get(1) else panic("it was filed")), answer: returned }
+  other: Answer? =
+    each(none, Answer { ..returned, verdict: :selected }, Answer { ..returned, note: "No." })
+  expect not poem.may_become(Submission { ..poem, answer: other })
+}

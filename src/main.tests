@@ -203,6 +203,12 @@ test "an address may submit 200 poems in an hour" {
     // The editor gets them a hundred at a time.
     expect as_editor("INBOX").ends_with("\n  100: 1 couplet by poet 100\nOK 100 of 201 waiting")
     expect as_editor("INBOX 200") == "  201: 1 couplet by Asad\nOK 1 of 201 waiting"
+
+    _ = as_editor(List.filled_by(101, n => "DECLINE {2 * n + 1}").join("\n"))
+    expect as_editor("ANSWERED")
+      .ends_with("\n  199: declined, 1 couplet by poet 199\nOK 100 of 101 answered")
+    expect as_editor("ANSWERED 199") == "  201: declined, 1 couplet by Asad\nOK 1 of 101 answered"
+    expect as_editor("INBOX 198") == "  200: 1 couplet by poet 200\nOK 1 of 100 waiting"
   })
 }
 
@@ -222,6 +228,10 @@ test "a full inbox only tells a poet that it's full, or the receipt of a poem th
     type_in("again", ghalib[..2])
     expect send("again", "SUBMIT poet 7") == "OK receipt 7"
 
+    // An answered poem takes up room too.
+    expect as_editor("DECLINE 1") == "OK poem 1 declined"
+    expect send("poet", "SUBMIT Asad").starts_with("ERR inbox_full ")
+
     // The poet still has their draft when there's room for it.
     expect as_editor("REMOVE 1") == "OK removed poem 1"
     expect send("poet", "SUBMIT Asad") == "OK receipt 10001"
@@ -240,6 +250,7 @@ test "an editor reads a poem after a power cut, and its receipt isn't used again
     expect shown.starts_with("  poet: غالب\n  received: 20")
     expect shown.lines()[2..].join("\n") == """
         key: no
+        status: waiting
         meters: khafif
         rhyme: -aa
         refrain: kyaa hai
@@ -264,7 +275,7 @@ test "nobody else can list, read or remove a poem" {
     type_in("poet", ghalib)
     expect send("poet", "SUBMIT Asad") == "OK receipt 1"
     expect as_editor("INBOX").ends_with("OK 1 of 1 waiting")
-    for request in ["INBOX", "READ 1", "REMOVE 1"] {
+    for request in ["INBOX", "ANSWERED", "READ 1", "REMOVE 1"] {
       expect send("poet", request).starts_with("ERR not_editor ")
     }
 
@@ -381,7 +392,7 @@ test "a poem that's sent again while two editors remove it goes once, and any ne
     requests = [("poet", "SUBMIT Asad"), ("one", "REMOVE 1"), ("other", "REMOVE 1")]
     replies = simulate(only: [], () => tasks.map(requests, ((who, request)) => send(who, request)))
     expect replies[1..].sorted()
-      == ["ERR no_poem No waiting poem has that receipt.", "OK removed poem 1"]
+      == ["ERR no_poem No poem that you may read has that receipt.", "OK removed poem 1"]
     if replies[0] == "OK receipt 1" {
       expect as_editor("INBOX") == "OK 0 of 0 waiting"
     } else {
@@ -551,5 +562,93 @@ test "an address may set 200 keys in an hour, and can still submit under the las
     wait(61m)
     set_key("later", key_a)
     expect submit("later", ghalib) == "OK receipt 1"
+  })
+}
+
+test "only an editor answers a poem, and only once" {
+  with_server(() => {
+    file_three()
+    expect statuses(send("a", "SELECT 1\nDECLINE 1\nRETURN 1\nRETURN 1 Mine."))
+      == ["ERR not_editor"; 4]
+    expect statuses(as_editor("RETURN 1\nRETURN 9\nSELECT 9\nRETURN 2 Try again."))
+      == ["ERR bad_note", "ERR bad_note", "ERR no_poem", "ERR no_key"]
+
+    for _ in 0..2 {
+      expect as_editor("RETURN 1 Line 3 is weak.") == "OK poem 1 returned"
+    }
+
+    for _ in 0..2 { expect as_editor("DECLINE 2") == "OK poem 2 declined" }
+    for request in [
+      "SELECT 1",
+      "SELECT 1 Line 3 is weak.",
+      "RETURN 1 Line 4 too.",
+      "DECLINE 2 No.",
+      "RETURN 2 No.",
+    ] {
+      expect as_editor(request).starts_with("ERR answered ")
+    }
+
+    expect as_editor("READ 1")
+      .contains("\n  key: yes\n  status: returned\n  note: Line 3 is weak.\n  meters: ")
+    expect as_editor("READ 2").contains("\n  key: no\n  status: declined\n  meters: ")
+    expect as_editor("INBOX") == "  3: 2 couplets by Asad\nOK 1 of 1 waiting"
+    expect as_editor("ANSWERED") == """
+        1: returned, 2 couplets by Asad
+        2: declined, 2 couplets by Asad
+      OK 2 of 2 answered
+      """
+
+    // Only the poem that's still waiting keeps its receipt.
+    expect ["a", "keyless", "b"].map(connection => submit(connection, pasted_ghalib[..4]))
+      == ["OK receipt 4", "OK receipt 5", "OK receipt 3"]
+  })
+}
+
+test "a note has up to 400 bytes, of the characters that a name allows" {
+  with_server(() => {
+    file_three()
+    longest = "خ".repeat(200)
+    for i, verb in ["RETURN", "DECLINE", "SELECT"] {
+      for note in ["{longest}a", "a\u{1b}[2J", "a\rOK", "a\u{200f}"] {
+        expect as_editor("{verb} {i + 1} {note}").starts_with("ERR bad_note ")
+      }
+
+      expect statuses(as_editor("{verb}\n{verb} one Good.")) == ["ERR usage"; 2]
+      expect as_editor("{verb} {i + 1}  {longest} ").starts_with("OK poem ")
+      expect as_editor("READ {i + 1}").contains("\n  note: {longest}\n")
+    }
+  })
+}
+
+test "of editors who answer at once, only those who gave the first answer get an OK" {
+  with_server(() => {
+    expect submit("poet", ghalib[..2]) == "OK receipt 1"
+    for i in 0..3 { expect send("editor-{i}", "EDITOR {token}") == "OK Welcome." }
+
+    requests = ["SELECT 1", "DECLINE 1", "SELECT 1"]
+    replies = simulate(only: [], () => tasks.map_index(3, i => send("editor-{i}", requests[i])))
+    shown = as_editor("READ 1")
+    if shown.contains("status: selected") {
+      expect statuses(replies.join("\n")) == ["OK poem 1", "ERR answered", "OK poem 1"]
+    } else {
+      expect shown.contains("status: declined")
+      expect statuses(replies.join("\n")) == ["ERR answered", "OK poem 1", "ERR answered"]
+    }
+  })
+}
+
+test "whatever fails, an answer that's sent twice at once is on disk if either gets an OK" {
+  with_server(() => {
+    expect submit("poet", ghalib[..2]) == "OK receipt 1"
+    for i in 0..2 { expect send("editor-{i}", "EDITOR {token}") == "OK Welcome." }
+    replies = simulate(() => tasks.map_index(2, i => send("editor-{i}", "SELECT 1 Good.")))
+    power_loss()
+    start([])
+    if replies.any(reply => reply.starts_with("OK")) {
+      expect as_editor("READ 1").contains("\n  status: selected\n  note: Good.\n")
+    }
+
+    expect as_editor("SELECT 1 Good.") == "OK poem 1 selected"
+    expect filed_lines() == ghalib[..2]
   })
 }

@@ -1,4 +1,5 @@
 // Parses what a client sends into a request.
+import ./answer { Verdict }
 import ./inbox { Poet }
 import ./poet_key { PoetKey }
 import ./reply { Refusal }
@@ -16,9 +17,13 @@ table Verb | arguments: Str      | purpose: Str {
   submit   | "name"              | "send the poem to the editor, under this name"
   new      | ""                  | "throw the poem away, and begin another"
   key      | "secret"            | "set the key that your next poems belong to: 16 to 64 ASCII letters and digits"
-  editor   | "token"             | "sign in as an editor, for the next three commands"
-  inbox    | "[n]"               | "list the accepted poems, or those after receipt n"
+  editor   | "token"             | "sign in as an editor, for the next seven commands"
+  inbox    | "[n]"               | "list the waiting poems, or those after receipt n"
+  answered | "[n]"               | "list the answered poems, or those after receipt n"
   read     | "n"                 | "show the poem with receipt n"
+  select   | "n [note]"          | "take waiting poem n"
+  decline  | "n [note]"          | "turn down waiting poem n"
+  return   | "n note"            | "ask the poet to revise waiting poem n, if it has a key"
   remove   | "n"                 | "delete the poem with receipt n"
   help     | ""                  | "list the commands"
   quit     | ""                  | "leave"
@@ -44,7 +49,12 @@ pub type Command =
   | meters
   | new
 
-pub type EditorCommand = inbox(after: Int) | read(receipt: Int) | remove(receipt: Int)
+pub type EditorCommand =
+  | inbox(after: Int)
+  | answered(after: Int)
+  | read(receipt: Int)
+  | answer(receipt: Int, verdict: Verdict, note: Text)
+  | remove(receipt: Int)
 
 pub fn parse(bytes: [u8]) -> Request {
   (word, rest) = bytes.trim().cut(' ')
@@ -64,8 +74,12 @@ pub fn parse(bytes: [u8]) -> Request {
     :submit => :submit(Poet.of(argument) else fail Refusal.bad_name)
     :key => :set_key(poet_key.from_secret(argument) else fail Refusal.bad_key)
     :editor => :sign_in(argument)
-    :inbox => :for_editor(:inbox(if argument.is_empty() { 0 } else { parse_number(argument) }))
+    :inbox => :for_editor(:inbox(parse_page_start(argument)))
+    :answered => :for_editor(:answered(parse_page_start(argument)))
     :read => :for_editor(:read(parse_number(argument)))
+    :select => :for_editor(parse_answer(:selected, argument))
+    :decline => :for_editor(parse_answer(:declined, argument))
+    :return => :for_editor(parse_answer(:returned, argument))
     :remove => :for_editor(:remove(parse_number(argument)))
     :help => :help
     :quit => :quit
@@ -78,6 +92,15 @@ fn parse_fix(argument: Str) -> Command {
   (range, replacement) = argument.cut(' ')
   (first, last) = range.cut('-')
   :fix(parse_number(first), parse_number(last else first), replacement else "")
+}
+
+fn parse_answer(verdict: Verdict, argument: Str) -> EditorCommand {
+  (number, note) = argument.cut(' ')
+  :answer(parse_number(number), verdict, (note else "").trim())
+}
+
+fn parse_page_start(argument: Str) -> Int {
+  if argument.is_empty() { 0 } else { parse_number(argument) }
 }
 
 fn parse_number(word: Str) -> Int { word.parse_digits(10) else fail Refusal.usage }

@@ -25,10 +25,13 @@ pub table Refusal | message: Str {
   left_out        | "The poem was full, so a line was left out. SHOW it before you SUBMIT it."
   bad_name        | "A poet's name has 1 to 200 bytes of printable text."
   bad_key         | "A key has 16 to 64 ASCII letters and digits."
+  bad_note        | "A note has 1 to 400 bytes of printable text, and RETURN needs one."
   quota           | "Too many poems have come from your address. Try again in an hour."
   inbox_full      | "The editor's inbox is full. Try again later."
   not_editor      | "That's for editors, who sign in with EDITOR."
-  no_poem         | "No waiting poem has that receipt."
+  no_poem         | "No poem that you may read has that receipt."
+  answered        | "That poem has already had another answer."
+  no_key          | "That needs a poet's key, and none was set with KEY."
   not_saved       | "The desk couldn't confirm that this was saved. It's safe to send it again."
 }
 

@@ -1,0 +1,17 @@
+// What an editor says of a poem.
+
+// The names are the protocol's.
+pub type Verdict = selected | declined | returned
+
+// It may be in any script, and is safe to print on a terminal.
+pub type Note = Text where 1 <= it.size <= 400 and not it.chars.any(c => c.is_unsafe_to_print())
+
+pub data Answer { verdict: Verdict, note: Note? } where verdict is not :returned or note is not none
+
+// An empty note is no note. Returns none if the note isn't allowed, or is needed and missing.
+pub fn with_note(verdict: Verdict, note: Str) -> Answer? {
+  claim if result is some(answer) { answer.verdict == verdict and (answer.note else "") == note }
+
+  if note.is_empty() and verdict is not :returned { return Answer { verdict, note: none } }
+  Answer { verdict, note: try Note.of(note) }
+}
