@@ -42,10 +42,12 @@ const answered = 1
 data Indexes {
   fingerprint: store.Index<[u8; 32]>,  // of a waiting poem
   pile: store.Index<Int>,
+  owner: store.Index<Digest>,
 }
 
 Indexes is store.Indexes<Int, Submission> {
   fn add_keys(edit self, _receipt: Int, submission: Submission) {
+    if submission.owner is some(owner) { @owner.add(owner) }
     if submission.answer is none {
       @fingerprint.add_unique(fingerprint(submission.poet, submission.owner, submission.lines))
       @pile.add(waiting)
@@ -60,8 +62,8 @@ fn fingerprint(poet: Poet, owner: Digest?, lines: [Text]) -> [u8; 32] {
   sha256.sha256("{poet}\n{key}\n{lines.join("\n")}")
 }
 
-// The poems are private to this module, and each method that shows, answers or removes one takes an
-// Editor.
+// The poems are private to this module. Each method that answers or removes one takes an Editor,
+// and each that shows one takes an Editor or its poet's key.
 pub type Inbox {
   poems: store.Table<Int, Submission, store.InMemory, Indexes> = store.Table(max_rows: max_kept),
   last_receipt: Int = 0,
@@ -282,4 +284,28 @@ pub fn Inbox.waiting_after(self, _reader: Editor, after: Int) -> Page {
 
 pub fn Inbox.answered_after(self, _reader: Editor, after: Int) -> Page {
   @page_of_pile(answered, after)
+}
+
+// The poem with this receipt, if it belongs to this key.
+pub spec fn Inbox.seen_by(self, key: PoetKey, receipt: Int) -> Submission? {
+  if @poems.row(receipt) is some(saved) and saved.owner == key.digest { saved } else { none }
+}
+
+pub fn Inbox.own_poem(self, key: PoetKey, receipt: Int) -> Submission? {
+  claim result == @seen_by(key, receipt)
+
+  // Someone else's poem isn't copied, so its size doesn't show in how long the reply takes.
+  is_own = try @poems.read(receipt, saved => saved.owner == key.digest)
+  if is_own { @poems.get(receipt) } else { none }
+}
+
+pub fn Inbox.own_after(self, key: PoetKey, after: Int) -> Page {
+  // It lists nobody else's poem.
+  claim every entry in result.entries {
+    @seen_by(key, entry.receipt) is some(saved) and entry == entry_for(entry.receipt, saved)
+  }
+
+  own = @poems.all_with_key(it => it.owner, key.digest)
+  receipts = own.after(after).limit(poems_per_page).keys()
+  Page { entries: @entries(receipts), total: @poems.count_by(it => it.owner, key.digest) }
 }

@@ -28,8 +28,8 @@ fn load_meters(file: cli.File) -> List<Meter> {
 }
 
 fn run_listener(address: net.Address, meters: Frozen<List<Meter>>, editors: config.Tokens) {
-  // A connection only reaches the saved poems by submitting one, or as an editor.
-  claim never uses saved_state.Store except [talk.submit, Editor.run]
+  // A connection only reaches the saved poems by submitting one, by its key, or as an editor.
+  claim never uses saved_state.Store except [talk.submit, talk.run_with_key, Editor.run]
 
   has_listened = listener.serve(
     address.host,

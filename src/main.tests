@@ -652,3 +652,81 @@ test "whatever fails, an answer that's sent twice at once is on disk if either g
     expect filed_lines() == ghalib[..2]
   })
 }
+
+test "MINE lists just the key's poems, a hundred at a time" {
+  with_server(() => {
+    expect statuses(send("a", "KEY short\nMINE\nSTATUS 1"))
+      == ["ERR bad_key", "ERR no_key", "ERR no_key"]
+    set_key("a", key_a)
+    expect send("a", "MINE") == "OK 0 of 0 yours"
+    file_three()
+    expect send("a", "MINE") == "  1: waiting, 2 couplets by Asad\nOK 1 of 1 yours"
+    expect send("keyless", "STATUS 2").starts_with("ERR no_key ")
+
+    opening = "LINE {ghalib[0]}\nLINE {ghalib[1]}"
+    _ = send("a", List.filled_by(100, n => "{opening}\nSUBMIT poet {n + 4}").join("\n"))
+    expect as_editor("SELECT 103") == "OK poem 103 selected"
+    expect send("a", "MINE")
+      .ends_with("\n  102: waiting, 1 couplet by poet 102\nOK 100 of 101 yours")
+    expect send("a", "MINE 102") == "  103: selected, 1 couplet by poet 103\nOK 1 of 101 yours"
+    expect send("a", "MINE {Int.max_value()}") == "OK 0 of 101 yours"
+
+    set_key("a", key_b)
+    expect send("a", "MINE") == "  3: waiting, 2 couplets by Asad\nOK 1 of 1 yours"
+  })
+}
+
+const khafif_form = "  meters: khafif\n  rhyme: -aa\n  refrain: kyaa hai"
+
+fn numbered(lines: [Text]) -> Text {
+  List.filled_by(lines.size, i => "  {i + 1}: {lines[i]}").join("\n")
+}
+
+fn file_three_and_return_one() {
+  file_three()
+  expect as_editor("RETURN 1 Line 3 is weak.") == "OK poem 1 returned"
+}
+
+test "after a power cut, a poem's own key reads its answer, and no other does" {
+  with_server(() => {
+    file_three_and_return_one()
+    power_loss()
+    start([])
+
+    set_key("poet", key_a)
+    shown = send("poet", "STATUS 1")
+    expect shown.starts_with("  poet: Asad\n  received: 20")
+    expect shown.lines()[2..].join("\n") == """
+        key: yes
+        status: returned
+        note: Line 3 is weak.
+      {khafif_form}
+      {numbered(pasted_ghalib[..4])}
+      OK poem 1
+      """
+    expect send("reader", "EDITOR {token}\nREAD 1") == "OK Welcome.\n{shown}"
+
+    set_key("other", key_b)
+    for n in [1, 2, 9] {
+      expect send("other", "STATUS {n}")
+        == "ERR no_poem No poem that you may read has that receipt."
+    }
+  })
+}
+
+test "KEY, MINE and STATUS leave the draft and its repair alone, and don't excuse a line left out" {
+  with_server(() => {
+    file_three()
+    (lines, refusal) =
+      each((copy ghalib, "ERR in_repair "), (ghalib[..2].repeat(50), "ERR left_out "))
+    for connection in ["a", "untouched"] {
+      type_in(connection, lines)
+      _ = send(connection, "LINE dil=")
+    }
+
+    expect statuses(send("a", "MINE\nSTATUS 1\nKEY {key_b}\nSTATUS 1"))
+      == ["OK 1 of", "OK poem 1", "OK key set", "ERR no_poem"]
+    expect send("a", "SUBMIT Asad").starts_with(refusal)
+    expect send("a", "SHOW") == send("untouched", "SHOW")
+  })
+}

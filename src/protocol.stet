@@ -17,6 +17,8 @@ table Verb | arguments: Str      | purpose: Str {
   submit   | "name"              | "send the poem to the editor, under this name"
   new      | ""                  | "throw the poem away, and begin another"
   key      | "secret"            | "set the key that your next poems belong to: 16 to 64 ASCII letters and digits"
+  mine     | "[n]"               | "list your key's poems, or those after receipt n"
+  status   | "n"                 | "show your poem with receipt n, and any answer and note from the editors"
   editor   | "token"             | "sign in as an editor, for the next seven commands"
   inbox    | "[n]"               | "list the waiting poems, or those after receipt n"
   answered | "[n]"               | "list the answered poems, or those after receipt n"
@@ -33,6 +35,7 @@ pub type Request =
   | command(Command)
   | submit(Poet)
   | set_key(PoetKey)
+  | for_key_holder(KeyCommand)
   | sign_in(token: Text)
   | for_editor(EditorCommand)
   | help
@@ -48,6 +51,8 @@ pub type Command =
   | show
   | meters
   | new
+
+pub type KeyCommand = mine(after: Int) | status(receipt: Int)
 
 pub type EditorCommand =
   | inbox(after: Int)
@@ -73,6 +78,8 @@ pub fn parse(bytes: [u8]) -> Request {
     :new => :command(:new)
     :submit => :submit(Poet.of(argument) else fail Refusal.bad_name)
     :key => :set_key(poet_key.from_secret(argument) else fail Refusal.bad_key)
+    :mine => :for_key_holder(:mine(parse_page_start(argument)))
+    :status => :for_key_holder(:status(parse_number(argument)))
     :editor => :sign_in(argument)
     :inbox => :for_editor(:inbox(parse_page_start(argument)))
     :answered => :for_editor(:answered(parse_page_start(argument)))

@@ -17,7 +17,7 @@ pub fn poem(receipt: Int, saved: Submission) -> Reply {
 }
 
 // The names are the protocol's.
-pub type Listing = waiting | answered
+pub type Listing = waiting | answered | yours
 
 pub fn list(page: Page, listing: Listing) -> Reply {
   details = page.entries.map(entry => {

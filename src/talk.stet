@@ -9,6 +9,7 @@ import server/saved_state
 import ./draft { max_lines }
 import ./editor { Editor }
 import ./inbox { Inbox, Poet, database }
+import ./key_holder
 import ./meters { Meter }
 import ./poet_key { PoetKey }
 import ./protocol
@@ -67,6 +68,7 @@ pub fn handle_connection(
         submit(edit session, poet, key, connection.source())
       }
       :set_key(new_key) => set_key(edit key, new_key, connection.source())
+      :for_key_holder(command) => run_with_key(key, command)
       :sign_in(token) => {
         signed_in = editor.sign_in(connection.socket, token, editors)
         if signed_in is none { return connection.send("BYE That token wasn't accepted.\n") }
@@ -101,6 +103,12 @@ fn set_key(edit key: PoetKey?, new_key: PoetKey, address: u64) -> Reply {
 
   key = new_key
   Reply { status: "OK key set" }
+}
+
+fn run_with_key(key: PoetKey?, command: protocol.KeyCommand) -> Reply {
+  claim never uses saved_state.Store except [saved_state.Database.state]
+
+  key_holder.run(database.state().value, key, command)
 }
 
 // The reply passes on the inbox's answer, and nothing else.
