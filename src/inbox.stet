@@ -24,15 +24,27 @@ pub data Submission {
   scheme: Scheme,
   owner: Digest? = none,   // of the key that it was sent with
   answer: Answer? = none,  // The poem is waiting until it has one.
+
+  // These are receipts, whose poems may since have been removed.
+  revises: Int? = none,
+  revised_as: Int? = none,
 }
 
 pub fn Submission.status(self) -> Text {
+  if @revised_as is not none { return "revised" }
   if @answer is some(answer) { answer.verdict.name } else { "waiting" }
 }
 
-// A poem is answered once, and nothing else about it ever changes.
+pub fn Submission.awaits_revision(self) -> Bool {
+  claim result == (@status() == "returned")
+
+  @answer?.verdict == :returned and @revised_as is none
+}
+
+// A poem is answered once, and revised once if it was returned. Nothing else about it ever changes.
 fn Submission.may_become(self, next: Submission) -> Bool {
-  @answer is none and next == Submission { ..self, answer: next.answer }
+  (@answer is none and next == Submission { ..self, answer: next.answer })
+    or (@awaits_revision() and next == Submission { ..self, revised_as: next.revised_as })
 }
 
 // The keys of the index `pile`.
@@ -84,7 +96,7 @@ pub Inbox is saved_state.Stored {
       was is not some(earlier) or now is not some(later) or earlier.may_become(later)
     })
 
-    kept_fixed = tx.keeps_rule("a saved poem only changes by being answered, once", are_fixed)
+    kept_fixed = tx.keeps_rule("a poem only changes by one answer and one revision", are_fixed)
     proved require kept_fixed
 
     are_kept = after.poems.all_changes(before.poems, (receipt, _, now) => {
@@ -101,7 +113,30 @@ pub Inbox is saved_state.Stored {
 
     kept_fresh = tx.keeps_rule("a receipt is never used twice", are_fresh)
     proved require kept_fresh
+
+    are_linked = after.poems.all_changes(before.poems, (receipt, was, now) => {
+      now is not some(poem) or after.has_new_links(receipt, was, poem)
+    })
+
+    kept_linked = tx.keeps_rule("a revision and its original are linked in one step", are_linked)
+    proved require kept_linked
   }
+}
+
+// If the poem has just come to name its original or its revision, that one names it back, and has
+// the same key.
+fn Inbox.has_new_links(self, receipt: Int, was: Submission?, poem: Submission) -> Bool {
+  if was is none and poem.revises is some(earlier) {
+    original = @poems.get(earlier) else return false
+    if original.revised_as != receipt or original.owner != poem.owner { return false }
+  }
+
+  if was?.revised_as is none and poem.revised_as is some(later) {
+    revision = @poems.get(later) else return false
+    if revision.revises != receipt or revision.owner != poem.owner { return false }
+  }
+
+  true
 }
 
 // A poem is waiting under this receipt, with this poet's name and key, and these lines.
@@ -114,8 +149,16 @@ pub spec fn Inbox.holds(self, receipt: Int, poet: Poet, key: PoetKey?, lines: [T
 }
 
 // Returns the poem's receipt, or none if there's no room for it. A poet whose reply was lost can
-// send the poem again, and gets the same receipt.
-pub fn Inbox.file(edit self, poet: Poet, key: PoetKey?, poem: Ghazal, now: Moment) -> Int? {
+// send the poem again, and gets the same receipt. If `revises` isn't a returned poem of this key's
+// any longer, the new one is filed as an ordinary poem.
+pub fn Inbox.file(
+  edit self,
+  poet: Poet,
+  key: PoetKey?,
+  poem: Ghazal,
+  now: Moment,
+  revises: Int? = none,
+) -> Int? {
   spec is_waiting = any receipt: Int { (old self).holds(receipt, poet, key, poem.lines()) }
 
   // The receipt names this poem, and only a full inbox refuses one.
@@ -129,17 +172,32 @@ pub fn Inbox.file(edit self, poet: Poet, key: PoetKey?, poem: Ghazal, now: Momen
 
   claim if result is none or is_waiting { identical(self, old self) }
 
-  // Any other gets the next receipt, and is saved with its meters and scheme. No other poem
-  // changes.
+  // Any other gets the next receipt, and is saved with its meters and scheme.
   claim if result is some(receipt) and not is_waiting {
     receipt == old @last_receipt + 1
       and @last_receipt == receipt
       and (old @poems).row(receipt) is none
-      and @poems.differs_only_at(old @poems, receipt)
       and @poems.row(receipt) is some(saved)
       and saved.meters == poem.meters.map(meter => meter.name)
       and saved.scheme == poem.scheme
       and saved.received == now
+      and saved.revised_as is none
+  }
+
+  // If it revises a returned poem of the same key, each now names the other. No other poem changes.
+  claim if result is some(receipt) and not is_waiting {
+    if revises is some(earlier)
+        and key is some(held)
+        and (old self).seen_by(held, earlier) is some(original)
+        and original.awaits_revision() {
+      @poems.row(receipt)?.revises == earlier
+        and @poems.row(earlier) == Submission { ..original, revised_as: receipt }
+        and every other: Int {
+          other == receipt or other == earlier or @poems.row(other) == (old @poems).row(other)
+        }
+    } else {
+      @poems.row(receipt)?.revises is none and @poems.differs_only_at(old @poems, receipt)
+    }
   }
 
   // The fingerprint only finds the poem. If another had the same one, the store would refuse this.
@@ -155,15 +213,16 @@ pub fn Inbox.file(edit self, poet: Poet, key: PoetKey?, poem: Ghazal, now: Momen
   if @poems.size() >= max_kept { return none }
   @last_receipt += 1
   meters = poem.meters.map(meter => meter.name)
-  @poems.insert(@last_receipt, Submission {
-    poet,
-    received: now,
-    lines,
-    meters,
-    scheme: poem.scheme,
-    owner,
-  })
+  var filed = Submission { poet, received: now, lines, meters, scheme: poem.scheme, owner }
+  if revises is some(earlier)
+      and key is some(held)
+      and @own_poem(held, earlier) is some(original)
+      and original.awaits_revision() {
+    filed.revises = earlier
+    @poems.put(earlier, Submission { ..original, revised_as: @last_receipt })
+  }
 
+  @poems.insert(@last_receipt, filed)
   @last_receipt
 }
 
@@ -193,13 +252,14 @@ pub fn tells_no_more(
   key: PoetKey?,
   poem: Ghazal,
   now: Moment,
+  revises: Int?,
 ) -> ProofOnly<Bool> fails nothing {
   claim result
 
   lines = poem.lines()
   spec is_same = look_the_same(one, other, poet, key, lines)
-  first = one.file(poet, key, poem, now)
-  second = other.file(poet, key, poem, now)
+  first = one.file(poet, key, poem, now, revises)
+  second = other.file(poet, key, poem, now, revises)
   proof_only(if is_same { first == second })
 }
 

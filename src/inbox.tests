@@ -39,7 +39,10 @@ test "a full inbox takes no new poem, but still knows the ones that it has" {
 fn is_allowed(make_edit: fn(edit Inbox)) -> Bool {
   var before = Inbox {}
   _ = before.file("Asad", none, poem_of(2), Moment.epoch())
+  is_allowed_in(before, make_edit)
+}
 
+fn is_allowed_in(before: Inbox, make_edit: fn(edit Inbox)) -> Bool {
   var after = copy before, tx = saved_state.fake_tx("", Moment.epoch())
   make_edit(edit after)
   saved_state.run_rules(before, after, edit tx)
@@ -90,4 +93,54 @@ test "an answer can't be changed or taken back" {
   other: Answer? =
     each(none, Answer { ..returned, verdict: :selected }, Answer { ..returned, note: "No." })
   expect not poem.may_become(Submission { ..poem, answer: other })
+}
+
+fn key_of(letter: Str) -> PoetKey? { poet_key.from_secret(letter.repeat(16)) }
+
+// Poem 1 belongs to key "a", and has been returned.
+fn with_returned_poem() -> Inbox {
+  var inbox = Inbox {}
+  _ = inbox.file("Asad", key_of("a"), poem_of(2), Moment.epoch())
+  _ = inbox.poems.update(1, poem => { poem.answer = returned })
+  inbox
+}
+
+fn Inbox.revise_first(edit self, key: PoetKey?, poet: Poet = "Asad") -> Int? {
+  @file(poet, key, poem_of(2), Moment.epoch(), revises: 1)
+}
+
+test "only a returned poem's own key revises it, and only once" {
+  var inbox = with_returned_poem()
+  expect inbox.revise_first(none) == 2
+  expect inbox.revise_first(key_of("b")) == 3
+  expect inbox.revise_first(key_of("a")) == 4
+  expect inbox.revise_first(key_of("a"), "Mir") == 5
+  poems = inbox.poems.all().values()
+  expect poems.map(poem => poem.revises) == [none, none, none, 1, none]
+  expect poems.map(poem => poem.revised_as) == [4, none, none, none, none]
+}
+
+test "a revision that finds the inbox full leaves its original returned" {
+  var inbox = with_returned_poem()
+  poem = poem_of(2)
+  for n in 2..=10_000 { _ = inbox.file("poet {n}", none, poem, Moment.epoch()) }
+  expect inbox.revise_first(key_of("a")) is none
+  expect inbox.poems.get(1)?.status() == "returned"
+}
+
+test "the store refuses half of a revision, or a second one" {
+  var before = with_returned_poem()
+  original = before.poems.get(1) else panic("it was filed")
+  revision = Submission { ..original, answer: none, revises: 1 }
+  (marks_original, adds_revision, is_second) =
+    (each(false, true), each(false, true), each(false, true))
+  if is_second { _ = before.revise_first(key_of("a"), "Mir") }
+
+  is_saved = is_allowed_in(before, inbox => {
+    inbox.last_receipt = 3
+    if marks_original { inbox.poems.put(1, Submission { ..original, revised_as: 3 }) }
+    if adds_revision { inbox.poems.insert(3, revision) }
+  })
+
+  expect is_saved == (marks_original == adds_revision and not (is_second and adds_revision))
 }

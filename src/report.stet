@@ -10,6 +10,8 @@ pub fn poem(receipt: Int, saved: Submission) -> Reply {
     "status: {saved.status()}",
   ]
   if saved.answer?.note is some(note) { details.push("note: {note}") }
+  if saved.revises is some(earlier) { details.push("revises: {earlier}") }
+  if saved.revised_as is some(later) { details.push("revised as: {later}") }
   details.push("meters: {saved.meters.join(" ")}")
   details.append(saved.scheme.described())
   for place, line in saved.lines { details.push("{place + 1}: {line}") }

@@ -127,7 +127,7 @@ fn submit(edit session: Session, poet: Poet, key: PoetKey?, address: u64) -> Rep
   claim if result.is_refusal() { identical(session, old session) }
 
   // What's filed is this poet's poem, under their key, in one change at most.
-  claim before Inbox.file(_, name, owner, sent, _) {
+  claim before Inbox.file(_, name, owner, sent, _, _) {
     name == poet and identical(owner, key) and sent == (old session).finished()
   }
 
