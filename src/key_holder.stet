@@ -4,15 +4,26 @@ import ./poet_key { PoetKey }
 import ./protocol { KeyCommand }
 import ./reply { Refusal, Reply }
 import ./report
+import ./session { Session }
 
-pub fn run(inbox: Inbox, held: PoetKey?, command: KeyCommand) -> Reply {
+pub fn run(edit session: Session, inbox: Inbox, held: PoetKey?, command: KeyCommand) -> Reply {
   claim if held is none { result == Refusal.no_key.reply() }
 
   // Anyone else's poem is treated just as one that doesn't exist.
-  claim if held is some(key)
-      and command is :status(receipt)
-      and inbox.seen_by(key, receipt) is none {
-    result == Refusal.no_poem.reply()
+  claim if held is some(key) and command is :status(receipt) | :revise(receipt) {
+    if inbox.seen_by(key, receipt) is none { result == Refusal.no_poem.reply() }
+  }
+
+  // Only a REVISE that's taken touches the page, and it gives a blank one the lines of a returned
+  // poem of this key's.
+  claim if command is :revise(receipt) and not result.is_refusal() {
+    held is some(key)
+      and inbox.seen_by(key, receipt) is some(poem)
+      and poem.awaits_revision()
+      and (old session).is_blank()
+      and session.has_begun_revising(receipt, poem.lines)
+  } else {
+    identical(session, old session)
   }
 
   key = held else return Refusal.no_key.reply()
@@ -21,6 +32,11 @@ pub fn run(inbox: Inbox, held: PoetKey?, command: KeyCommand) -> Reply {
     :status(receipt) => {
       poem = inbox.own_poem(key, receipt) else return Refusal.no_poem.reply()
       report.poem(receipt, poem)
+    }
+    :revise(receipt) => {
+      poem = inbox.own_poem(key, receipt) else return Refusal.no_poem.reply()
+      if not poem.awaits_revision() { return Refusal.not_returned.reply() }
+      session.revise(receipt, poem.lines)
     }
   }
 }

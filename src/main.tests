@@ -2,8 +2,8 @@
 // clock.
 import tasks
 import server/scenarios {
-  checkpoint, count_writes_containing, run_command, power_loss, start, send_sigterm, set_disk_fault,
-  wait, write_bytes,
+  checkpoint, close, count_writes_containing, run_command, power_loss, start, send_sigterm,
+  set_disk_fault, wait, write_bytes, write_file,
 }
 import ./samples { editors_table, ghalib, pasted_ghalib }
 
@@ -708,8 +708,10 @@ test "after a power cut, a poem's own key reads its answer, and no other does" {
 
     set_key("other", key_b)
     for n in [1, 2, 9] {
-      expect send("other", "STATUS {n}")
-        == "ERR no_poem No poem that you may read has that receipt."
+      for verb in ["STATUS", "REVISE"] {
+        expect send("other", "{verb} {n}")
+          == "ERR no_poem No poem that you may read has that receipt."
+      }
     }
   })
 }
@@ -728,5 +730,132 @@ test "KEY, MINE and STATUS leave the draft and its repair alone, and don't excus
       == ["OK 1 of", "OK poem 1", "OK key set", "ERR no_poem"]
     expect send("a", "SUBMIT Asad").starts_with(refusal)
     expect send("a", "SHOW") == send("untouched", "SHOW")
+  })
+}
+
+test "only a returned poem can be revised, with its key and on a blank page" {
+  with_server(() => {
+    file_three_and_return_one()
+    expect send("keyless", "REVISE 1").starts_with("ERR no_key ")
+    for connection in ["a", "b"] { type_in(connection, pasted_ghalib[..1]) }
+    expect send("a", "REVISE 1").starts_with("ERR not_blank ")
+    expect statuses(send("b", "REVISE 1\nREVISE 3")) == ["ERR no_poem", "ERR not_returned"]
+    expect as_editor("{each("SELECT", "DECLINE")} 3 Thank you.").starts_with("OK ")
+    expect send("b", "REVISE 3").starts_with("ERR not_returned ")
+  })
+}
+
+// Sets key A, and takes up the poem that `file_three_and_return_one` returned.
+fn begin_revision(connection: Str) {
+  set_key(connection, key_a)
+  expect send(connection, "REVISE 1")
+    == "  revises: 1\n{numbered(pasted_ghalib[..4])}\n{khafif_form}\nOK line 5 is next"
+}
+
+// Returns what STATUS shows from the poem's status to its last line.
+fn status_of(connection: Str, receipt: Int) -> Text {
+  send(connection, "STATUS {receipt}").trim_suffix("\nOK poem {receipt}").lines()[3..].join("\n")
+}
+
+fn restart_with_table(table: Str) {
+  send_sigterm()
+  write_file("meters.txt", table)
+  start([])
+}
+
+// Leaves poem 4 as the revision of poem 1, and poem 5 as a revision that came too late.
+fn revise_twice() {
+  file_three_and_return_one()
+  for connection in ["first", "second"] { begin_revision(connection) }
+  expect statuses(send("first", "KEY {key_a}\nKEY {key_b}")) == ["ERR revising"; 2]
+  expect send("first", "WITHDRAW 3").ends_with("\nOK withdrew line 3")
+  expect send("first", "SUBMIT Asad") == "ERR unfinished Line 3 is missing."
+  expect submit("first", pasted_ghalib[4..5]) == "OK receipt 4"
+  expect submit("second", pasted_ghalib[4..]) == "OK receipt 5"
+}
+
+test "the first revision of a poem is linked to it, and a second is an ordinary poem" {
+  with_server(() => {
+    revise_twice()
+    revised = numbered([0, 1, 4, 3].map(i => pasted_ghalib[i]))
+    expect status_of("a", 4) == "  status: waiting\n  revises: 1\n{khafif_form}\n{revised}"
+    expect status_of("a", 5) == "  status: waiting\n{khafif_form}\n{numbered(pasted_ghalib)}"
+    expect status_of("a", 1) == """
+        status: revised
+        note: Line 3 is weak.
+        revised as: 4
+      {khafif_form}
+      {numbered(pasted_ghalib[..4])}
+      """
+    expect send("a", "REVISE 1").starts_with("ERR not_returned ")
+    set_key("first", key_b)
+
+    // The editor's answer is still the same one, and giving it again doesn't reopen the poem.
+    expect as_editor("RETURN 1 Line 3 is weak.") == "OK poem 1 returned"
+    expect as_editor("ANSWERED") == "  1: revised, 2 couplets by Asad\nOK 1 of 1 answered"
+  })
+}
+
+test "a revision keeps its answer and its link when its original is removed" {
+  with_server(() => {
+    revise_twice()
+    expect as_editor("DECLINE 2\nSELECT 4 بہت خوب\nREMOVE 1")
+      == "OK poem 2 declined\nOK poem 4 selected\nOK removed poem 1"
+    expect send("a", "STATUS 1").starts_with("ERR no_poem ")
+    expect status_of("a", 4)
+      .starts_with("  status: selected\n  note: بہت خوب\n  revises: 1\n  meters: ")
+    expect send("a", "MINE 4") == "  5: waiting, 3 couplets by Asad\nOK 1 of 2 yours"
+    expect submit("keyless", pasted_ghalib[..4]) == "OK receipt 6"
+  })
+}
+
+test "a revision is judged by today's table" {
+  with_server(() => {
+    revise_twice()
+    expect submit("keyless", ghalib) == "OK receipt 6"
+    expect as_editor("RETURN 5 Once more.") == "OK poem 5 returned"
+    close("editor")  // so that `as_editor` connects again after the restarts
+
+    table = editors_table.utf8_lossy()
+    restart_with_table(table.replace("\nkhafif", "\n# khafif"))
+    set_key("without", key_a)
+    blank = send("without", "SHOW")
+    expect send("without", "REVISE 5").starts_with("ERR outdated ")
+    expect send("without", "SHOW") == blank
+    expect status_of("without", 5).ends_with("{khafif_form}\n{numbered(pasted_ghalib)}")
+
+    restart_with_table(table.replace("\nkhafif", "\nlight"))
+    set_key("renamed", key_a)
+    expect send("renamed", "REVISE 5").contains("\n  meters: light\n")
+    expect send("renamed", "SUBMIT Asad") == "OK receipt 7"
+    expect status_of("renamed", 7).contains("\n  revises: 5\n  meters: light\n")
+    expect as_editor("REMOVE 7") == "OK removed poem 7"
+    expect status_of("renamed", 5)
+      .starts_with("  status: revised\n  note: Once more.\n  revised as: 7\n")
+  })
+}
+
+test "a withdrawal from a revision restores meters that weren't saved, and NEW ends the revision" {
+  with_server(() => {
+    restart_with_table("a = = =\nb = - =\n")
+    set_key("poet", key_a)
+    expect submit("poet", ["dil= hu~aa=", "shab= da~vaa=", "ham= na- the=", "gul= khi~laa="])
+      == "OK receipt 1"
+    expect as_editor("RETURN 1 Again.") == "OK poem 1 returned"
+    expect send("poet", "REVISE 1").contains("\n  meters: b\n")
+    expect send("poet", "WITHDRAW 3").starts_with("  restored: a\n  meters: a b\n")
+    expect send("poet", "NEW\nSHOW") == "OK The page is blank.\n  meters: a b\nOK line 1 is next"
+    expect status_of("poet", 1).starts_with("  status: returned\n")
+  })
+}
+
+test "a revision that's the same as a waiting poem gets its receipt, and changes neither" {
+  with_server(() => {
+    file_three_and_return_one()
+    expect submit("a", pasted_ghalib[..4]) == "OK receipt 4"
+    before = send("a", "STATUS 1\nSTATUS 4\nSHOW")
+    begin_revision("a")
+    expect send("a", "SUBMIT Asad") == "OK receipt 4"
+    expect send("a", "STATUS 1\nSTATUS 4\nSHOW") == before
   })
 }

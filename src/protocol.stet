@@ -19,6 +19,7 @@ table Verb | arguments: Str      | purpose: Str {
   key      | "secret"            | "set the key that your next poems belong to: 16 to 64 ASCII letters and digits"
   mine     | "[n]"               | "list your key's poems, or those after receipt n"
   status   | "n"                 | "show your poem with receipt n, and any answer and note from the editors"
+  revise   | "n"                 | "put your returned poem n on a blank page: SUBMIT files the revision, and NEW gives it up"
   editor   | "token"             | "sign in as an editor, for the next seven commands"
   inbox    | "[n]"               | "list the waiting poems, or those after receipt n"
   answered | "[n]"               | "list the answered poems, or those after receipt n"
@@ -52,7 +53,7 @@ pub type Command =
   | meters
   | new
 
-pub type KeyCommand = mine(after: Int) | status(receipt: Int)
+pub type KeyCommand = mine(after: Int) | status(receipt: Int) | revise(receipt: Int)
 
 pub type EditorCommand =
   | inbox(after: Int)
@@ -80,6 +81,7 @@ pub fn parse(bytes: [u8]) -> Request {
     :key => :set_key(poet_key.from_secret(argument) else fail Refusal.bad_key)
     :mine => :for_key_holder(:mine(parse_page_start(argument)))
     :status => :for_key_holder(:status(parse_number(argument)))
+    :revise => :for_key_holder(:revise(parse_number(argument)))
     :editor => :sign_in(argument)
     :inbox => :for_editor(:inbox(parse_page_start(argument)))
     :answered => :for_editor(:answered(parse_page_start(argument)))

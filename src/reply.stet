@@ -32,6 +32,10 @@ pub table Refusal | message: Str {
   no_poem         | "No poem that you may read has that receipt."
   answered        | "That poem has already had another answer."
   no_key          | "That needs a poet's key, and none was set with KEY."
+  not_returned    | "Only a poem whose status is returned can be revised."
+  not_blank       | "The page isn't blank. SUBMIT its poem, or throw it away with NEW."
+  outdated        | "That poem's lines no longer pass. STATUS shows them, to type in as a new poem."
+  revising        | "The key can't change during a revision. SUBMIT it, or throw it away with NEW."
   not_saved       | "The desk couldn't confirm that this was saved. It's safe to send it again."
 }
 

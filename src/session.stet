@@ -16,6 +16,8 @@ pub type Session {
   // A LINE found the poem full, and the draft has had only LINEs since. That line has no place to
   // hold, so this is what stops a pasted SUBMIT from filing the poem without it.
   has_left_out: Bool = false,
+
+  pub readonly revises: Int? = none,  // the receipt of the returned poem that the draft began as
 }
   // A repair is never out of date. If its line is off meter, it begins by comparing that with the
   // meters that remain now.
@@ -130,6 +132,9 @@ pub fn Session.run(edit self, command: Command) -> Reply {
       and (old @has_left_out
         or (old @repair is none and old @draft.next_place() >= max_lines and has_text(text))))
 
+  // Of these commands, only NEW ends a revision.
+  claim @revises == if command is :new { none } else { old @revises }
+
   if command is not :line(_) { @has_left_out = false }
   match command {
     :line(text) => @enter(text)
@@ -152,6 +157,54 @@ pub fn Session.run(edit self, command: Command) -> Reply {
 }
 
 pub fn Session.clear(edit self) { self = Session(@draft.meters) }
+
+// The page may still have gaps, where lines were withdrawn.
+pub spec fn Session.is_blank(self) -> Bool {
+  @repair is none and every held in @draft.places { held is none }
+}
+
+pub spec fn Session.has_begun_revising(self, receipt: Int, lines: [Text]) -> Bool {
+  @revises == receipt and @repair is none and not @has_left_out and has_just(@draft, lines)
+}
+
+spec fn has_just(draft: Draft, lines: [Text]) -> Bool {
+  draft.places.size == lines.size and every i in 0..lines.size {
+    draft.places[i] is some(line) and is_as_typed(line, lines[i])
+  }
+}
+
+// Puts a returned poem's lines on the page. They're judged afresh, since the table may have
+// changed.
+pub fn Session.revise(edit self, receipt: Int, lines: [Text]) -> Reply {
+  claim if result.is_refusal() {
+    identical(self, old self)
+  } else {
+    (old self).is_blank() and @has_begun_revising(receipt, lines)
+  }
+
+  claim identical(@draft.meters, old @draft.meters)
+
+  if @repair is not none or @draft.places.any(held => held is not none) {
+    return Refusal.not_blank.reply()
+  }
+
+  draft = draft_of(@draft.meters, lines) catch _ { return Refusal.outdated.reply() }
+  self = Session { draft, revises: receipt }
+  @show()
+}
+
+fn draft_of(meters: Frozen<List<Meter>>, lines: [Text]) -> Draft {
+  claim if succeeds { has_just(result, lines) and identical(result.meters, meters) }
+
+  var draft = Draft(meters)
+  for at, text in lines {
+    invariant has_just(draft, lines[..at]) and identical(draft.meters, meters)
+
+    draft.add(verse.parse(text))
+  }
+
+  draft
+}
 
 // Fails with what to tell the poet, if the poem isn't ready.
 pub fn Session.finished(self) -> Ghazal fails Reply {
@@ -282,6 +335,7 @@ fn Session.learned(self) -> List<Text> {
 
 fn Session.show(self) -> Reply {
   var details = List<Text>()
+  if @revises is some(receipt) { details.push("revises: {receipt}") }
   for place, held in @draft.places {
     details.push("{place + 1}: {if held is some(line) { line.marked() } else { "(gap)" }}")
   }

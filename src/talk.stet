@@ -67,8 +67,8 @@ pub fn handle_connection(
         connection.flush()  // Earlier replies needn't wait for the disk.
         submit(edit session, poet, key, connection.source())
       }
-      :set_key(new_key) => set_key(edit key, new_key, connection.source())
-      :for_key_holder(command) => run_with_key(key, command)
+      :set_key(new_key) => set_key(edit key, new_key, session, connection.source())
+      :for_key_holder(command) => run_with_key(edit session, key, command)
       :sign_in(token) => {
         signed_in = editor.sign_in(connection.socket, token, editors)
         if signed_in is none { return connection.send("BYE That token wasn't accepted.\n") }
@@ -92,9 +92,11 @@ fn read_request(edit connection: listener.Connection) -> protocol.Request {
 }
 
 // It doesn't look at the inbox, so its reply can't tell whether the key is known.
-fn set_key(edit key: PoetKey?, new_key: PoetKey, address: u64) -> Reply {
+fn set_key(edit key: PoetKey?, new_key: PoetKey, session: Session, address: u64) -> Reply {
   claim if result.is_refusal() { identical(key, old key) } else { identical(key, some(new_key)) }
+  claim if session.revises is not none { result.is_refusal() }
 
+  if session.revises is not none { return Refusal.revising.reply() }
   if not rate.spend(keys_set, "{address}", 1) {
     return Reply {
       status: "ERR quota Too many keys have come from your address. Try again in an hour.",
@@ -105,10 +107,10 @@ fn set_key(edit key: PoetKey?, new_key: PoetKey, address: u64) -> Reply {
   Reply { status: "OK key set" }
 }
 
-fn run_with_key(key: PoetKey?, command: protocol.KeyCommand) -> Reply {
+fn run_with_key(edit session: Session, key: PoetKey?, command: protocol.KeyCommand) -> Reply {
   claim never uses saved_state.Store except [saved_state.Database.state]
 
-  key_holder.run(database.state().value, key, command)
+  key_holder.run(edit session, database.state().value, key, command)
 }
 
 // The reply passes on the inbox's answer, and nothing else.
@@ -124,11 +126,18 @@ spec fn is_for(reply: Reply, refusal: Refusal) -> Bool { reply == refusal.reply(
 
 // The receipt is only given once the poem is on disk. Until then, the poet keeps their draft.
 fn submit(edit session: Session, poet: Poet, key: PoetKey?, address: u64) -> Reply {
-  claim if result.is_refusal() { identical(session, old session) }
+  claim if result.is_refusal() {
+    identical(session, old session)
+  } else {
+    session.is_blank() and session.revises is none
+  }
 
   // What's filed is this poet's poem, under their key, in one change at most.
-  claim before Inbox.file(_, name, owner, sent, _, _) {
-    name == poet and identical(owner, key) and sent == (old session).finished()
+  claim before Inbox.file(_, name, owner, sent, _, revises) {
+    name == poet
+      and identical(owner, key)
+      and sent == (old session).finished()
+      and revises == old session.revises
   }
 
   claim never uses saved_state.Store except [saved_state.Database.change]
@@ -152,7 +161,7 @@ fn submit(edit session: Session, poet: Poet, key: PoetKey?, address: u64) -> Rep
 
   filed = database.change(
     rules.no_caller(),
-    (state, tx) => state.file(poet, key, poem, tx.now),
+    (state, tx) => state.file(poet, key, poem, tx.now, session.revises),
   ) catch e {
     Log.line("can't save a poem: {e}")
     return Refusal.not_saved.reply()
