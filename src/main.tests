@@ -14,11 +14,13 @@ const key_a = "bulbul4gulshan7saba"
 const key_b = "parvaana9shama2raat"
 const greeting = "OK Ghazal submission desk. HELP lists the commands.\n"
 
-fn with_server(scenario: fn()) {
+fn with_server(scenario: fn()) { with_server_on([], scenario) }
+
+fn with_server_on(saved: [(Str, [u8])], scenario: fn()) {
   scenarios.run(
     main,
     settings: ["EDITORS=hali:{token}", "--listen", "127.0.0.1:8090", "--meters", "meters.txt"],
-    files: [("meters.txt", editors_table)],
+    files: [("meters.txt", editors_table)] + saved,
     scenario,
   )
 }
@@ -857,5 +859,28 @@ test "a revision that's the same as a waiting poem gets its receipt, and changes
     begin_revision("a")
     expect send("a", "SUBMIT Asad") == "OK receipt 4"
     expect send("a", "STATUS 1\nSTATUS 4\nSHOW") == before
+  })
+}
+
+// The desk wrote these before it had keys. Asad and Mir each sent the same four lines, and an
+// editor removed Mir's.
+const before_keys = embed "before_keys/"
+
+test "a poem that was saved before there were keys is waiting, and has none" {
+  with_server_on(before_keys, () => {
+    expect as_editor("READ 1") == """
+        poet: Asad
+        received: 2027-01-08T04:49:03.080Z
+        key: no
+        status: waiting
+      {khafif_form}
+      {numbered(pasted_ghalib[..4])}
+      OK poem 1
+      """
+    expect as_editor("INBOX") == "  1: 2 couplets by Asad\nOK 1 of 1 waiting"
+    expect submit("poet", pasted_ghalib[..4]) == "OK receipt 1"
+    set_key("poet", key_a)
+    expect submit("poet", pasted_ghalib[..4]) == "OK receipt 3"
+    expect statuses(as_editor("RETURN 1 Again.\nSELECT 1")) == ["ERR no_key", "OK poem 1"]
   })
 }

@@ -1,0 +1,2 @@
+
+185471632 2017 7 2 1385
