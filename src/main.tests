@@ -884,3 +884,109 @@ test "a poem that was saved before there were keys is waiting, and has none" {
     expect statuses(as_editor("RETURN 1 Again.\nSELECT 1")) == ["ERR no_key", "OK poem 1"]
   })
 }
+
+test "a revision that can't be saved stays open, and its original stays returned" {
+  with_server(() => {
+    file_three_and_return_one()
+    begin_revision("poet")
+    set_disk_fault(:full)
+    expect send("poet", "SUBMIT Asad").starts_with("ERR not_saved ")
+    set_disk_fault(:ok)
+    expect status_of("poet", 1).starts_with("  status: returned\n")
+    expect send("poet", "SUBMIT Asad") == "OK receipt 4"
+    expect status_of("poet", 4).contains("\n  revises: 1\n")
+  })
+}
+
+test "a revision whose original has been removed is filed as an ordinary poem" {
+  with_server(() => {
+    file_three_and_return_one()
+    begin_revision("poet")
+    expect as_editor("REMOVE 1") == "OK removed poem 1"
+    expect send("poet", "SUBMIT Asad") == "OK receipt 4"
+    expect status_of("poet", 4).starts_with("  status: waiting\n  meters: ")
+    expect send("poet", "MINE") == "  4: waiting, 2 couplets by Asad\nOK 1 of 1 yours"
+  })
+}
+
+test "of two revisions sent at once, one is linked to the poem, unless it's removed first" {
+  removed = each(1, 2)
+  with_server(() => {
+    file_three_and_return_one()
+    for connection in ["one", "other"] { begin_revision(connection) }
+    requests = [("one", "SUBMIT Asad"), ("other", "SUBMIT Mir"), ("editor", "REMOVE {removed}")]
+    replies = simulate(only: [], () => tasks.map(requests, ((who, request)) => send(who, request)))
+    expect replies.sorted() == ["OK receipt 4", "OK receipt 5", "OK removed poem {removed}"]
+
+    expect not status_of("a", 5).contains("revises")
+    if removed == 1 {
+      expect send("a", "STATUS 1").starts_with("ERR no_poem ")
+    } else {
+      expect status_of("a", 1).contains("\n  revised as: 4\n")
+      expect status_of("a", 4).contains("\n  revises: 1\n")
+    }
+  })
+}
+
+test "whatever fails, a revision and the mark on its original are saved together, and once" {
+  with_server(() => {
+    file_three_and_return_one()
+    begin_revision("poet")
+    reply = simulate(() => send("poet", "SUBMIT Asad"))
+    power_loss()
+    start([])
+
+    set_key("again", key_a)
+    if send("again", "MINE") == "  1: returned, 2 couplets by Asad\nOK 1 of 1 yours" {
+      expect not reply.starts_with("OK")
+      begin_revision("again")
+      expect send("again", "SUBMIT Asad") == "OK receipt 4"
+    }
+
+    expect send("again", "MINE")
+      == "  1: revised, 2 couplets by Asad\n  4: waiting, 2 couplets by Asad\nOK 2 of 2 yours"
+    poem = "{khafif_form}\n{numbered(pasted_ghalib[..4])}"
+    expect status_of("again", 1).ends_with("  note: Line 3 is weak.\n  revised as: 4\n{poem}")
+    expect status_of("again", 4).ends_with("  revises: 1\n{poem}")
+  })
+}
+
+// Returns all that someone is sent, with no key and then with key B, once key A has filed two
+// poems.
+fn told_of_keyed_poems(file_two: fn()) -> Text {
+  var told = ""
+  with_server(() => {
+    set_key("author", key_a)
+    file_two()
+
+    var probes: List<Text> = ["MINE", "MINE 1", "ANSWERED"]
+    for n in 0..=4 {
+      probes.append(["STATUS {n}", "REVISE {n}", "RETURN {n} Mine."])
+    }
+
+    for line in pasted_ghalib[..4] { probes.push("LINE {line}") }
+    probes.append(["SUBMIT Asad", "MINE"])
+    told = send("stranger", "{probes.join("\n")}\nKEY {key_b}\n{probes.join("\n")}")
+  })
+
+  told
+}
+
+test "others learn nothing of a keyed poem, even if they send its very name and lines" {
+  told = told_of_keyed_poems(() => {
+    expect submit("author", pasted_ghalib[..4]) == "OK receipt 1"
+    expect as_editor("RETURN 1 Line 3 is weak.") == "OK poem 1 returned"
+    begin_revision("author")
+    expect send("author", "SUBMIT Asad") == "OK receipt 2"
+  })
+
+  told_of_none = told_of_keyed_poems(() => {
+    for n in 1..=2 {
+      expect submit("author", ghalib) == "OK receipt {n}"
+      expect as_editor("REMOVE {n}") == "OK removed poem {n}"
+    }
+  })
+
+  expect told == told_of_none
+  expect told.lines().filter_map(row => row.strip_prefix("OK receipt ")) == ["3", "4"]
+}
