@@ -196,10 +196,38 @@ fn finished_lines(desk: Session) -> List<Text>? {
   poem.lines()
 }
 
+// Takes the poem's lines up again, without their gaps, as if they had been returned. Closing the
+// gaps may break the rhyme, and so may a couplet that's added, which may also be off meter.
+fn revise(edit desk: Session, edit poem: Poem, edit rng: random.Rng) {
+  var verses = poem.keys().sorted().filter_map(number => poem.get(number))
+  if rng.below(4) == 0 {
+    for _ in 0..2 { verses.push(random_verse(edit rng)) }
+  }
+
+  lines = verses.map(verse => typed(verse))
+  if poem.size > 0 {
+    expect desk.revise(7, lines).status.starts_with("ERR not_blank ")
+    _ = say(edit desk, "NEW")
+  }
+
+  reply = desk.revise(7, lines).on_wire()
+  poem = Poem()
+  for i, verse in verses { poem[i + 1] = verse }
+  if is_sound(poem) {
+    rows = List.filled_by(lines.size, i => "  {i + 1}: {lines[i]}\n").join("")
+    expect reply == "  revises: 7\n{rows}{summary(poem)}OK line {lines.size + 1} is next\n"
+  } else {
+    expect reply.starts_with("ERR outdated ")
+    poem = Poem()
+  }
+}
+
 test "the desk agrees with the model after every step" (seed: u64) {
   var rng = random.new(seed), poem = Poem()
   var desk = Session(Frozen.of(meter_table.parse(table_text)))
+  has_revisions = each(false, true)
   for _ in 0..80 {
+    if has_revisions and rng.below(8) == 0 { revise(edit desk, edit poem, edit rng) }
     if rng.below(8) == 0 {
       withdraw(edit desk, edit poem, 1 + rng.below(poem.size + 2))
     } else {
