@@ -11,6 +11,7 @@ import unix
 import server/listener
 
 const token: Literal = "0123456789abcdef0123456789abcdef"
+const key = "k".repeat(64)
 
 // One meter of 64 syllables and 4,096 patterns, which differ only near the end.
 fn largest_table() -> Text { "largest {"=".repeat(52)}{"(=|-)".repeat(12)}\n" }
@@ -79,9 +80,23 @@ fn with_server<E>(port: net.Port, work: fn() fails E) {
   }
 }
 
+// Submits the page, has it returned with the longest note, and files it again as a revision. It
+// needs a key and an editor's sign-in. `shown` is a part of the poem that each reply has to
+// include.
+fn submit_and_revise(edit client: listener.Connection, poet: Str, shown: Str) {
+  receipt = ask(edit client, "SUBMIT {poet}", "OK receipt ").trim_prefix("OK receipt ")
+  _ = ask(edit client, "RETURN {receipt} {"n".repeat(400)}", "OK poem {receipt} returned")
+  for verb in ["READ", "STATUS", "REVISE"] { _ = ask(edit client, "{verb} {receipt}", shown) }
+  revision = ask(edit client, "SUBMIT {poet}", "OK receipt ").trim_prefix("OK receipt ")
+  _ = ask(edit client, "STATUS {receipt}", "\n  revised as: {revision}\n")
+}
+
 // Gives each command when its reply is at its longest. Each has to be answered in full, and the
 // poet's draft has to last until it's filed.
 fn try_longest_replies(edit client: listener.Connection, meter_count: Size, poet: Str) {
+  _ = ask(edit client, "KEY {key}", "OK key set")
+  _ = ask(edit client, "EDITOR {token}", "OK Welcome.")
+
   // This line fits every meter but the first, and each of the 99 before it ruled them all out.
   type_in(edit client, 99, "=")
   for request in ["LINE {largest_line(99, "-").replace("=", "-")}", "FIX 1 a-", "SHOW"] {
@@ -92,7 +107,7 @@ fn try_longest_replies(edit client: listener.Connection, meter_count: Size, poet
   listing = ask(edit client, "METERS", "\nOK 1 of {meter_count} remain")
   if listing.count("\n") != meter_count { panic("a meter is missing") }
   _ = ask(edit client, "FIX {largest_line(99, "=")}", "\nOK line 100")
-  _ = ask(edit client, "SUBMIT {poet}", "OK receipt ")
+  submit_and_revise(edit client, poet, "  100: {largest_line(99, "=")}\n")
 
   // The withdrawal restores every meter, and this poem keeps them all.
   last_meter = "m{(meter_count - 1).zero_pad(39)}"
@@ -103,9 +118,7 @@ fn try_longest_replies(edit client: listener.Connection, meter_count: Size, poet
     _ = ask(edit client, "LINE {line}", "{last_meter}\n")
   }
 
-  receipt = ask(edit client, "SUBMIT {poet}", "OK receipt ").trim_prefix("OK receipt ")
-  _ = ask(edit client, "EDITOR {token}", "OK Welcome.")
-  _ = ask(edit client, "READ {receipt}", "{last_meter}\n")
+  submit_and_revise(edit client, poet, "{last_meter}\n")
 }
 
 fn main() {
@@ -134,6 +147,18 @@ fn main() {
     _ = ask(edit client, "INBOX", "OK 100 of 121 waiting")
     _ = ask(edit client, "READ 1", "  100: {largest_line(99, "-")}\n")
     _ = ask(edit client, "REMOVE 1", "OK removed poem 1")
+
+    // This fills a page of each list with the largest poems.
+    _ = ask(edit client, "KEY {key}", "OK key set")
+    type_in(edit client, 100, "=")
+    for receipt in 122..222 {
+      _ = ask(edit client, "SUBMIT {"n".repeat(200)}", "OK receipt {receipt}")
+      _ = ask(edit client, "RETURN {receipt} Again.", "OK poem ")
+      _ = ask(edit client, "REVISE {receipt}", "\nOK line 101 is next")
+    }
+
+    _ = ask(edit client, "MINE", "\nOK 100 of 100 yours")
+    _ = ask(edit client, "ANSWERED", "\nOK 100 of 100 answered")
   }))
 
   // A table can be large by its number of meters, by the width of its rows, or by both.
