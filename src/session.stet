@@ -1,5 +1,6 @@
 // A poet's side of the dialogue: what each command does to their draft, and what they're told.
-// Nothing here waits.
+// Nothing here waits, except to let other connections run while a revision is checked.
+import tasks
 import ./diagnosis
 import ./draft { Draft, fits_none, has_form, is_filled, max_lines, with_line }
 import ./ghazal { Ghazal }
@@ -201,6 +202,7 @@ fn draft_of(meters: Frozen<List<Meter>>, lines: [Text]) -> Draft {
     invariant has_just(draft, lines[..at]) and identical(draft.meters, meters)
 
     draft.add(verse.parse(text))
+    _ = tasks.yield_now()  // Under the largest table, a whole poem takes over a second.
   }
 
   draft
