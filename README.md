@@ -2,7 +2,8 @@
 
 A TCP server that checks an Urdu ghazal line by line, before an editor reads it. It learns the
 meter, rhyme (qafiya) and refrain (radif) from the opening couplet, and holds each later couplet to
-them. Accepted poems are saved for the editors.
+them. Accepted poems are saved for the editors, who select, decline or return them. A poet with a key
+can read the answer, and revise a poem that's returned.
 
     stet build
     export EDITORS="hali:$(od -An -N16 -tx1 /dev/urandom | tr -d ' ')"
@@ -12,11 +13,15 @@ EDITORS holds `name:token` pairs, with commas between them. meters.txt is the ed
 explains its own notation. It's read at startup. There's no TLS, so editors should connect from the
 same machine or through a tunnel.
 
-The waiting poems are held in memory too. A full inbox of the largest ones takes about 500 MB, so
+The saved poems are held in memory too. A full inbox of the largest ones takes about 500 MB, so
 allow the desk 1 GB. With less, it may refuse poems sooner, or cut off a poet who has a long draft.
 
 **Anyone who can reach the desk can fill its inbox:** one address in 50 hours, or 50 addresses at
 once. Every new poem is then refused until editors remove some, which they do one at a time.
+Answering a poem doesn't make room: all count toward the 10,000 until they're removed.
+
+Poems that were saved before the desk had keys are waiting, and have none. An older build won't start
+on data that has keys or answers, so take a backup before you upgrade.
 
 ## A dialogue
 Connect with any line-based client, such as `nc 127.0.0.1 7040`. Here, `>` marks what the poet types.
@@ -62,8 +67,11 @@ be none. The rhyme is the longest ending that the two words before it share, fro
 | `WITHDRAW n` | Takes out line n, and names the meters that this restores. It leaves a gap. |
 | `SHOW`, `METERS` | Show the poem so far, and the table with the meters that remain. |
 | `SUBMIT name` | Saves the poem for the editors, and starts a blank page. |
+| `KEY secret` | Sets the key that the next poems belong to, until the connection ends or sets another. |
+| `MINE [after-receipt]`, `STATUS receipt` | List the key's poems (100 at a time), and show one with its answer. |
+| `REVISE receipt` | Puts the lines of the key's returned poem on a blank page. |
 | `NEW`, `HELP`, `QUIT` | Start again, list the commands, and leave. |
-| `EDITOR token` | Signs in, for `INBOX [after-receipt]` (100 at a time), `READ receipt` and `REMOVE receipt`. |
+| `EDITOR token` | Signs in, for the editors' commands below. |
 
 A reply is any number of indented lines, and then one that begins with `OK`, `REPAIR`, `ERR word` or
 `BYE`. A poem that hasn't been submitted lasts only as long as its connection. NOTES.md has the
@@ -77,14 +85,43 @@ no text gets `ERR notation` and is passed over. If a poem runs past 50 couplets,
 There's one limit: **an unknown command, one over 500 bytes or one that isn't UTF-8 holds no place.**
 It gets an `ERR`, but the later lines move up, and a pasted SUBMIT may file the poem without it.
 
+## Keys, answers and revisions
+**Keys.** To hear back, a poet sets a key before they SUBMIT. It's 16 to 64 ASCII letters and digits.
+Whoever has it or guesses it can read and revise its poems, so **choose a random one,** as from
+`od -An -N16 -tx1 /dev/urandom | tr -d ' '`. **A lost key can't be recovered:** the desk only saves a
+hash of it. A key crosses the network unencrypted, as the poems do. Wait for `OK key set`, since after
+a refused KEY, a poem is filed under the connection's earlier key, or under none.
+
+| An editor's command | What it does |
+|-|-|
+| `INBOX [after-receipt]`, `ANSWERED [after-receipt]` | List the waiting poems, and the rest, 100 at a time. |
+| `READ receipt` | Shows a poem, with `key: yes` or `no`, its `status:`, and any `note:`, `revises:` and `revised as:`. |
+| `SELECT receipt [note]`, `DECLINE receipt [note]` | Answer a waiting poem. A note has 1 to 400 bytes, in any script. |
+| `RETURN receipt note` | Answers a waiting poem by asking for a revision. The poem has to have a key. |
+| `REMOVE receipt` | Deletes a poem and any answer, so its poet can't read them either. |
+
+A poem is answered once. The very same answer and note get their OK again, and any other gets
+`ERR answered`.
+
+**Revisions.** REVISE checks a returned poem's lines as if they were typed under today's table, and
+gets `ERR outdated` if they no longer pass. The revision lasts until a receipt or NEW. Meanwhile, SHOW
+begins with `revises:`, KEY gets `ERR revising`, and the draft's commands work as ever. SUBMIT files it,
+changed or not, as a waiting poem with a new receipt, and the old poem's status becomes `revised`. If
+that one has meanwhile been removed or revised, the draft is filed as an ordinary poem.
+
 ## What a poet can learn of the inbox
-Only editors can list, read or remove poems. The one reply to anyone else that depends on the inbox
-is SUBMIT's, and it tells them this much:
-- **Whether that very poem is waiting.** Whoever submits a waiting poem's exact name and marked lines
-  gets its old receipt, on any connection. That makes it safe to submit again after a lost reply.
-  It also lets someone who has the name and the lines confirm that they were sent, and that no
-  editor has removed them yet. A wrong guess is filed as a new poem, if there's room.
-- **Otherwise, whether the inbox is full.** So someone who fills it learns how many poems were waiting.
+Only editors can answer or remove poems. **The holder of a key** can list its poems, and read all that
+an editor can of each: its lines, whether it's waiting, selected, declined, returned or revised, and
+any note. They aren't told which editor answered. Any other poem gets the same `ERR no_poem` as one that
+doesn't exist, and KEY doesn't say whether a key is known, though MINE then shows if it has poems.
+
+The one other reply that depends on the inbox is SUBMIT's, and it tells anyone this much:
+- **Whether that very poem is waiting, under the same key or with none both times.** Whoever submits
+  its exact name and marked lines in that way gets its old receipt, on any connection. That makes it
+  safe to submit again after a lost reply. If the poem has no key, it also lets someone who has the
+  name and the lines confirm that they were sent, and that no editor has answered or removed them yet.
+  A wrong guess is filed as a new poem, if there's room.
+- **Otherwise, whether the inbox is full.** So someone who fills it learns how many poems were kept.
 - **If it isn't, how many poems have ever been filed,** since receipts count up from 1.
 
 The desk doesn't hide how long a reply takes, or that it couldn't save, as when its disk or its
@@ -119,6 +156,13 @@ crash or run out of time or memory.
   syllables changed, added or removed. None that's as close has fewer uncounted syllables. Laying
   that out as text is only tested.
 
+**A revision**
+- A REVISE that's taken puts just the lines of the key's own returned poem, in order, on a page that
+  had no line or repair. One that's refused leaves the page alone, and so do MINE and STATUS.
+- It's a draft like any other, so all that's said here of lines, commands and accepted poems holds of it.
+- Of the draft's commands, only NEW ends it. A receipt ends it too, and a refused SUBMIT doesn't. KEY is
+  refused while it lasts.
+
 **An accepted poem**
 - It has at least one of the table's meters that fits every line. It has just the lines of the poet's
   draft, in their order, and a draft of whole couplets with an opening always passes, if no line is
@@ -128,23 +172,36 @@ crash or run out of time or memory.
   the refrain has the rhyme.
 
 **The inbox.** These take the store's word for what its tables and changes do.
-- A receipt is only given after the store has confirmed the change, and names a poem with that
-  poet's name and lines. A new poem is saved with its meters, rhyme and refrain, and changes no
-  other. One that's already waiting keeps its receipt and all that was saved with it.
-- No change edits a saved poem, uses a receipt twice, or deletes a poem without a signed-in editor.
-  These three are also checked on every save. REMOVE n deletes no poem but n.
-- A connection only reaches the inbox by SUBMIT, or after the server library has accepted an editor's
-  token on it. Unless the save fails, SUBMIT's reply depends on the inbox in just the three ways above.
+- A receipt is only given after the store has confirmed the change, and names a waiting poem with that
+  poet's name, key and lines. A new poem is saved with its meters, rhyme and refrain. If it revises a
+  poem of the same key that's still returned, each then names the other. It changes nothing else.
+  One that's already waiting keeps its receipt, and no saved poem changes.
+- An answer only gets its OK after the store has confirmed the change, and the poem then has that
+  answer and note. Answering changes nothing else.
+- A saved poem only changes by getting its one answer, and then, if it was returned, by being marked as
+  revised, once. A revision and its original are linked in one change. No change uses a receipt twice,
+  or deletes a poem without a signed-in editor. These are also checked on every save. REMOVE n deletes
+  no poem but n.
+- A connection only reaches the inbox by SUBMIT, by MINE, STATUS and REVISE, which change nothing in it,
+  or after the server library has accepted an editor's token on it. Unless the save fails, SUBMIT's
+  reply depends on the inbox in just the three ways above.
+- STATUS and REVISE give the same reply for anyone else's poem as for one that doesn't exist, and the
+  poems that are found for MINE are all the key's own. Keys are told apart by their SHA-256 hashes.
 
 ## What's only tested
 - Reading the table, and dividing a request into its command and arguments.
-- That a connection keeps its draft from one command to the next, even after a request that can't be
-  read, and that it has the memory for the longest replies.
+- That a connection keeps its draft and key from one command to the next, even after a request that
+  can't be read, and that it has the memory for the longest replies.
 - Which lines the notation allows, which letters are vowels, and how FIX splices its syllables in.
 - The replies' other words, such as the lists of meters, the explanation of a broken rhyme and what
-  INBOX and READ print, and that each reply is sent.
+  READ, STATUS and the lists of poems print, and that each reply is sent.
+- That INBOX, ANSWERED and MINE leave out no poem, and that each counts just its own.
+- That a key is never printed, logged or saved, and that the quotas are kept.
+- That REVISE does take a returned poem whose lines still pass.
+- That data from before there were keys still opens.
 - That only the right tokens sign in, and that SUBMIT does save a finished poem.
-- That a poem with a receipt survives a crash, and that a failed save or removal harms no other.
+- That a poem with a receipt, a confirmed answer and a revision's links survive a crash, and that a
+  failed save or removal harms no other poem.
 
 The tests compare random dialogues with a slow model, and a stranger's whole dialogue under two
 different inboxes. They simulate crashes, bad disks, and poets and editors who act at once.

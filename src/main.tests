@@ -990,3 +990,14 @@ test "others learn nothing of a keyed poem, even if they send its very name and 
   expect told == told_of_none
   expect told.lines().filter_map(row => row.strip_prefix("OK receipt ")) == ["3", "4"]
 }
+
+test "HELP covers keys, answers and revisions" {
+  with_server(() => {
+    help = send("poet", "HELP")
+    for verb in ["KEY", "MINE", "STATUS", "REVISE", "ANSWERED", "SELECT", "DECLINE", "RETURN"] {
+      expect help.contains("\n  {verb} ")
+    }
+
+    expect help.contains("random") and help.contains("\n  A lost key can't be recovered")
+  })
+}

@@ -114,6 +114,14 @@ fn parse_page_start(argument: Str) -> Int {
 
 fn parse_number(word: Str) -> Int { word.parse_digits(10) else fail Refusal.usage }
 
+const advice = """
+  To hear back, set a key before you SUBMIT. Choose a random one, and keep it safe.
+  A lost key can't be recovered, and whoever has a key can read and revise its poems.
+  With it, you learn whether each poem is waiting, selected, declined, returned or revised, and any note.
+  Other poets learn nothing of those poems, beyond the count of receipts and whether the desk is full.
+  """
+
 pub fn help() -> List<Text> {
   Verb.all.map(verb => "{verb.name.upper_ascii()} {verb.arguments}".pad_end(22) + verb.purpose)
+    + advice.lines().map(row => Text(row))
 }
