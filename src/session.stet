@@ -198,9 +198,7 @@ fn draft_of(meters: Frozen<List<Meter>>, lines: [Text]) -> Draft {
   claim if succeeds { has_just(result, lines) and identical(result.meters, meters) }
 
   var draft = Draft(meters)
-  for at, text in lines {
-    invariant has_just(draft, lines[..at]) and identical(draft.meters, meters)
-
+  for text in lines {
     draft.add(verse.parse(text))
     _ = tasks.yield_now()  // Under the largest table, a whole poem takes over a second.
   }
