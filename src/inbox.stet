@@ -43,6 +43,14 @@ pub fn Submission.awaits_revision(self) -> Bool {
 
 // A poem is answered once, and revised once if it was returned. Nothing else about it ever changes.
 fn Submission.may_become(self, next: Submission) -> Bool {
+  // A poet never finds their poem reworded or given away, or its answer or revision taken back.
+  claim if result {
+    next.lines == @lines
+      and next.owner == @owner
+      and (@answer is none or next.answer == @answer)
+      and (@revised_as is none or next.revised_as == @revised_as)
+  }
+
   (@answer is none and next == Submission { ..self, answer: next.answer })
     or (@awaits_revision() and next == Submission { ..self, revised_as: next.revised_as })
 }
