@@ -1,9 +1,12 @@
 # Notes
 
 ## Open questions
-- **May REVISE replace a revision whose lines have all been withdrawn?** A revision lasts until a
-  receipt or NEW, yet `not_blank` is only for a page with a line or a repair. The desk takes the
-  REVISE, and the page then revises the poem that it names. The first poem stays returned.
+- **May MOVE change which couplet opens the poem?** The ticket lets any couplet go anywhere, but most
+  couplets' two lines don't rhyme, so as an opening they'd break rule 2. The desk judges the new opening
+  as if it had been typed there. It sets the rhyme and refrain afresh, and the MOVE gets
+  `ERR bad_opening` if it has no rhyme, or if another couplet doesn't keep what it sets. That includes a
+  longer rhyme or refrain than the poem had. A couplet with a gap may always come first, and the rhyme
+  and refrain are then forgotten, as when an opening line is withdrawn.
 
 ## Rules that must always hold
 1. An accepted poem has at least one meter of the editor's table that fits every line.
@@ -26,6 +29,8 @@
     until an editor removes it, even if people act at once or the desk crashes.
 11. A revision keeps every rule of meter, rhyme, refrain and withdrawal that a new poem does.
 12. A key is never printed, logged or saved readably.
+13. MOVE never adds, loses or rewords a line, and a couplet's two lines stay together and in order.
+14. A MOVE that's refused leaves the poem and any repair as they were.
 
 ## Other rules
 - The desk trusts the poet's marks. It doesn't judge a syllable's length from its letters.
@@ -42,12 +47,18 @@
 - Withdrawing an opening line forgets the rhyme and refrain. Its replacement may set new ones, but
   only if the later couplets keep them.
 - SUBMIT leaves out a later couplet whose lines were both withdrawn. Any other gap stops it.
-- WITHDRAW and SUBMIT are refused while a line is under repair.
+- WITHDRAW, MOVE and SUBMIT are refused while a line is under repair.
+- MOVE's refusals, in order, are `usage`, `in_repair`, `no_couplet` and `bad_opening`. The last names
+  couplets and lines by the numbers that they still have. As in WITHDRAW, a number with a sign, or of
+  2^63 or more, gets `usage`.
+- A couplet's gaps move with it, even if it has nothing else. If the last couplet has no second line yet
+  and its place changes, that line becomes a gap.
 - A FIX with a slip in its notation gets `ERR notation`, and leaves the repair alone.
 - A full poem opens no repair. A LINE then gets `ERR notation` if it has a slip, or else
   `ERR poem_full`.
 - Once a LINE with any text has found the poem full, SUBMIT gets `ERR left_out`. That lasts until the
-  poet sends SHOW, METERS, WITHDRAW, FIX, DROP or NEW, and they can then submit the 100 lines.
+  poet sends SHOW, METERS, WITHDRAW, MOVE, FIX, DROP or NEW, and they can then submit the 100 lines.
+  One that's refused counts too, unless it gets `ERR usage`.
 - During a repair, even a LINE with no text gets `ERR in_repair`. Anything but ASCII whitespace is
   text, so a row of no-break spaces goes under repair.
 - A second space after FIX's numbers begins a new word, as in `FIX 9  kyaa=`. A space at the end is
@@ -65,6 +76,8 @@
   are dropped. Repeating a RETURN gets its OK even after the poem has been revised.
 - A page with nothing but gaps is blank enough for REVISE. A revision may be submitted under another
   name, and needs room in the inbox as any new poem does. It may be returned and revised in its turn.
+- Once every line of a revision has been withdrawn, a REVISE is taken, and the page then revises the poem
+  that it names. The first poem stays returned.
 - `revises:` and `revised as:` stay when the poem that they name is removed.
 - A saved poem keeps the names of its meters, even if it's sent again. It isn't checked again if the
   table or the desk's rules change, though REVISE checks the lines that it puts on the page.
