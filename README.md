@@ -107,7 +107,8 @@ A poem is answered once. The very same answer and note get their OK again, and a
 gets `ERR outdated` if they no longer pass. The revision lasts until a receipt or NEW. Meanwhile, SHOW
 begins with `revises:`, KEY gets `ERR revising`, and the draft's commands work as ever. SUBMIT files it,
 changed or not, as a waiting poem with a new receipt, and the old poem's status becomes `revised`. If
-that one has meanwhile been removed or revised, the draft is filed as an ordinary poem.
+that one has meanwhile been removed or revised, the draft is filed as an ordinary poem. Once every line
+of a revision has been withdrawn, another REVISE can take its place.
 
 ## What a poet can learn of the inbox
 Only editors can answer or remove poems. **The holder of a key** can list its poems, and read all that

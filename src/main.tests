@@ -851,6 +851,23 @@ test "a withdrawal from a revision restores meters that weren't saved, and NEW e
   })
 }
 
+test "once a revision's lines are all withdrawn, another poem can be revised in its place" {
+  with_server(() => {
+    set_key("poet", key_a)
+    for n in 1..=2 {
+      expect submit("poet", pasted_ghalib[..2 * n]) == "OK receipt {n}"
+      expect as_editor("RETURN {n} Again.") == "OK poem {n} returned"
+    }
+
+    expect statuses(send("poet", "REVISE 1\nWITHDRAW 1\nWITHDRAW 2"))
+      == ["OK line 3", "OK withdrew line", "OK withdrew line"]
+    expect send("poet", "REVISE 2").starts_with("  revises: 2\n")
+    expect send("poet", "SUBMIT Asad") == "OK receipt 3"
+    expect status_of("poet", 1).starts_with("  status: returned\n")
+    expect status_of("poet", 2).contains("\n  revised as: 3\n")
+  })
+}
+
 test "a revision that's the same as a waiting poem gets its receipt, and changes neither" {
   with_server(() => {
     file_three_and_return_one()
