@@ -1,8 +1,8 @@
 // A poem in the making, and the rules that each line has to keep. Other modules can't write its
 // fields, so a line only gets in through `add`.
 //
-// A line's place counts from 0. A withdrawn line leaves a gap, so that no other line changes its
-// place in its couplet.
+// A line's place counts from 0, and so does a couplet's. A withdrawn line leaves a gap, so that no
+// other line changes its place in its couplet.
 import ./meters { Meter }
 import ./rhyme { Scheme, is_set_by, keeps }
 import ./verse { Line, scans }
@@ -159,12 +159,12 @@ fn Draft.scheme_with(self, place: Size, line: Line) -> Scheme? {
   scheme
 }
 
-// An opening line may have been withdrawn, so there can be later couplets already.
+// Returns the scheme that these lines set, if the couplets that are already there keep it.
 fn Draft.open_with(self, first: Line, second: Line) -> Scheme {
   scheme = rhyme.learn(first, second)
     else fail RhymeFault.unrhymed_opening(rhyme.shared_ending(first, second))
   for place, held in @places {
-    if place > 2 and place % 2 == 1 and held is some(line) and scheme.break_in(line) is not none {
+    if place % 2 == 1 and held is some(line) and scheme.break_in(line) is not none {
       fail RhymeFault.strands(scheme, place)
     }
   }
@@ -206,4 +206,29 @@ pub fn Draft.withdraw(edit self, place: Int) -> List<Meter> {
   line = @places[place].take() else never
   if place < 2 { @scheme = none }
   @meters.value.filter(meter => @allows(meter) and not line.fits(meter))
+}
+
+// The couplet and any place in the fault are counted in the poem's present order.
+pub type MoveFault = no_couplet | bad_opening(couplet: Size, fault: RhymeFault)
+
+// Couplet `from` becomes couplet `to`, and the others close up around it.
+pub fn Draft.move_couplet(edit self, from: Int, to: Int) {
+  count = @places.size.ceil_div(2)
+  if not (0 <= from < count and 0 <= to < count) { fail MoveFault.no_couplet }
+  if from == to { return }
+
+  opening = if to == 0 { from } else if from == 0 { 1 } else { 0 }
+  scheme = @scheme_set_by(opening) catch fault { fail MoveFault.bad_opening(opening, fault) }
+
+  if @places.size % 2 == 1 and max(from, to) == count - 1 { @places.push(none) }
+  second = @places.remove(2 * from + 1)
+  first = @places.remove(2 * from)
+  @places.insert(2 * to, first)
+  @places.insert(2 * to + 1, second)
+  @scheme = scheme
+}
+
+// Returns the scheme that the poem would have if this couplet opened it, or none if it has a gap.
+fn Draft.scheme_set_by(self, couplet: Size) -> Scheme? {
+  @open_with(try @line_at(2 * couplet), try @line_at(2 * couplet + 1))
 }
