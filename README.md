@@ -65,6 +65,7 @@ be none. The rhyme is the longest ending that the two words before it share, fro
 | `FIX syllables` | Replaces the whole line under repair, and tries it again. A line with a slip has no numbers, so it needs this form. |
 | `DROP` | Gives up the line under repair. |
 | `WITHDRAW n` | Takes out line n, and names the meters that this restores. It leaves a gap. |
+| `MOVE a b` | Moves couplet a so that it becomes couplet b, and answers as SHOW does. The others keep their order, and close up around it. |
 | `SHOW`, `METERS` | Show the poem so far, and the table with the meters that remain. |
 | `SUBMIT name` | Saves the poem for the editors, and starts a blank page. |
 | `KEY secret` | Sets the key that the next poems belong to, until the connection ends or sets another. |
@@ -76,6 +77,12 @@ be none. The rhyme is the longest ending that the two words before it share, fro
 A reply is any number of indented lines, and then one that begins with `OK`, `REPAIR`, `ERR word` or
 `BYE`. A poem that hasn't been submitted lasts only as long as its connection. NOTES.md has the
 limits and the smaller rules.
+
+**Moving a couplet.** Couplet n is lines 2n-1 and 2n, and after a MOVE everything goes by the new
+numbers. A couplet's gaps go with it. A MOVE gets `ERR in_repair` during a repair, and `ERR no_couplet`
+if the page has no couplet a or b. If another couplet comes first, it sets the rhyme and refrain afresh.
+So its lines have to rhyme, and the other couplets have to keep what they set, or else the MOVE gets
+`ERR bad_opening`, with the reason. If it has a gap, it's judged when that's filled.
 
 **Pasting a poem.** A line under repair holds its place. Until a FIX passes, or the poet sends DROP or
 NEW, every LINE and SUBMIT gets `ERR in_repair`, so the later lines have to be sent again. A LINE with

@@ -142,4 +142,9 @@ fn explain_rhyme(fault: RhymeFault) -> Text {
   }
 }
 
+// Says why a MOVE can't put this couplet first.
+pub fn explain_opening(couplet: Size, fault: RhymeFault) -> Text {
+  "Couplet {couplet + 1} can't open the poem: {explain_rhyme(fault).trim_prefix("rhyme: ")}."
+}
+
 fn ending(scheme: Scheme) -> Text { "-{scheme.rhyme} {scheme.refrain.join(" ")}".trim_end() }

@@ -5,7 +5,7 @@ import server/scenarios {
   checkpoint, close, count_writes_containing, run_command, power_loss, start, send_sigterm,
   set_disk_fault, wait, write_bytes, write_file,
 }
-import ./samples { editors_table, ghalib, pasted_ghalib }
+import ./samples { editors_table, four_couplets, ghalib, in_order, pasted_ghalib }
 
 with scenarios
 
@@ -442,6 +442,7 @@ test "a request that can't be read, or is for editors, leaves the draft and its 
       "",
       "HLEP",
       "WITHDRAW two",
+      "MOVE 2",
       "NEW poem",
       "SUBMIT",
       "NEW".pad_end(501),
@@ -1016,5 +1017,45 @@ test "HELP covers keys, answers and revisions" {
     }
 
     expect help.contains("random") and help.contains("\n  A lost key can't be recovered")
+  })
+}
+
+test "HELP lists MOVE, and a poem is filed in its new order" {
+  with_server(() => {
+    expect send("poet", "HELP").contains("\n  MOVE a b ")
+    type_in("poet", four_couplets)
+    expect statuses(send("poet", "MOVE 2 4\nMOVE 3 3\nmove 4 3\nSUBMIT Asad"))
+      == ["OK line 9", "OK line 9", "OK line 9", "OK receipt 1"]
+    expect filed_lines() == in_order([1, 2, 5, 6, 3, 4, 7, 8])
+  })
+}
+
+test "a MOVE doesn't end a revision, or reorder its original" {
+  with_server(() => {
+    original = in_order([1, 2, 7, 8, 3, 4])
+    moved = numbered(in_order([1, 2, 3, 4, 7, 8]))
+    set_key("poet", key_a)
+    expect submit("poet", original) == "OK receipt 1"
+    expect as_editor("RETURN 1 Reorder.") == "OK poem 1 returned"
+    _ = send("poet", "REVISE 1")
+    expect send("poet", "MOVE 2 3") == "  revises: 1\n{moved}\n{khafif_form}\nOK line 7 is next"
+    expect send("poet", "SUBMIT Asad") == "OK receipt 2"
+    expect status_of("poet", 2).ends_with("\n  revises: 1\n{khafif_form}\n{moved}")
+    expect status_of("poet", 1).ends_with("\n  revised as: 2\n{khafif_form}\n{numbered(original)}")
+  })
+}
+
+test "any MOVE with two numbers excuses a line left out, as any WITHDRAW with one does" {
+  (request, answer) = each(
+    ("MOVE 2 50", "OK receipt 1"),
+    ("MOVE 2 51", "OK receipt 1"),
+    ("WITHDRAW 101", "OK receipt 1"),
+    ("MOVE 2", "ERR left_out "),
+    ("WITHDRAW", "ERR left_out "),
+  )
+  with_server(() => {
+    expect paste(ghalib[..2].repeat(51)).contains("\nERR left_out ")
+    _ = send("poet", request)
+    expect send("poet", "SUBMIT Asad").starts_with(answer)
   })
 }

@@ -12,6 +12,7 @@ table Verb | arguments: Str      | purpose: Str {
   fix      | "[n[-m]] syllables" | "replace the line under repair, or just its syllable n, or n to m"
   drop     | ""                  | "give up the line under repair"
   withdraw | "n"                 | "take line n out, and leave a gap for the next LINE"
+  move     | "a b"               | "couplet a (lines 2a-1 and 2a) becomes couplet b: a new opening has to set a rhyme and refrain that the rest keep"
   show     | ""                  | "show the poem so far"
   meters   | ""                  | "list the editor's meters, and mark those that remain"
   submit   | "name"              | "send the poem to the editor, under this name"
@@ -49,6 +50,7 @@ pub type Command =
   | retype(Text)  // a FIX with no numbers
   | drop
   | withdraw(line_number: Int)
+  | move(from: Int, to: Int)  // couplets, counted from 1
   | show
   | meters
   | new
@@ -74,6 +76,7 @@ pub fn parse(bytes: [u8]) -> Request {
     :fix => :command(parse_fix(argument))
     :drop => :command(:drop)
     :withdraw => :command(:withdraw(parse_number(argument)))
+    :move => :command(parse_move(argument))
     :show => :command(:show)
     :meters => :command(:meters)
     :new => :command(:new)
@@ -101,6 +104,11 @@ fn parse_fix(argument: Str) -> Command {
   (range, replacement) = argument.cut(' ')
   (first, last) = range.cut('-')
   :fix(parse_number(first), parse_number(last else first), replacement else "")
+}
+
+fn parse_move(argument: Str) -> Command {
+  [from, to] = argument.words().list() else fail Refusal.usage
+  :move(parse_number(from), parse_number(to))
 }
 
 fn parse_answer(verdict: Verdict, argument: Str) -> EditorCommand {

@@ -18,6 +18,7 @@ pub table Refusal | message: Str {
   usage           | "That command takes other arguments. Try HELP."
   too_long        | "A command may have 500 bytes at most."
   no_line         | "The poem has no such line."
+  no_couplet      | "The poem has no such couplet. Couplet n is lines 2n-1 and 2n."
   no_syllable     | "The line under repair has no such syllables."
   no_repair       | "No line is under repair."
   in_repair       | "A line is under repair. FIX it or DROP it."

@@ -27,3 +27,13 @@ pub const pasted_ghalib: List<Text> = [
   "main~ bhii~ munh= men~ za-baa=n- rakh=taa~ huun~",
   "kaa=sh- puu=chho~ ki- mud=da-'aa= kyaa= hai~",
 ]
+
+pub const four_couplets: List<Text> = pasted_ghalib + [
+  "ham= ne~ maa=naa= ki- kuchh= na-hiin= Ghaa=lib=",
+  "muf=t- haa=th aa=e~ to~ bu-raa= kyaa= hai~",
+]
+
+// Returns the lines of `four_couplets` that have these numbers, counting from 1. A 0 is a gap.
+pub fn in_order(numbers: [Int]) -> List<Text> {
+  numbers.map(n => if n == 0 { "(gap)" } else { four_couplets[n - 1] })
+}

@@ -143,6 +143,7 @@ pub fn Session.run(edit self, command: Command) -> Reply {
     :retype(text) => @retype(text)
     :drop => @drop_repair()
     :withdraw(line_number) => @withdraw(line_number)
+    :move(from, to) => @move_couplet(from, to)
     :show => @show()
     :meters => @list_meters()
     :new => {
@@ -320,6 +321,16 @@ fn Session.withdraw(edit self, line_number: Int) -> Reply {
   restored = @draft.withdraw(line_number - 1) catch _ { fail Refusal.no_line }
   heading: List<Text> = ["restored: {names(restored)}"]
   Reply { details: heading + @learned(), status: "OK withdrew line {line_number}" }
+}
+
+fn Session.move_couplet(edit self, from: Int, to: Int) -> Reply {
+  if @repair is not none { fail Refusal.in_repair }
+  @draft.move_couplet(from - 1, to - 1) catch refusal {
+    :bad_opening(couplet, fault) = refusal else fail Refusal.no_couplet
+    return Reply { status: "ERR bad_opening {diagnosis.explain_opening(couplet, fault)}" }
+  }
+
+  @show()
 }
 
 fn names(meters: [Meter]) -> Text {

@@ -1,5 +1,5 @@
 import ./meter_table
-import ./samples { editors_meters, ghalib }
+import ./samples { editors_meters, four_couplets, ghalib, in_order }
 
 fn Session.say(edit self, request: Str) -> Text {
   parsed = protocol.parse(request) catch refusal { return refusal.reply().on_wire().trim_end() }
@@ -303,4 +303,101 @@ test "a revision outlasts a repair and all of its lines, until another takes its
   expect session.revise(2, ghalib[..3] + ghalib[4..5]).status.starts_with("ERR outdated ")
   expect session.say("SHOW").starts_with("  revises: 1\n  1: (gap)\n")
   expect session.revise(3, ghalib).details[0] == "revises: 3"
+}
+
+// Returns what SHOW says of these lines of `four_couplets`, if they have their own opening.
+fn page(numbers: [Int], next: Int) -> Text {
+  var rows = ""
+  for place, line in in_order(numbers) { rows.add("  {place + 1}: {line}\n") }
+  "{rows}  meters: khafif\n  rhyme: -aa\n  refrain: kyaa hai\nOK line {next} is next"
+}
+
+test "MOVE answers as SHOW does" {
+  var session = session_after(four_couplets)
+  for request in ["MOVE 2 4", "MOVE 3 3", "MOVE  1  1 ", "SHOW"] {
+    expect session.say(request) == page([1, 2, 5, 6, 7, 8, 3, 4], 9)
+  }
+}
+
+test "MOVE needs two numbers, then no repair, and then both couplets" {
+  var session = Session(editors_meters())
+  expect session.say("MOVE {each("2 3", "1 1")}").starts_with("ERR no_couplet ")
+
+  session = session_after(four_couplets[..6])
+  for numbers in ["2 4", "4 4", "0 2", "2 0", "{Int.max_value()} 1"] {
+    expect session.say("MOVE {numbers}").starts_with("ERR no_couplet ")
+  }
+
+  repair = session.say("LINE dil=")
+  expect repair.ends_with("\nREPAIR line 7: FIX it or DROP it.")
+  for bad in ["", "2", "2 x", "2 3 4", "-1 2", "2 +3", "2 9223372036854775808"] {
+    expect session.say("MOVE {bad}").starts_with("ERR usage ")
+  }
+
+  for numbers in ["2 3", "2 9", "2 2", "2 1"] {
+    expect session.say("MOVE {numbers}").starts_with("ERR in_repair ")
+  }
+
+  expect session.say("SHOW") == page([1, 2, 3, 4, 5, 6], 7).replace("OK line 7 is next", repair)
+}
+
+test "half a couplet that changes its place has a gap, which the next line fills" {
+  var session = session_after(four_couplets[..5])
+  expect session.say(each("MOVE 3 2", "MOVE 2 3")) == page([1, 2, 5, 0, 3, 4], 4)
+  expect session.finished() fails Reply { status: "ERR unfinished Line 4 is missing.", .. }
+  expect session.say("LINE {four_couplets[5]}").ends_with("\nOK line 4")
+  expect session.finished().lines() == in_order([1, 2, 5, 6, 3, 4])
+}
+
+test "a couplet of nothing but gaps moves too" {
+  var session = session_after(four_couplets)
+  for n in [3, 4] { _ = session.say("WITHDRAW {n}") }
+  expect session.say("MOVE 2 3") == page([1, 2, 5, 6, 0, 0, 7, 8], 5)
+  expect session.finished().lines() == in_order([1, 2, 5, 6, 7, 8])
+}
+
+test "repairs and withdrawals go by the new line numbers" {
+  var session = session_after(
+    [
+      "dil= hu~aa=", "shab= da~vaa=", "ham= na- the=", "gul= khi~laa=", "vo= ka~hiin=",
+      "ye= ha~vaa=",
+    ],
+    Frozen.of(meter_table.parse("a = = =\nb = - =")),
+  )
+  moved = session.say("MOVE 2 3")
+  expect moved.contains("\n  5: ham= na- the=\n") and moved.contains("\n  meters: b\n")
+  expect session.say("LINE ab= to= chal=").contains("\n  note: it fits a, which line 5 ruled out\n")
+  _ = session.say("DROP")
+  expect session.say("WITHDRAW 3").starts_with("  restored: (none)\n")
+  expect session.say("WITHDRAW 5").starts_with("  restored: a\n")
+}
+
+test "a MOVE that would open the poem with no rhyme names the couplet, and changes nothing" {
+  var session = session_after(four_couplets[..7])
+  (request, couplet) = each(("MOVE 3 1", 3), ("MOVE 1 4", 2))
+  expect session.say(request)
+    == "ERR bad_opening Couplet {couplet} can't open the poem: the opening lines' last words don't rhyme."
+  expect session.say("SHOW") == page([1, 2, 3, 4, 5, 6, 7], 8)
+}
+
+test "a new opening may set a longer rhyme, once the line in its way is withdrawn" {
+  rhyming = four_couplets[0].replace("hu-aa=", "chhu-raa=")
+  var session = session_after(in_order([1, 2, 7, 8]) + [rhyming, four_couplets[7]])
+  expect session.say("MOVE 3 1")
+    == "ERR bad_opening Couplet 3 can't open the poem: "
+      + "this opening would set \"-uraa kyaa hai\", which line 2 doesn't keep."
+  _ = session.say("WITHDRAW 2")
+  expect session.say("MOVE 3 1").ends_with("rhyme: -uraa\n  refrain: kyaa hai\nOK line 4 is next")
+  expect session.say("LINE {four_couplets[1]}").contains(" doesn't rhyme with -uraa\n")
+}
+
+test "a couplet with a gap may come first, and the line that fills it is held to the rest" {
+  var session = session_after(four_couplets[..5])
+  expect session.say("MOVE 3 1")
+    .ends_with("{four_couplets[3]}\n  meters: khafif\nOK line 2 is next")
+  expect session.finished() fails Reply { status: "ERR unfinished Line 2 is missing.", .. }
+  expect session.say("LINE {four_couplets[5]}").contains(" last words don't rhyme\nREPAIR line 2")
+  _ = session.say("DROP")
+  expect session.say("MOVE 3 1").starts_with("ERR bad_opening Couplet 3 ")
+  expect session.say("MOVE 1 3") == page([1, 2, 3, 4, 5, 0], 6)
 }
