@@ -184,6 +184,48 @@ fn withdraw(edit desk: Session, edit poem: Poem, number: Int) {
   expect reply == "  restored: {or_none(restored)}\n{summary(poem)}OK withdrew line {number}\n"
 }
 
+// A page has `row_count` rows, each of which is a line or a gap.
+fn shown(poem: Poem, row_count: Int) -> Text {
+  var rows = ""
+  for number in 1..=row_count {
+    rows.add("  {number}: {poem.get(number).map(verse => typed(verse)) else "(gap)"}\n")
+  }
+
+  "{rows}{summary(poem)}OK line {next_number(poem)} is next\n"
+}
+
+// Returns the number that couplet n has after MOVE a b.
+fn renumbered(n: Int, a: Int, b: Int) -> Int {
+  if n == a { b } else if a < n <= b { n - 1 } else if b <= n < a { n + 1 } else { n }
+}
+
+fn move(edit desk: Session, edit poem: Poem, edit row_count: Int, edit rng: random.Rng) {
+  last = (row_count + 1) / 2
+  (a, b) = (rng.below(last + 2), rng.below(last + 2))
+  before = say(edit desk, "SHOW")
+  reply = say(edit desk, "MOVE {a} {b}")
+  expect say(edit desk, "SHOW") == if reply.starts_with("ERR ") { before } else { reply }
+  if not (1 <= a <= last and 1 <= b <= last) {
+    expect reply.starts_with("ERR no_couplet ")
+    return
+  }
+
+  var moved = Poem()
+  for number, verse in poem {
+    moved[2 * renumbered((number + 1) / 2, a, b) - number % 2] = verse
+  }
+
+  if not is_sound(moved) {
+    expect reply.starts_with("ERR bad_opening Couplet {if b == 1 { a } else { 2 }} ")
+    return
+  }
+
+  poem = moved
+  if renumbered(last, a, b) != last { row_count = 2 * last }
+  heading = if before.starts_with("  revises") { "  revises: 7\n" } else { "" }
+  expect reply == heading + shown(poem, row_count)
+}
+
 fn accepted_lines(poem: Poem) -> List<Text>? {
   is_whole =
     poem.all((number, _) => poem.has(if number % 2 == 1 { number + 1 } else { number - 1 }))
@@ -198,7 +240,7 @@ fn finished_lines(desk: Session) -> List<Text>? {
 
 // Takes the poem's lines up again, without their gaps, as if they had been returned. Closing the
 // gaps may break the rhyme, and so may a couplet that's added, which may also be off meter.
-fn revise(edit desk: Session, edit poem: Poem, edit rng: random.Rng) {
+fn revise(edit desk: Session, edit poem: Poem, edit row_count: Int, edit rng: random.Rng) {
   var verses = poem.keys().sorted().filter_map(number => poem.get(number))
   if rng.below(4) == 0 {
     for _ in 0..2 { verses.push(random_verse(edit rng)) }
@@ -208,14 +250,15 @@ fn revise(edit desk: Session, edit poem: Poem, edit rng: random.Rng) {
   if poem.size > 0 {
     expect desk.revise(7, lines).status.starts_with("ERR not_blank ")
     _ = say(edit desk, "NEW")
+    row_count = 0
   }
 
   reply = desk.revise(7, lines).on_wire()
   poem = Poem()
   for i, verse in verses { poem[i + 1] = verse }
   if is_sound(poem) {
-    rows = List.filled_by(lines.size, i => "  {i + 1}: {lines[i]}\n").join("")
-    expect reply == "  revises: 7\n{rows}{summary(poem)}OK line {lines.size + 1} is next\n"
+    row_count = lines.size
+    expect reply == "  revises: 7\n{shown(poem, row_count)}"
   } else {
     expect reply.starts_with("ERR outdated ")
     poem = Poem()
@@ -223,17 +266,23 @@ fn revise(edit desk: Session, edit poem: Poem, edit rng: random.Rng) {
 }
 
 test "the desk agrees with the model after every step" (seed: u64) {
-  var rng = random.new(seed), poem = Poem()
+  var rng = random.new(seed), poem = Poem(), row_count = 0
   var desk = Session(Frozen.of(meter_table.parse(table_text)))
   has_revisions = each(false, true)
+  has_moves = each(false, true)
   for _ in 0..80 {
-    if has_revisions and rng.below(8) == 0 { revise(edit desk, edit poem, edit rng) }
+    if has_revisions and rng.below(8) == 0 {
+      revise(edit desk, edit poem, edit row_count, edit rng)
+    }
+
+    if has_moves and rng.below(2) == 0 { move(edit desk, edit poem, edit row_count, edit rng) }
     if rng.below(8) == 0 {
       withdraw(edit desk, edit poem, 1 + rng.below(poem.size + 2))
     } else {
       enter(edit desk, edit poem, edit rng)
     }
 
+    for number, _ in poem { row_count = max(row_count, number) }
     expect finished_lines(desk) == accepted_lines(poem)
   }
 }
