@@ -107,6 +107,7 @@ fn try_longest_replies(edit client: listener.Connection, meter_count: Size, poet
   listing = ask(edit client, "METERS", "\nOK 1 of {meter_count} remain")
   if listing.count("\n") != meter_count { panic("a meter is missing") }
   _ = ask(edit client, "FIX {largest_line(99, "=")}", "\nOK line 100")
+  _ = ask(edit client, "MOVE 50 1", "\nOK line 101 is next")
   submit_and_revise(edit client, poet, "  100: {largest_line(99, "=")}\n")
 
   // The withdrawal restores every meter, and this poem keeps them all.
@@ -118,6 +119,7 @@ fn try_longest_replies(edit client: listener.Connection, meter_count: Size, poet
     _ = ask(edit client, "LINE {line}", "{last_meter}\n")
   }
 
+  _ = ask(edit client, "MOVE 1 1", "{last_meter}\n")
   submit_and_revise(edit client, poet, "{last_meter}\n")
 }
 
@@ -130,6 +132,7 @@ fn main() {
     with_client(port, client => {
       type_in(edit client, 100, "-")
       _ = ask(edit client, "SHOW", "  100: abab=")
+      _ = ask(edit client, "MOVE 1 50", "  100: abab=")
       _ = ask(edit client, "WITHDRAW 100", "OK withdrew line 100")
       _ = ask(edit client, "LINE {largest_line(99, "-").replace("=", "-")}", "syllable 52, ")
       _ = ask(edit client, "FIX 1-52 {"abab= ".repeat(52)}", "OK line 100")
