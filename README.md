@@ -158,6 +158,9 @@ crash or run out of time or memory.
   had any text, in order.
 - WITHDRAW n takes out line n, if it's there and nothing is under repair, and moves no other. That
   restores exactly the meters that it alone had ruled out.
+- MOVE a b makes just that move. It never adds, loses or rewords a line, and each couplet's two lines
+  or gaps stay together and in order. If both couplets are there and nothing is under repair, it's only
+  refused when a new opening would set no rhyme, or a rhyme and refrain that another couplet doesn't keep.
 - A command on the draft that gets `ERR`, including SUBMIT, leaves the draft and its repair alone.
 - The repair of a line that's off meter sets the whole line beside a whole pattern of a meter that
   remains. It finds at least one departure, and no remaining pattern could be reached with fewer
@@ -201,8 +204,8 @@ crash or run out of time or memory.
 - That a connection keeps its draft and key from one command to the next, even after a request that
   can't be read, and that it has the memory for the longest replies.
 - Which lines the notation allows, which letters are vowels, and how FIX splices its syllables in.
-- The replies' other words, such as the lists of meters, the explanation of a broken rhyme and what
-  READ, STATUS and the lists of poems print, and that each reply is sent.
+- The replies' other words, such as the lists of meters, the explanation of a broken rhyme or a refused
+  opening, and what SHOW, MOVE, READ, STATUS and the lists of poems print, and that each reply is sent.
 - That INBOX, ANSWERED and MINE leave out no poem, and that each counts just its own.
 - That a key is never printed, logged or saved, and that the quotas are kept.
 - That REVISE does take a returned poem whose lines still pass.

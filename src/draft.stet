@@ -208,16 +208,74 @@ pub fn Draft.withdraw(edit self, place: Int) -> List<Meter> {
   @meters.value.filter(meter => @allows(meter) and not line.fits(meter))
 }
 
+pub spec fn has_couplets(places: [Line?], one: Int, other: Int) -> Bool {
+  0 <= 2 * one < places.size and 0 <= 2 * other < places.size
+}
+
+// The places, with couplet `from` taken out and put back as couplet `to`.
+pub spec fn with_move(places: [Line?], from: Int, to: Int) -> [Line?] {
+  require has_couplets(places, from, to)
+
+  if from == to { return places }
+  padded = if 2 * max(from, to) + 1 == places.size { places + [none] } else { places }
+  others = padded[..2 * from] + padded[2 * from + 2..]
+  others[..2 * to] + padded[2 * from..2 * from + 2] + others[2 * to..]
+}
+
+spec fn couplet_at(places: [Line?], n: Int) -> (Line?, Line?) {
+  (places.get(2 * n) else none, places.get(2 * n + 1) else none)
+}
+
+spec fn renumbered(n: Int, from: Int, to: Int) -> Int {
+  if n == from { to } else if from < n <= to { n - 1 } else if to <= n < from { n + 1 } else { n }
+}
+
+// Says where each line goes.
+proof fn places_after_move(places: [Line?], from: Int, to: Int) {
+  require has_couplets(places, from, to)
+
+  spec moved = with_move(places, from, to)
+  claim every i in 0..places.size {
+    spec place = 2 * renumbered(i / 2, from, to) + i % 2
+    0 <= place < moved.size and place % 2 == i % 2 and moved[place] == places[i]
+  }
+}
+
 // The couplet and any place in the fault are counted in the poem's present order.
 pub type MoveFault = no_couplet | bad_opening(couplet: Size, fault: RhymeFault)
 
 // Couplet `from` becomes couplet `to`, and the others close up around it.
 pub fn Draft.move_couplet(edit self, from: Int, to: Int) {
+  spec is_on_page = has_couplets(old @places, from, to)
+  claim (fails :no_couplet) == not is_on_page
+  claim if succeeds { is_on_page and @places == with_move(old @places, from, to) }
+  claim if fails or from == to { identical(self, old self) }
+  claim identical(@meters, old @meters)
+
+  // A move that leaves the poem with a form is never refused.
+  claim every scheme: Scheme {
+    if is_on_page and has_form(with_move(old @places, from, to), @meters.value, scheme) { succeeds }
+  }
+
+  claim if is_on_page and from > 0 and to > 0 { succeeds and @scheme == old @scheme }
+
+  // **Moving.** No line is added, lost or reworded, and each couplet stays whole and in order.
+  claim every line: Line {
+    @places.count(held => held == some(line)) == (old @places).count(held => held == some(line))
+  }
+
+  claim if succeeds {
+    every n: Int {
+      couplet_at(@places, renumbered(n, from, to)) == couplet_at(old @places, n)
+    }
+  }
+
   count = @places.size.ceil_div(2)
   if not (0 <= from < count and 0 <= to < count) { fail MoveFault.no_couplet }
   if from == to { return }
 
   opening = if to == 0 { from } else if from == 0 { 1 } else { 0 }
+  proof places_after_move(@places, from, to)
   scheme = @scheme_set_by(opening) catch fault { fail MoveFault.bad_opening(opening, fault) }
 
   if @places.size % 2 == 1 and max(from, to) == count - 1 { @places.push(none) }
@@ -228,7 +286,25 @@ pub fn Draft.move_couplet(edit self, from: Int, to: Int) {
   @scheme = scheme
 }
 
+// These lines set the scheme, and every couplet's second line keeps it.
+spec fn can_open(places: [Line?], first: Line, second: Line, scheme: Scheme) -> Bool {
+  is_set_by(scheme, first, second) and every i in 0..places.size {
+    if i % 2 == 1 and places[i] is some(line) { keeps(line, scheme) }
+  }
+}
+
 // Returns the scheme that the poem would have if this couplet opened it, or none if it has a gap.
 fn Draft.scheme_set_by(self, couplet: Size) -> Scheme? {
+  claim if couplet_at(@places, couplet) is (some(first), some(second)) {
+    (if succeeds {
+      result is some(scheme) and can_open(@places, first, second, scheme)
+    })
+      and every scheme: Scheme {
+        if can_open(@places, first, second, scheme) { succeeds and result == scheme }
+      }
+  } else {
+    succeeds and result is none
+  }
+
   @open_with(try @line_at(2 * couplet), try @line_at(2 * couplet + 1))
 }

@@ -2,7 +2,9 @@
 // Nothing here waits, except to let other connections run while a revision is checked.
 import tasks
 import ./diagnosis
-import ./draft { Draft, fits_none, has_form, is_filled, max_lines, with_line }
+import ./draft {
+  Draft, fits_none, has_couplets, has_form, is_filled, max_lines, with_line, with_move,
+}
 import ./ghazal { Ghazal }
 import ./meters { Meter }
 import ./protocol { Command }
@@ -74,6 +76,25 @@ pub fn Session.run(edit self, command: Command) -> Reply {
         and @repair is none
     } else {
       result.is_refusal()
+    }
+  }
+
+  // MOVE a b moves that couplet and answers as SHOW does. With both couplets there and no repair,
+  // it's only refused if the poem would have no form in that order.
+  claim if command is :move(a, b) {
+    if old @repair is not none {
+      result == Refusal.in_repair.reply()
+    } else if not has_couplets(old @draft.places, a - 1, b - 1) {
+      result == Refusal.no_couplet.reply()
+    } else {
+      spec moved = with_move(old @draft.places, a - 1, b - 1)
+      if result.is_refusal() {
+        result.status.starts_with("ERR bad_opening ")
+          and min(a, b) == 1
+          and every scheme: Scheme { not has_form(moved, @draft.meters.value, scheme) }
+      } else {
+        @draft.places == moved and @repair is none and result == @show()
+      }
     }
   }
 
