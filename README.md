@@ -56,7 +56,8 @@ sound the same way each time. Capitals are different letters, so `kaaT` doesn't 
 Where a meter allows an uncounted short syllable, like the r of `mii=r-`, only one marked `-` fits.
 
 **Rhyme and refrain.** The refrain is all the whole words that end both opening lines, and there may
-be none. The rhyme is the longest ending that the two words before it share, from a vowel on.
+be none. The rhyme is the longest ending that the two words before it share, from a vowel on. Vowel
+letters with no mark between them are one vowel, so `kaam=` doesn't rhyme with `Gham=`.
 
 | Command | What it does |
 |-|-|
@@ -144,9 +145,9 @@ crash or run out of time or memory.
   rhyme and refrain are judged by, and the marks that its meter is judged by, are those of the text
   that's saved.
 - An opening couplet sets its whole refrain and its longest rhyme, as defined above.
-- While there's room and no other is under repair, a line is taken exactly when the poem keeps a
-  meter, and the rhyme and refrain of its opening, with it. So an opening that has a meter and a
-  rhyme is never refused, unless it's at odds with later couplets that are already there.
+- While there's room and no other is under repair, a line is taken exactly when the poem would still
+  keep a meter, and its opening's rhyme and refrain. So an opening that has a meter and a rhyme is
+  never refused, unless it's at odds with later couplets that are already there.
 - No flexible or long syllable fits as an uncounted one. Which of the table's syllables are uncounted
   is only tested.
 
@@ -154,14 +155,15 @@ crash or run out of time or memory.
 - LINE and FIX put a line that's taken in the first gap, or else at the end, and replace no other.
   One that isn't taken changes nothing in the poem.
 - Only FIX, DROP or NEW replaces a line under repair, or gives it up.
-- If a blank page is sent only LINEs, and can then be submitted, the poem has every one of them that
+- If a new page is sent only LINEs, and can then be submitted, the poem has every one of them that
   had any text, in order.
 - WITHDRAW n takes out line n, if it's there and nothing is under repair, and moves no other. That
   restores exactly the meters that it alone had ruled out.
 - MOVE a b makes just that move. It never adds, loses or rewords a line, and each couplet's two lines
   or gaps stay together and in order. If both couplets are there and nothing is under repair, it's only
   refused when a new opening would set no rhyme, or a rhyme and refrain that another couplet doesn't keep.
-- A command on the draft that gets `ERR`, including SUBMIT, leaves the draft and its repair alone.
+- A command on the draft that gets `ERR`, including SUBMIT, leaves the lines and any repair alone.
+  But a refused WITHDRAW, MOVE, FIX or DROP can end `ERR left_out`, so that the next SUBMIT passes.
 - The repair of a line that's off meter sets the whole line beside a whole pattern of a meter that
   remains. It finds at least one departure, and no remaining pattern could be reached with fewer
   syllables changed, added or removed. None that's as close has fewer uncounted syllables. Laying
@@ -175,18 +177,21 @@ crash or run out of time or memory.
   refused while it lasts.
 
 **An accepted poem**
-- It has at least one of the table's meters that fits every line. It has just the lines of the poet's
-  draft, in their order, and a draft of whole couplets with an opening always passes, if no line is
-  under repair or was just left out of a full poem. The quota, a full inbox or a failed save can
-  still refuse it.
+- At least one of the table's meters fits every line.
 - Its refrain ends both opening lines and the second line of each later couplet, and the word before
   the refrain has the rhyme.
+- It has just the lines of the poet's draft, in their order.
+- A draft of whole couplets with an opening always counts as finished, unless a line is under repair or
+  was just left out of a full poem. The quota, a full inbox or a failed save can still refuse it. That
+  SUBMIT files it otherwise is only tested.
 
 **The inbox.** These take the store's word for what its tables and changes do.
 - A receipt is only given after the store has confirmed the change, and names a waiting poem with that
-  poet's name, key and lines. A new poem is saved with its meters, rhyme and refrain. If it revises a
-  poem of the same key that's still returned, each then names the other. It changes nothing else.
-  One that's already waiting keeps its receipt, and no saved poem changes.
+  poet's name, key and lines.
+- A new poem is saved with its meters, rhyme and refrain. If it revises a poem of the same key that's
+  still returned, each then names the other. No other poem changes.
+- A poem that's already waiting keeps its receipt, and no saved poem changes. So if it's sent as a
+  revision, its original stays returned.
 - An answer only gets its OK after the store has confirmed the change, and the poem then has that
   answer and note. Answering changes nothing else.
 - A saved poem only changes by getting its one answer, and then, if it was returned, by being marked as
@@ -197,10 +202,13 @@ crash or run out of time or memory.
   or after the server library has accepted an editor's token on it. Unless the save fails, SUBMIT's
   reply depends on the inbox in just the three ways above.
 - STATUS and REVISE give the same reply for anyone else's poem as for one that doesn't exist, and the
-  poems that are found for MINE are all the key's own. Keys are told apart by their SHA-256 hashes.
+  poems that are found for MINE are all the key's own.
+
+Wherever these rules speak of a key, they go by its hash. It's only tested that this is a SHA-256 hash of
+the whole key, which is what keeps one poet's key from opening another's poems.
 
 ## What's only tested
-- Reading the table, and dividing a request into its command and arguments.
+- Reading the table, dividing a request into its command and arguments, and running that very command.
 - That a connection keeps its draft and key from one command to the next, even after a request that
   can't be read, and that it has the memory for the longest replies.
 - Which lines the notation allows, which letters are vowels, and how FIX splices its syllables in.
@@ -210,7 +218,7 @@ crash or run out of time or memory.
 - That a key is never printed, logged or saved, and that the quotas are kept.
 - That REVISE does take a returned poem whose lines still pass.
 - That data from before there were keys still opens.
-- That only the right tokens sign in, and that SUBMIT does save a finished poem.
+- That only the right tokens sign in, and that a REMOVE which gets its OK was saved.
 - That a poem with a receipt, a confirmed answer and a revision's links survive a crash, and that a
   failed save or removal harms no other poem.
 
