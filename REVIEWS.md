@@ -51,3 +51,45 @@ README.md or NOTES.md allows each of these, but each could hurt a user. The wors
 9. **A line with a short word too many passes.** G5 with ` ki-` at its end is taken as khafif, and filed.
 10. **Urdu text with a right-to-left mark (U+200F) is refused** as a name or a note, and the reply doesn't
     point to the invisible character. Yet a name that's just a no-break space is taken.
+
+## 2027-01-08, at ca48349
+**No bug was found.** This review looked where the one above didn't, again on the built server.
+
+### What was tried
+- **Repairs.** 61,000 repairs and 32,000 FIXes by number, under the shipped table and 150 random ones,
+  matched a model written for this review. It checked the notation, the spliced line, the closest pattern
+  and its ties, the columns, and each departure and `note:`. Thirteen openings by Ghalib, Mir, Momin and
+  Iqbal got their meters, rhymes and refrains.
+- **The editors' side.** 60,000 random steps of submitting, answering, removing, revising, reading and
+  listing matched a second model, through 60 restarts. When eight editors raced to answer each of 200
+  poems, just one got an OK. Urdu names and notes came back exactly, and control characters were refused.
+  A poem from before there were keys kept its receipt, and could be answered.
+- **A failing disk.** While writes failed, SUBMIT, SELECT and REMOVE got `ERR not_saved`. The desk then
+  recovered by itself, and a revision kept its link. Saves were also refused once the data was removed or
+  replaced while in use. For about 10 ms after its folder was moved, poems still got receipts. They were
+  saved in the moved folder, and not in a copy that had taken its place.
+- **Memory.** In 1 GB, 10,000 of the largest poems were filed, returned, removed and filed again, and a
+  kill while the journal was being rewritten lost none. In 128 MB, new poems and answers were refused
+  after 1,909 poems, but the desk restarted, and REMOVE worked.
+- **Real time.** Drafts outlasted 29 minutes of silence, and lines that took four minutes to arrive. The
+  5- and 30-minute limits were on time. A client that sent 100,000 commands and read late got every reply.
+
+### For the owner to decide
+None of these breaks a stated rule, but each could hurt a user. The worst are first, and the lines are as above.
+
+1. **Pasting a poem again after a refused SUBMIT files it doubled.** Paste G1 to G4 and `SUBMIT Asad` while
+   the disk is failing. The reply says "It's safe to send it again". The same paste, on that connection,
+   later gets a receipt for eight lines. So it does after `ERR bad_name`, and a second poem with the same
+   meter, rhyme and refrain is joined to the first. A poet can't take a filed poem back.
+2. **Idle poets can shut out the editors.** With the 1 GB that README.md advises, the desk has 345 places.
+   Fifty addresses took them all, each connection sending just G1 and G2. Every newcomer then got
+   `BYE The desk is busy`, so no editor could sign in. README.md and NOTES.md don't give this limit.
+3. **The shipped `hindi` row has no `- = -` foot,** which Mir sometimes uses. So
+   `ba-hut= li-ye~ tas=bii=h- phi-re~ ham= pah=naa~ hai~ zun=naa=r- ba-hut=` goes under repair. A row with
+   `(= =|= - -|- = -)` for all seven feet has over 4,096 patterns, and the desk won't start with it.
+4. **Repeats use up an address's quotas.** After one poem is sent 200 times, it gets `ERR quota` and not its
+   receipt. After 200 connections set the same key, so does KEY. Poets behind one gateway share both
+   quotas, so one who polls for an answer can keep the others from reading theirs.
+5. **`SELECT 5 6` selects only poem 5, with the note "6".** Its poet sees that note, and it can't be changed.
+6. **REMOVE doesn't erase at once.** After a REMOVE and a clean stop, the poet's name was still readable
+   in the data folder.
