@@ -1,12 +1,7 @@
 # Notes
 
 ## Open questions
-- **May MOVE change which couplet opens the poem?** The ticket lets any couplet go anywhere, but most
-  couplets' two lines don't rhyme, so as an opening they'd break rule 2. The desk judges the new opening
-  as if it had been typed there. It sets the rhyme and refrain afresh, and the MOVE gets
-  `ERR bad_opening` if it has no rhyme, or if another couplet doesn't keep what it sets. That includes a
-  longer rhyme or refrain than the poem had. A couplet with a gap may always come first, and the rhyme
-  and refrain are then forgotten, as when an opening line is withdrawn.
+None.
 
 ## Rules that must always hold
 1. An accepted poem has at least one meter of the editor's table that fits every line.
@@ -31,6 +26,11 @@
 12. A key is never printed, logged or saved readably.
 13. MOVE never adds, loses or rewords a line, and a couplet's two lines stay together and in order.
 14. A MOVE that's refused leaves the poem and any repair as they were.
+15. A MOVE that changes which couplet opens the poem is judged as if the new opening had been typed there.
+    It sets the rhyme and refrain afresh, and the MOVE gets `ERR bad_opening` if it has no rhyme, or if
+    another couplet doesn't keep what it sets. That includes a longer rhyme or refrain than the poem had.
+    A couplet with a gap may always come first, and the rhyme and refrain are then forgotten, as when an
+    opening line is withdrawn.
 
 ## Other rules
 - The desk trusts the poet's marks. It doesn't judge a syllable's length from its letters.
