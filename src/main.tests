@@ -5,7 +5,7 @@ import server/scenarios {
   checkpoint, close, count_writes_containing, run_command, power_loss, start, send_sigterm,
   set_disk_fault, wait, write_bytes, write_file,
 }
-import ./samples { editors_table, four_couplets, ghalib, in_order, pasted_ghalib }
+import ./samples { editors_table, four_couplets, full_page, ghalib, in_order, pasted_ghalib }
 
 with scenarios
 
@@ -153,15 +153,14 @@ test "a blank row in a pasted poem holds no place" {
 test "a pasted poem that's too long isn't filed short until the poet has had their say" {
   with_server(() => {
     (last, refusal) = each((ghalib[0], "ERR poem_full"), ("dil", "ERR notation"))
-    lines = ghalib[..2].repeat(50)
-    expect statuses(paste(lines + [last, ""]))[99..]
+    expect statuses(paste(full_page + [last, ""]))[99..]
       == ["OK line 100", refusal, "ERR notation", "ERR left_out"]
     expect send("poet", "SUBMIT Asad").starts_with("ERR left_out ")
     expect as_editor("INBOX") == "OK 0 of 0 waiting"
 
     expect send("poet", "SHOW").ends_with("\nOK line 101 is next")
     expect send("poet", "SUBMIT Asad") == "OK receipt 1"
-    expect filed_lines() == lines
+    expect filed_lines() == full_page
   })
 }
 
@@ -321,7 +320,7 @@ test "a stranger is told the same, whichever two poems are waiting" {
     "ba-hut= nik=le~ mi-re~ ar=maa=n- le=kin= phir= bhii~ kam= nik=le~",
   ]
   told = told_to_stranger([("Asad", ghalib[..4]), ("Mir", ghalib[..2])])
-  expect told == told_to_stranger([("Zauq", others), ("Dagh", others + others)])
+  expect told == told_to_stranger([("Zauq", others), ("Dagh", others + others.reversed())])
   expect told.lines().filter_map(row => row.strip_prefix("OK receipt "))
     == ["3", "4", "5", "6", "6"]
 }
@@ -722,8 +721,7 @@ test "after a power cut, a poem's own key reads its answer, and no other does" {
 test "KEY, MINE and STATUS leave the draft and its repair alone, and don't excuse a line left out" {
   with_server(() => {
     file_three()
-    (lines, refusal) =
-      each((copy ghalib, "ERR in_repair "), (ghalib[..2].repeat(50), "ERR left_out "))
+    (lines, refusal) = each((copy ghalib, "ERR in_repair "), (copy full_page, "ERR left_out "))
     for connection in ["a", "untouched"] {
       type_in(connection, lines)
       _ = send(connection, "LINE dil=")
@@ -1054,7 +1052,7 @@ test "any MOVE with two numbers excuses a line left out, as any WITHDRAW with on
     ("WITHDRAW", "ERR left_out "),
   )
   with_server(() => {
-    expect paste(ghalib[..2].repeat(51)).contains("\nERR left_out ")
+    expect paste(full_page + ghalib[2..4]).contains("\nERR left_out ")
     _ = send("poet", request)
     expect send("poet", "SUBMIT Asad").starts_with(answer)
   })

@@ -37,3 +37,7 @@ pub const four_couplets: List<Text> = pasted_ghalib + [
 pub fn in_order(numbers: [Int]) -> List<Text> {
   numbers.map(n => if n == 0 { "(gap)" } else { four_couplets[n - 1] })
 }
+
+// Fifty couplets, no two of which are the same.
+pub const full_page: List<Text> =
+  List.filled_by(100, place => ghalib[place % 2].replace("daan", "daan{"n".repeat(place / 2)}"))

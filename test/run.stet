@@ -28,9 +28,11 @@ fn table_of(meter_count: Size, gap: Size) -> Text {
 }
 
 // A line of 64 words and 400 bytes. With the mark "-", it fits only the table's last pattern.
+// Couplets differ only in their very last word, so they take the longest to tell apart.
 fn largest_line(place: Int, mark: Str) -> Text {
-  last = if place % 2 == 0 { "g" } else { "p" }
-  "abab= ".repeat(52) + "abab{mark} ".repeat(11) + last.repeat(19) + "ul{mark}"
+  number = if place % 2 == 0 { 0 } else { place }
+  stem = number.to_radix(2, 19).replace("0", "g").replace("1", "p")
+  "abab= ".repeat(52) + "abab{mark} ".repeat(11) + "{stem}ul{mark}"
 }
 
 fn read_reply(edit client: listener.Connection) -> Text {
@@ -108,7 +110,7 @@ fn try_longest_replies(edit client: listener.Connection, meter_count: Size, poet
   if listing.count("\n") != meter_count { panic("a meter is missing") }
   _ = ask(edit client, "FIX {largest_line(99, "=")}", "\nOK line 100")
   _ = ask(edit client, "MOVE 50 1", "\nOK line 101 is next")
-  submit_and_revise(edit client, poet, "  100: {largest_line(99, "=")}\n")
+  submit_and_revise(edit client, poet, "  100: {largest_line(97, "=")}\n")
 
   // The withdrawal restores every meter, and this poem keeps them all.
   last_meter = "m{(meter_count - 1).zero_pad(39)}"
