@@ -1057,3 +1057,34 @@ test "any MOVE with two numbers excuses a line left out, as any WITHDRAW with on
     expect send("poet", "SUBMIT Asad").starts_with(answer)
   })
 }
+
+test "a poem that's pasted again after a refused SUBMIT isn't filed doubled" {
+  with_server(() => {
+    type_in("poet", pasted_ghalib[..4])
+    expect send("poet", "SUBMIT").starts_with("ERR bad_name ")
+    expect statuses(paste(pasted_ghalib[..4]))
+      == ["OK line 5", "OK line 6", "OK line 7", "OK line 8", "ERR repeated"]
+    refusal = send("poet", "SUBMIT Asad")
+    expect refusal.starts_with("ERR repeated Couplet 3 repeats couplet 1.")
+    expect refusal.contains("WITHDRAW") and refusal.contains("NEW")
+    expect as_editor("INBOX") == "OK 0 of 0 waiting"
+
+    expect send("poet", "WITHDRAW 5\nSUBMIT Asad").ends_with("\nERR unfinished Line 5 is missing.")
+    expect send("poet", "WITHDRAW 6\nSUBMIT Asad")
+      .contains("\nERR repeated Couplet 4 repeats couplet 2.")
+    expect send("poet", "WITHDRAW 7\nWITHDRAW 8\nSUBMIT Asad").ends_with("\nOK receipt 1")
+    expect filed_lines() == pasted_ghalib[..4]
+  })
+}
+
+test "a couplet repeats another whatever its marks, but one line may come twice" {
+  with_server(() => {
+    remarked = pasted_ghalib[0].replace("hai~", "hai=")
+    expect submit("poet", in_order([1, 2]) + [remarked, pasted_ghalib[1]])
+      .starts_with("ERR repeated Couplet 2 repeats couplet 1.")
+
+    _ = send("poet", "NEW")
+    expect submit("poet", in_order([1, 2, 3, 4, 3, 6, 5, 4])) == "OK receipt 1"
+    expect as_editor("INBOX") == "  1: 4 couplets by Asad\nOK 1 of 1 waiting"
+  })
+}
