@@ -2,9 +2,13 @@
 import ./draft { Draft, is_filled }
 import ./meters { Meter }
 import ./rhyme { Scheme, is_set_by, keeps }
-import ./verse { Line, scans, written }
+import ./verse { Line, have_same_words, scans, written }
 
 pub data Couplet { first: Line, second: Line }
+
+spec fn are_alike(one: Couplet, other: Couplet) -> Bool {
+  have_same_words(one.first, other.first) and have_same_words(one.second, other.second)
+}
 
 pub type Ghazal {
   pub readonly couplets: List<Couplet>,
@@ -24,6 +28,11 @@ pub type Ghazal {
 
   // They're the whole refrain and the longest rhyme that the opening lines share.
   claim not @couplets.is_empty() and is_set_by(@scheme, @couplets[0].first, @couplets[0].second)
+
+  // **Repeats.** It never has the same couplet twice.
+  claim every later in 0..@couplets.size {
+    every earlier in 0..later { not are_alike(@couplets[later], @couplets[earlier]) }
+  }
 
 pub data MissingLine { place: Size }
 

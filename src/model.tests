@@ -3,6 +3,7 @@
 import random
 import ./meter_table
 import ./protocol
+import ./reply { Reply }
 import ./session { Session }
 
 const table_text = "a (=|-) =\nb = (|-) -\nc - (= =|- -)\nd = = (=|-)\ne - - (-|)"
@@ -226,10 +227,40 @@ fn move(edit desk: Session, edit poem: Poem, edit row_count: Int, edit rng: rand
   expect reply == heading + shown(poem, row_count)
 }
 
+fn is_whole(poem: Poem) -> Bool {
+  poem.has(1)
+    and poem.all((number, _) => poem.has(if number % 2 == 1 { number + 1 } else { number - 1 }))
+}
+
+// Returns what SUBMIT should say of the first couplet that has come before.
+fn repeat_in(poem: Poem) -> Text? {
+  var seen = Map<Text, Int>()
+  for number in poem.keys().sorted().filter(it => it % 2 == 0) {
+    (some(first), some(second)) = (poem.get(number - 1), poem.get(number)) else continue
+    couplet = "{first.words} {second.words}"
+    if seen.get(couplet) is some(earlier) {
+      return "Couplet {number / 2} repeats couplet {earlier}."
+    }
+
+    seen[couplet] = number / 2
+  }
+
+  none
+}
+
+// Sends two lines that the poem already has, with other marks. They're often a couplet.
+fn send_again(edit desk: Session, edit poem: Poem, edit rng: random.Rng) {
+  first = 1 + 2 * rng.below(poem.size / 2 + 1)
+  for number in [first, if rng.below(2) == 0 { first + 1 } else { 2 }] {
+    words = poem.get(number)?.words else continue
+    if not offer(edit desk, edit poem, "LINE", Verse { words, marks: "~".repeat(words.size) }) {
+      _ = say(edit desk, "DROP")
+    }
+  }
+}
+
 fn accepted_lines(poem: Poem) -> List<Text>? {
-  is_whole =
-    poem.all((number, _) => poem.has(if number % 2 == 1 { number + 1 } else { number - 1 }))
-  if not is_whole or not poem.has(1) { return none }
+  if not is_whole(poem) or repeat_in(poem) is not none { return none }
   poem.keys().sorted().map(number => typed(poem.get(number) else panic("it's a key")))
 }
 
@@ -270,7 +301,7 @@ test "the desk agrees with the model after every step" (seed: u64) {
   var desk = Session(Frozen.of(meter_table.parse(table_text)))
   has_revisions = each(false, true)
   has_moves = each(false, true)
-  for _ in 0..80 {
+  for step in 0..80 {
     if has_revisions and rng.below(8) == 0 {
       revise(edit desk, edit poem, edit row_count, edit rng)
     }
@@ -282,7 +313,14 @@ test "the desk agrees with the model after every step" (seed: u64) {
       enter(edit desk, edit poem, edit rng)
     }
 
+    // A repeat tends to stay, and then no poem is accepted, so these come late.
+    if step >= 60 and rng.below(4) == 0 { send_again(edit desk, edit poem, edit rng) }
+
     for number, _ in poem { row_count = max(row_count, number) }
     expect finished_lines(desk) == accepted_lines(poem)
+    if is_whole(poem) and repeat_in(poem) is some(repeat) {
+      expect desk.finished() fails Reply { status, .. }
+        and status.starts_with("ERR repeated {repeat}")
+    }
   }
 }

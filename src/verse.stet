@@ -182,6 +182,12 @@ pub proof fn marks_are_weights(syllables: [Syllable]) {
   }
 }
 
+// Marks don't count, and nor does where they divide a word.
+pub spec fn have_same_words(one: Line, other: Line) -> Bool {
+  one.words.size == other.words.size
+    and every i in 0..one.words.size { one.words[i].spelling == other.words[i].spelling }
+}
+
 // Returns the line with `replacement` for the syllables from `start` up to `end`. A space before
 // the first of them stays.
 pub fn Line.spliced(self, start: Size, end: Size, replacement: Str) -> Line {
