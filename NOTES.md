@@ -31,6 +31,7 @@ None.
     another couplet doesn't keep what it sets. That includes a longer rhyme or refrain than the poem had.
     A couplet with a gap may always come first, and the rhyme and refrain are then forgotten, as when an
     opening line is withdrawn.
+16. No newly filed poem has the same couplet twice.
 
 ## Other rules
 - The desk trusts the poet's marks. It doesn't judge a syllable's length from its letters.
@@ -47,6 +48,9 @@ None.
 - Withdrawing an opening line forgets the rhyme and refrain. Its replacement may set new ones, but
   only if the later couplets keep them.
 - SUBMIT leaves out a later couplet whose lines were both withdrawn. Any other gap stops it.
+- In a repeat, words are compared by their spelling, with capitals and apostrophes. A couplet that has
+  another's two lines the other way round isn't one. The first repeat is the one whose later couplet comes
+  first.
 - WITHDRAW, MOVE and SUBMIT are refused while a line is under repair.
 - MOVE's refusals, in order, are `usage`, `in_repair`, `no_couplet` and `bad_opening`. The last names
   couplets and lines by the numbers that they still have. As in WITHDRAW, a number with a sign, or of

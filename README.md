@@ -90,7 +90,13 @@ NEW, every LINE and SUBMIT gets `ERR in_repair`, so the later lines have to be s
 no text gets `ERR notation` and is passed over. If a poem runs past 50 couplets, SUBMIT gets
 `ERR left_out`, and the poet can SHOW the poem and then submit what it has.
 
-There's one limit: **an unknown command, one over 500 bytes or one that isn't UTF-8 holds no place.**
+A refused SUBMIT leaves the poem on the page, so send just the SUBMIT again, and not the lines. If both
+lines of a couplet have the same words as another's, whatever their marks, SUBMIT gets `ERR repeated`, which
+names the first such couplet. One line may be repeated. Only SUBMIT checks this, so a poem that was saved
+doubled stays as it is, and can be revised. **Two different poems of one form, on one page, are filed as
+one.** So after a refused SUBMIT, send NEW before pasting another poem.
+
+There's another limit: **an unknown command, one over 500 bytes or one that isn't UTF-8 holds no place.**
 It gets an `ERR`, but the later lines move up, and a pasted SUBMIT may file the poem without it.
 
 ## Keys, answers and revisions
@@ -181,7 +187,8 @@ crash or run out of time or memory.
 - Its refrain ends both opening lines and the second line of each later couplet, and the word before
   the refrain has the rhyme.
 - It has just the lines of the poet's draft, in their order.
-- A draft of whole couplets with an opening always counts as finished, unless a line is under repair or
+- It never has the same couplet twice.
+- A draft of whole, different couplets with an opening always counts as finished, unless a line is under repair or
   was just left out of a full poem. The quota, a full inbox or a failed save can still refuse it. That
   SUBMIT files it otherwise is only tested.
 

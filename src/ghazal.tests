@@ -1,3 +1,4 @@
+import ./meter_table
 import ./samples { editors_meters, ghalib }
 
 // Returns a draft of Ghalib's first `count` lines, with these places withdrawn.
@@ -70,4 +71,22 @@ test "the table in meters.txt accepts well-known openings, each in its own meter
   Ghazal { meters, scheme, .. } = finish(poem)
   names = meters.map(meter => meter.name).join(" ")
   expect "{names}: -{scheme.rhyme} {scheme.refrain.join(" ")}" == expected
+}
+
+test "a repeat has the same words, spelled and divided alike, in the same lines and order" {
+  (first, second, is_repeat) = each(
+    ("di~l~ huaa~", "shab=  dav=aa=", true),
+    ("shab~ da~vaa~", "dil~ hu~aa~", false),
+    ("hu~aa~ dil~", "shab~ da~vaa~", false),
+    ("dil~hu~aa~", "shab~ da~vaa~", false),
+    ("Dil~ hu~aa~", "shab~ da~vaa~", false),
+    ("dil~ hu~'aa~", "shab~ da~vaa~", false),
+  )
+  var poem = Draft(Frozen.of(meter_table.parse("a = = =")))
+  for line in ["dil~ hu~aa~", "shab~ da~vaa~", first, second] { poem.add(verse.parse(line)) }
+  if is_repeat {
+    expect finish(poem) fails Repeat { later: 1, earlier: 0 }
+  } else {
+    expect finish(poem).couplets.size == 2
+  }
 }

@@ -179,7 +179,8 @@ test "a poem that can't be saved stays on the poet's page" {
   with_server(() => {
     type_in("poet", ghalib)
     set_disk_fault(:full)
-    expect send("poet", "SUBMIT Asad").starts_with("ERR not_saved ")
+    refusal = send("poet", "SUBMIT Asad")
+    expect refusal.starts_with("ERR not_saved ") and refusal.contains("just that command again")
     set_disk_fault(:ok)
     expect send("poet", "SUBMIT Asad") == "OK receipt 1"
   })
@@ -1086,5 +1087,22 @@ test "a couplet repeats another whatever its marks, but one line may come twice"
     _ = send("poet", "NEW")
     expect submit("poet", in_order([1, 2, 3, 4, 3, 6, 5, 4])) == "OK receipt 1"
     expect as_editor("INBOX") == "  1: 4 couplets by Asad\nOK 1 of 1 waiting"
+  })
+}
+
+// The desk wrote these before it refused repeats. Asad had sent four lines twice, with key A.
+const doubled = embed "doubled/"
+
+test "a poem that was saved doubled stays as it is, and can be revised" {
+  with_server_on(doubled, () => {
+    lines = pasted_ghalib[..4].repeat(2)
+    expect as_editor("RETURN 1 It's doubled.") == "OK poem 1 returned"
+    set_key("poet", key_a)
+    expect send("poet", "REVISE 1").starts_with("  revises: 1\n{numbered(lines)}\n")
+    expect send("poet", "SUBMIT Asad").starts_with("ERR repeated Couplet 3 repeats couplet 1.")
+
+    for n in 5..=8 { _ = send("poet", "WITHDRAW {n}") }
+    expect send("poet", "SUBMIT Asad") == "OK receipt 2"
+    expect status_of("poet", 1).ends_with("  revised as: 2\n{khafif_form}\n{numbered(lines)}")
   })
 }

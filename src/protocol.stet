@@ -15,7 +15,7 @@ table Verb | arguments: Str      | purpose: Str {
   move     | "a b"               | "couplet a (lines 2a-1 and 2a) becomes couplet b: a new opening has to set a rhyme and refrain that the rest keep"
   show     | ""                  | "show the poem so far"
   meters   | ""                  | "list the editor's meters, and mark those that remain"
-  submit   | "name"              | "send the poem to the editor, under this name"
+  submit   | "name"              | "send the poem to the editor, under this name, if no couplet repeats another"
   new      | ""                  | "throw the poem away, and begin another"
   key      | "secret"            | "set the key that your next poems belong to: 16 to 64 ASCII letters and digits"
   mine     | "[n]"               | "list your key's poems, or those after receipt n"

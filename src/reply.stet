@@ -37,7 +37,7 @@ pub table Refusal | message: Str {
   not_blank       | "The page isn't blank. SUBMIT its poem, or throw it away with NEW."
   outdated        | "That poem's lines no longer pass. STATUS shows them, to type in as a new poem."
   revising        | "The key can't change during a revision. SUBMIT it, or throw it away with NEW."
-  not_saved       | "The desk couldn't confirm that this was saved. It's safe to send it again."
+  not_saved       | "The desk couldn't confirm that this was saved. It's safe to send just that command again."
 }
 
 pub fn Refusal.reply(self) -> Reply {

@@ -238,14 +238,22 @@ pub fn Session.finished(self) -> Ghazal fails Reply {
   claim if fails refusal {
     refusal.is_refusal()
       and (refusal.status.starts_with("ERR unfinished ")
+        or refusal.status.starts_with("ERR repeated ")
         or refusal.status.starts_with("ERR in_repair ")
         or (@has_left_out and refusal.status.starts_with("ERR left_out ")))
   }
 
   if @repair is not none { fail Refusal.in_repair.reply() }
   if @has_left_out { fail Refusal.left_out.reply() }
-  ghazal.finish(@draft) catch missing {
-    fail Reply { status: "ERR unfinished Line {missing.place + 1} is missing." }
+  ghazal.finish(@draft) catch e {
+    status = match e {
+      ghazal.MissingLine { place } => "ERR unfinished Line {place + 1} is missing."
+      ghazal.Repeat { later, earlier } =>
+        "ERR repeated Couplet {later + 1} repeats couplet {earlier + 1}. "
+          + "WITHDRAW lines {2 * later + 1} and {2 * later + 2}, or start again with NEW."
+    }
+
+    fail Reply { status }
   }
 }
 

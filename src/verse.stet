@@ -188,6 +188,17 @@ pub spec fn have_same_words(one: Line, other: Line) -> Bool {
     and every i in 0..one.words.size { one.words[i].spelling == other.words[i].spelling }
 }
 
+pub fn Line.has_words_of(self, other: Line) -> Bool {
+  claim result == have_same_words(self, other)
+
+  if other.words.size != @words.size { return false }
+  for i, word in @words {
+    if word.spelling != other.words[i].spelling { return false }
+  }
+
+  true
+}
+
 // Returns the line with `replacement` for the syllables from `start` up to `end`. A space before
 // the first of them stays.
 pub fn Line.spliced(self, start: Size, end: Size, replacement: Str) -> Line {

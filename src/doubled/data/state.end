@@ -1,0 +1,2 @@
+
+2395165317 2183 5 2 1628
