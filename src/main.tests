@@ -1044,18 +1044,32 @@ test "a MOVE doesn't end a revision, or reorder its original" {
   })
 }
 
-test "any MOVE with two numbers excuses a line left out, as any WITHDRAW with one does" {
-  (request, answer) = each(
-    ("MOVE 2 50", "OK receipt 1"),
-    ("MOVE 2 51", "OK receipt 1"),
-    ("WITHDRAW 101", "OK receipt 1"),
-    ("MOVE 2", "ERR left_out "),
-    ("WITHDRAW", "ERR left_out "),
+test "a cut poem isn't filed until it has been shown" {
+  (request, reply, is_shown) = each(
+    ("MOVE 2 50", "OK line 101", true),
+    ("MOVE 2 2", "OK line 101", true),
+    ("MOVE 2 51", "ERR no_couplet", false),
+    ("MOVE 51 2", "ERR no_couplet", false),
+    ("MOVE 50 1", "ERR bad_opening", false),
+    ("MOVE 2", "ERR usage", false),
+    ("WITHDRAW 101", "ERR no_line", false),
+    ("WITHDRAW", "ERR usage", false),
+    ("FIX 1 dil=", "ERR no_repair", false),
+    ("DROP", "ERR no_repair", false),
+    ("METERS", "OK 1 of", false),
+    ("SHOW it", "ERR usage", false),
+    ("REVISE 1", "ERR no_key", false),
   )
   with_server(() => {
-    expect paste(full_page + ghalib[2..4]).contains("\nERR left_out ")
-    _ = send("poet", request)
-    expect send("poet", "SUBMIT Asad").starts_with(answer)
+    expect statuses(paste(full_page[..98] + ghalib[2..5]))[99..]
+      == ["OK line 100", "ERR poem_full", "ERR left_out"]
+    expect statuses(send("poet", request)) == [reply]
+    if not is_shown {
+      expect statuses(send("poet", "SUBMIT Asad\nSHOW")) == ["ERR left_out", "OK line 101"]
+    }
+
+    expect send("poet", "SUBMIT Asad") == "OK receipt 1"
+    expect as_editor("INBOX") == "  1: 50 couplets by Asad\nOK 1 of 1 waiting"
   })
 }
 
