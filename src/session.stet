@@ -154,6 +154,11 @@ pub fn Session.run(edit self, command: Command) -> Reply {
       and (old @has_left_out
         or (old @repair is none and old @draft.next_place() >= max_lines and has_text(text))))
 
+  // **Left out.** A poem that lacks a line is held back until it's been shown or thrown away.
+  claim if old @has_left_out and not @has_left_out {
+    result == @show() or identical(self, Session(@draft.meters))
+  }
+
   // Of these commands, only NEW ends a revision.
   claim @revises == if command is :new { none } else { old @revises }
 
