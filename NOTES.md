@@ -60,9 +60,8 @@ None.
 - A FIX with a slip in its notation gets `ERR notation`, and leaves the repair alone.
 - A full poem opens no repair. A LINE then gets `ERR notation` if it has a slip, or else
   `ERR poem_full`.
-- Once a LINE with any text has found the poem full, SUBMIT gets `ERR left_out`. That lasts until the
-  poet sends SHOW, METERS, WITHDRAW, MOVE, FIX, DROP or NEW, and they can then submit the 100 lines.
-  One that's refused counts too, unless it gets `ERR usage`.
+- Once a LINE with any text has found the poem full, SUBMIT gets `ERR left_out`. A SHOW ends that even
+  during a repair.
 - During a repair, even a LINE with no text gets `ERR in_repair`. Anything but ASCII whitespace is
   text, so a row of no-break spaces goes under repair.
 - A second space after FIX's numbers begins a new word, as in `FIX 9  kyaa=`. A space at the end is

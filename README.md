@@ -88,7 +88,8 @@ So its lines have to rhyme, and the other couplets have to keep what they set, o
 **Pasting a poem.** A line under repair holds its place. Until a FIX passes, or the poet sends DROP or
 NEW, every LINE and SUBMIT gets `ERR in_repair`, so the later lines have to be sent again. A LINE with
 no text gets `ERR notation` and is passed over. If a poem runs past 50 couplets, SUBMIT gets
-`ERR left_out`, and the poet can SHOW the poem and then submit what it has.
+`ERR left_out`. That lasts until SHOW, NEW, or a MOVE or REVISE that's taken, and the poet can then
+submit what the page has.
 
 A refused SUBMIT leaves the poem on the page, so send just the SUBMIT again, and not the lines. If both
 lines of a couplet have the same words as another's, whatever their marks, SUBMIT gets `ERR repeated`, which
@@ -169,7 +170,8 @@ crash or run out of time or memory.
   or gaps stay together and in order. If both couplets are there and nothing is under repair, it's only
   refused when a new opening would set no rhyme, or a rhyme and refrain that another couplet doesn't keep.
 - A command on the draft that gets `ERR`, including SUBMIT, leaves the lines and any repair alone.
-  But a refused WITHDRAW, MOVE, FIX or DROP can end `ERR left_out`, so that the next SUBMIT passes.
+- Once a line has been left out, the page can't be submitted until SHOW, NEW, or a MOVE or REVISE that's
+  taken.
 - The repair of a line that's off meter sets the whole line beside a whole pattern of a meter that
   remains. It finds at least one departure, and no remaining pattern could be reached with fewer
   syllables changed, added or removed. None that's as close has fewer uncounted syllables. Laying

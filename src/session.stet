@@ -16,7 +16,7 @@ pub type Session {
   draft: Draft,
   repair: Repair? = none,  // The draft doesn't change while there's one.
 
-  // A LINE found the poem full, and the draft has had only LINEs since. That line has no place to
+  // A LINE found the poem full, and the page hasn't been shown since. That line has no place to
   // hold, so this is what stops a pasted SUBMIT from filing the poem without it.
   has_left_out: Bool = false,
 
@@ -148,11 +148,14 @@ pub fn Session.run(edit self, command: Command) -> Reply {
   claim if command is :new { @draft.places.is_empty() and @repair is none }
   claim identical(@draft.meters, old @draft.meters)
 
-  // Only a LINE that finds the poem full holds back a SUBMIT in this way, until any other command.
-  claim @has_left_out
-    == (command is :line(text)
-      and (old @has_left_out
-        or (old @repair is none and old @draft.next_place() >= max_lines and has_text(text))))
+  // Of these commands, only a LINE that finds the poem full holds back a SUBMIT in this way.
+  claim @has_left_out == match command {
+    :line(text) => old @has_left_out
+      or (old @repair is none and old @draft.next_place() >= max_lines and has_text(text))
+    :show | :new => false
+    :move(_, _) => old @has_left_out and result.is_refusal()
+    else => old @has_left_out
+  }
 
   // **Left out.** A poem that lacks a line is held back until it's been shown or thrown away.
   claim if old @has_left_out and not @has_left_out {
@@ -162,7 +165,6 @@ pub fn Session.run(edit self, command: Command) -> Reply {
   // Of these commands, only NEW ends a revision.
   claim @revises == if command is :new { none } else { old @revises }
 
-  if command is not :line(_) { @has_left_out = false }
   match command {
     :line(text) => @enter(text)
     :fix(first, last, replacement) => @fix(first, last, replacement)
@@ -170,7 +172,10 @@ pub fn Session.run(edit self, command: Command) -> Reply {
     :drop => @drop_repair()
     :withdraw(line_number) => @withdraw(line_number)
     :move(from, to) => @move_couplet(from, to)
-    :show => @show()
+    :show => {
+      @has_left_out = false
+      @show()
+    }
     :meters => @list_meters()
     :new => {
       @clear()
@@ -364,6 +369,7 @@ fn Session.move_couplet(edit self, from: Int, to: Int) -> Reply {
     return Reply { status: "ERR bad_opening {diagnosis.explain_opening(couplet, fault)}" }
   }
 
+  @has_left_out = false
   @show()
 }
 
