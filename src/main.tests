@@ -29,8 +29,8 @@ fn receive(connection: Str) -> Text { write_bytes(connection, "", 1s).bytes().ut
 
 // Sends a request on the named connection, which stays open. Returns the reply without any greeting
 // or final newline, so it's empty if there wasn't one.
-fn send(connection: Str, request: Str) -> Text {
-  reply = write_bytes(connection, "{request}\r\n", 10s).bytes().utf8_lossy()
+fn send(connection: Str, request: [u8]) -> Text {
+  reply = write_bytes(connection, concat([request, "\r\n"]), 10s).bytes().utf8_lossy()
   reply.trim_prefix(greeting).trim_end()
 }
 
@@ -1118,5 +1118,49 @@ test "a poem that was saved doubled stays as it is, and can be revised" {
     for n in 5..=8 { _ = send("poet", "WITHDRAW {n}") }
     expect send("poet", "SUBMIT Asad") == "OK receipt 2"
     expect status_of("poet", 1).ends_with("  revised as: 2\n{khafif_form}\n{numbered(lines)}")
+  })
+}
+
+test "a pasted poem isn't filed without the rows that couldn't be read, until it has been shown" {
+  (start, end, refusal) = each(
+    ("LINE\t", concat([""]), "ERR unknown"),
+    ("LINE\u{a0}", concat([""]), "ERR unknown"),
+    ("", concat([""]), "ERR unknown"),
+    ("LINE ", List.filled(500, u8(' ')), "ERR too_long"),
+    ("LINE ", List.filled(1, u8(0xa0)), "ERR usage"),
+  )
+  with_server(() => {
+    var rows = pasted_ghalib.map(line => concat(["LINE ", line]))
+    for place in [3, 4] { rows[place] = concat([start, pasted_ghalib[place], end]) }
+    expect statuses(send("poet", concat([rows.join("\n"), "\nSUBMIT Asad\nSUBMIT Asad"])))[3..]
+      == [refusal, refusal, "OK line 4", "ERR left_out", "ERR left_out"]
+    expect send("poet", "SHOW\nSUBMIT Asad").ends_with("\nOK receipt 1")
+    expect filed_lines() == in_order([1, 2, 3, 6])
+
+    type_in("poet", pasted_ghalib[..2])
+    expect statuses(send("poet", "\n  ")) == ["ERR unknown"; 2]
+    expect submit("poet", pasted_ghalib[2..4]) == "OK receipt 2"
+  })
+}
+
+test "a row that was left out outlasts a repair, and each command that doesn't show the poem" {
+  with_server(() => {
+    type_in("poet", pasted_ghalib[..3])
+    _ = send("poet", pasted_ghalib[3..5].join("\n"))
+    expect statuses(paste([pasted_ghalib[5].replace("kaa=sh-", "kaash=")]))
+      == ["REPAIR line 4", "ERR in_repair"]
+    for (request, reply) in [
+      ("FIX 1 kaa=sh-", "OK line 4"),
+      ("METERS", "OK 1 of"),
+      ("DROP", "ERR no_repair"),
+      ("MOVE 9 2", "ERR no_couplet"),
+      ("WITHDRAW 3", "OK withdrew line"),
+      ("WITHDRAW 4", "OK withdrew line"),
+    ] {
+      expect statuses(send("poet", "{request}\nSUBMIT Asad")) == [reply, "ERR left_out"]
+    }
+
+    expect send("poet", "MOVE 2 2\nSUBMIT Asad").ends_with("\nOK receipt 1")
+    expect filed_lines() == pasted_ghalib[..2]
   })
 }
