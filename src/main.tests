@@ -1164,3 +1164,45 @@ test "a row that was left out outlasts a repair, and each command that doesn't s
     expect filed_lines() == pasted_ghalib[..2]
   })
 }
+
+// A row that the desk can't read as a command.
+type StrayRow =
+  | glued(u8)  // LINE, and then any byte but a space
+  | no_verb(ending: List<u8>)
+  | no_letters(List<u8>)
+  | overlong(verb: u8, excess: u16)
+  | not_utf8(verb: u8, byte: u8)
+  | spaces(List<u8>)
+  | spaces_near_limit(u8)
+
+fn StrayRow.as_sent(self) -> List<u8> {
+  verbs = ["LINE", "FIX", "SHOW", "NEW", "MOVE 1 1", "SUBMIT", "KEY", "EDITOR", "SELECT 1", "QUIT"]
+  row = match self {
+    :glued(byte) => concat(["LINE", [byte].filter(it => it != ' '), ghalib[4]])
+    :no_verb(ending) => concat([ghalib[4], ending])
+    :no_letters(bytes) => bytes.filter(byte => not byte.is_letter())
+    :overlong(verb, excess) => concat([verbs[verb % verbs.size].pad_end(501 + Int(excess))])
+    :not_utf8(verb, byte) => concat([verbs[verb % verbs.size], " ", [byte | 0x80]])
+    :spaces(picks) => picks.map(pick => " \t\r\u{c}"[pick % 4])
+    :spaces_near_limit(pick) => concat([" ".repeat(500 + Int(pick % 2))])
+  }
+
+  row.filter(byte => byte != '\n')
+}
+
+test "a paste with a stray row is filed just when that row is blank" (stray: StrayRow, place: u8) {
+  with_server(() => {
+    row = stray.as_sent()
+    var rows = pasted_ghalib.map(line => concat(["LINE ", line]))
+
+    // A connection that begins with such a row is closed, so it comes after a NEW.
+    rows.insert(place % 7, row)
+    replies = statuses(send("poet", concat(["NEW\n", rows.join("\r\n"), "\r\nSUBMIT Asad"])))
+    expect replies.size == 9 and replies.has("OK line 6")
+    if row.size <= 500 and row.all(byte => byte is ' ' | '\t' | '\r' | 12) {
+      expect replies[8] == "OK receipt 1" and filed_lines() == pasted_ghalib
+    } else {
+      expect replies[8] == "ERR left_out" and as_editor("INBOX") == "OK 0 of 0 waiting"
+    }
+  })
+}
