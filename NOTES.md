@@ -17,8 +17,8 @@ None.
 7. A poet learns no more of the inbox than README.md says. Others learn nothing of a keyed poem,
    beyond the count of receipts and whether the desk is full.
 8. A line under repair is never replaced or given up but by the poet's FIX, DROP or NEW. If a poet
-   sends a blank page only readable LINE commands and then SUBMIT, a receipt means that every line
-   with any text was filed, in order.
+   sends a blank page only LINEs and rows that can't be read, and then SUBMIT, a receipt means that
+   every row with any text was filed, in order.
 9. No flexible or long syllable ever fits as an uncounted one.
 10. A poem is answered once and revised once at most. Its lines and a confirmed answer last unchanged
     until an editor removes it, even if people act at once or the desk crashes.
@@ -60,10 +60,11 @@ None.
 - A FIX with a slip in its notation gets `ERR notation`, and leaves the repair alone.
 - A full poem opens no repair. A LINE then gets `ERR notation` if it has a slip, or else
   `ERR poem_full`.
-- Once a LINE with any text has found the poem full, SUBMIT gets `ERR left_out`. A SHOW ends that even
-  during a repair.
+- A LINE with no text doesn't cause `ERR left_out`, even in a full poem. Nor does a command that can be
+  read but has the wrong arguments. A SHOW ends it even during a repair.
 - During a repair, even a LINE with no text gets `ERR in_repair`. Anything but ASCII whitespace is
-  text, so a row of no-break spaces goes under repair.
+  text, so a LINE of no-break spaces goes under repair. ASCII whitespace is the space, tab, carriage
+  return and form feed, and not the vertical tab.
 - A second space after FIX's numbers begins a new word, as in `FIX 9  kyaa=`. A space at the end is
   ignored.
 - Of patterns that are equally close, a repair shows the one with the fewest uncounted syllables,

@@ -87,18 +87,18 @@ So its lines have to rhyme, and the other couplets have to keep what they set, o
 
 **Pasting a poem.** A line under repair holds its place. Until a FIX passes, or the poet sends DROP or
 NEW, every LINE and SUBMIT gets `ERR in_repair`, so the later lines have to be sent again. A LINE with
-no text gets `ERR notation` and is passed over. If a poem runs past 50 couplets, SUBMIT gets
-`ERR left_out`. That lasts until SHOW, NEW, or a MOVE or REVISE that's taken, and the poet can then
-submit what the page has.
+no text gets `ERR notation` and is passed over.
+
+A row that can't be read (an unknown command, one over 500 bytes or one that isn't UTF-8) gets an `ERR` and
+holds no place, so the later lines move up. After such a row, or a LINE past 50 couplets, SUBMIT gets
+`ERR left_out`. That lasts until SHOW, NEW, or a MOVE or REVISE that's taken, and the poet can then submit
+what the page has. A row of up to 500 bytes that's empty, or all ASCII whitespace, holds nothing back.
 
 A refused SUBMIT leaves the poem on the page, so send just the SUBMIT again, and not the lines. If both
 lines of a couplet have the same words as another's, whatever their marks, SUBMIT gets `ERR repeated`, which
 names the first such couplet. One line may be repeated. Only SUBMIT checks this, so a poem that was saved
 doubled stays as it is, and can be revised. **Two different poems of one form, on one page, are filed as
 one.** So after a refused SUBMIT, send NEW before pasting another poem.
-
-There's another limit: **an unknown command, one over 500 bytes or one that isn't UTF-8 holds no place.**
-It gets an `ERR`, but the later lines move up, and a pasted SUBMIT may file the poem without it.
 
 ## Keys, answers and revisions
 **Keys.** To hear back, a poet sets a key before they SUBMIT. It's 16 to 64 ASCII letters and digits.
@@ -162,8 +162,8 @@ crash or run out of time or memory.
 - LINE and FIX put a line that's taken in the first gap, or else at the end, and replace no other.
   One that isn't taken changes nothing in the poem.
 - Only FIX, DROP or NEW replaces a line under repair, or gives it up.
-- If a new page is sent only LINEs, and can then be submitted, the poem has every one of them that
-  had any text, in order.
+- If a new page is sent only LINEs and rows that can't be read, and can then be submitted, the poem has
+  every one of them that had any text, in order. Telling a LINE from an unknown command is only tested.
 - WITHDRAW n takes out line n, if it's there and nothing is under repair, and moves no other. That
   restores exactly the meters that it alone had ruled out.
 - MOVE a b makes just that move. It never adds, loses or rewords a line, and each couplet's two lines

@@ -1206,3 +1206,21 @@ test "a paste with a stray row is filed just when that row is blank" (stray: Str
     }
   })
 }
+
+test "NEW, or a REVISE that's taken, ends ERR left_out" {
+  with_server(() => {
+    file_three_and_return_one()
+    expect statuses(send("a", "HLEP\nREVISE 3\nSUBMIT Asad\nNEW\nSUBMIT Asad"))
+      == ["ERR unknown", "ERR no_poem", "ERR left_out", "OK The page", "ERR unfinished"]
+    expect statuses(send("a", "HLEP\nREVISE 1\nSUBMIT Asad"))
+      == ["ERR unknown", "OK line 5", "OK receipt 4"]
+  })
+}
+
+test "a command with the wrong arguments leaves nothing out" {
+  with_server(() => {
+    type_in("poet", ghalib)
+    expect statuses(send("poet", "MOVE 2\nNEW poem\nSUBMIT Asad"))
+      == ["ERR usage", "ERR usage", "OK receipt 1"]
+  })
+}

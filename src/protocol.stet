@@ -123,6 +123,8 @@ fn parse_page_start(argument: Str) -> Int {
 fn parse_number(word: Str) -> Int { word.parse_digits(10) else fail Refusal.usage }
 
 const advice = """
+  If a row can't be read, or a LINE finds the poem full, it's left out: SHOW the poem before you SUBMIT it.
+  A refused SUBMIT leaves the poem on the page, so send NEW before you paste it again, or paste another.
   To hear back, set a key before you SUBMIT. Choose a random one, and keep it safe.
   A lost key can't be recovered, and whoever has a key can read and revise its poems.
   With it, you learn whether each poem is waiting, selected, declined, returned or revised, and any note.

@@ -23,7 +23,7 @@ pub table Refusal | message: Str {
   no_repair       | "No line is under repair."
   in_repair       | "A line is under repair. FIX it or DROP it."
   poem_full       | "A poem may have 50 couplets at most."
-  left_out        | "The poem was full, so a line was left out. SHOW it before you SUBMIT it."
+  left_out        | "A row was left out, as it couldn't be read or the poem was full. SHOW the poem before you SUBMIT it."
   bad_name        | "A poet's name has 1 to 200 bytes of printable text."
   bad_key         | "A key has 16 to 64 ASCII letters and digits."
   bad_note        | "A note has 1 to 400 bytes of printable text, and RETURN needs one."

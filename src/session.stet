@@ -16,9 +16,9 @@ pub type Session {
   draft: Draft,
   repair: Repair? = none,  // The draft doesn't change while there's one.
 
-  // A LINE found the poem full, and the page hasn't been shown since. That line has no place to
-  // hold, so this is what stops a pasted SUBMIT from filing the poem without it.
-  has_left_out: Bool = false,
+  // A LINE found the poem full, or a row couldn't be read, and the page hasn't been shown since.
+  // Neither holds a place, so this is what stops a pasted SUBMIT from filing the poem without it.
+  pub readonly has_left_out: Bool = false,
 
   pub readonly revises: Int? = none,  // the receipt of the returned poem that the draft began as
 }
@@ -191,6 +191,9 @@ pub fn Session.run(edit self, command: Command) -> Reply {
 
 pub fn Session.clear(edit self) { self = Session(@draft.meters) }
 
+// Records that a row which may have been a line of the poem isn't on the page.
+pub fn Session.leave_out(edit self) { @has_left_out = true }
+
 // The page may still have gaps, where lines were withdrawn.
 pub spec fn Session.is_blank(self) -> Bool {
   @repair is none and every held in @draft.places { held is none }
@@ -271,25 +274,32 @@ spec fn is_as_typed(line: Line, text: [u8]) -> Bool {
   written(line.syllables) == text.word_list().join(" ")
 }
 
-// **Pasting.** If a blank page is sent only LINEs, and can then be submitted, the poem has every
-// one of them that had any text, in order. Only tests call this: it's here for its claim.
-pub fn pasted(meters: Frozen<List<Meter>>, texts: [Text]) -> Ghazal fails Reply {
+// These are the rows that a poet would miss.
+spec fn with_text(rows: [Text?]) -> [Text?] {
+  rows.filter(row => row is not some(text) or has_text(text))
+}
+
+// **Pasting.** If a blank page is sent only LINEs and rows that can't be read, and can then be
+// submitted, the poem has every one of them that had any text, in order. A row here is a LINE's
+// text, or none for text that couldn't be read. Only tests call this: it's here for its claim.
+pub fn pasted(meters: Frozen<List<Meter>>, rows: [Text?]) -> Ghazal fails Reply {
   claim if succeeds {
     spec filed = result.couplets.flat_map(couplet => [couplet.first, couplet.second])
-    spec sent = texts.filter(text => has_text(text))
-    filed.size == sent.size and every i in 0..sent.size { is_as_typed(filed[i], sent[i]) }
+    spec sent = with_text(rows)
+    filed.size == sent.size
+      and every i in 0..sent.size { sent[i] is some(text) and is_as_typed(filed[i], text) }
   }
 
   var session = Session(meters)
-  for at, text in texts {
+  for at, row in rows {
     invariant if session.repair is none and not session.has_left_out {
-      spec sent = texts[..at].filter(it => has_text(it))
+      spec sent = with_text(rows[..at])
       session.draft.places.size == sent.size and every i in 0..sent.size {
-        session.draft.places[i] is some(line) and is_as_typed(line, sent[i])
+        session.draft.places[i] is some(line) and sent[i] is some(text) and is_as_typed(line, text)
       }
     }
 
-    _ = session.run(:line(text))
+    if row is some(text) { _ = session.run(:line(text)) } else { session.leave_out() }
   }
 
   session.finished()
@@ -299,7 +309,7 @@ fn Session.enter(edit self, text: Str) -> Reply {
   if @repair is not none { fail Refusal.in_repair }
 
   place = @draft.next_place()
-  if place >= max_lines and text.words().count() > 0 { @has_left_out = true }
+  if place >= max_lines and text.words().count() > 0 { @leave_out() }
   line = verse.parse(text) catch slip {
     if slip is :empty or place >= max_lines { fail slip }
     repair = Repair { line: none, diagnosis: ["notation: {slip.message}"] }

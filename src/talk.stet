@@ -15,6 +15,7 @@ import ./poet_key { PoetKey }
 import ./protocol
 import ./reply { Refusal, Reply }
 import ./session { Session }
+import ./verse { has_text }
 
 // These are for each address.
 const submissions = rate.Rate { name: "submissions", n: 200, per: 1h }
@@ -50,7 +51,7 @@ pub fn handle_connection(
   var session = Session(meters), key: PoetKey? = none, signed_in: Editor? = none, is_stranger = true
   loop {
     connection.mark_idle()  // A shutdown doesn't wait for a connection that is between requests.
-    request = read_request(edit connection) catch Refusal(refusal) {
+    request = read_request(edit connection, edit session) catch Refusal(refusal) {
       connection.send(refusal.reply().on_wire())
 
       // A stranger may be speaking some other protocol, so its later lines mustn't run as commands.
@@ -86,9 +87,25 @@ pub fn handle_connection(
   }
 }
 
-fn read_request(edit connection: listener.Connection) -> protocol.Request {
-  bytes = connection.read_line(protocol.max_request_size) catch :too_long { fail Refusal.too_long }
-  protocol.parse(bytes)
+fn read_request(edit connection: listener.Connection, edit session: Session) -> protocol.Request {
+  // A row holds back SUBMIT just when it's too long, isn't UTF-8, or has text but no command.
+  claim session.has_left_out
+    == (old session.has_left_out
+      or fails Refusal(:too_long)
+      or any listener.Connection.read_line(_, _) returned row {
+        row.utf8() is none or (fails Refusal(:unknown) and has_text(row))
+      })
+
+  row = connection.read_line(protocol.max_request_size) catch :too_long {
+    session.leave_out()
+    fail Refusal.too_long
+  }
+
+  if row.utf8() is none { session.leave_out() }
+  protocol.parse(row) catch :unknown {
+    if row.words().count() > 0 { session.leave_out() }
+    fail Refusal.unknown
+  }
 }
 
 // It doesn't look at the inbox, so its reply can't tell whether the key is known.
