@@ -1262,3 +1262,70 @@ test "a refused KEY doesn't hold back a revision, but does hold back the poem af
     expect as_editor("READ 3").contains("\n  key: no\n")
   })
 }
+
+type KeyStep = good_key(is_a: Bool) | bad_key(u8) | no_key | use_up_quota | revise | new | submit
+type KeySteps = List<KeyStep> where it.size <= 16
+
+// Key A always has a returned poem, so a revision can begin whenever that key is set.
+test "whatever KEYs are sent, a poem is filed as the last one asked" (steps: KeySteps) {
+  with_server(() => {
+    file_three_and_return_one()
+    set_key("holder", key_a)
+    var key = key_a, is_refused = false, has_quota = true, is_revising = false, returned = 1
+    for n, step in steps + [KeyStep.submit] {
+      match step {
+        :good_key(_) | :no_key => {
+          asked = match step {
+            :good_key(true) => key_a
+            :good_key(false) => key_b
+            else => "none"
+          }
+
+          is_refused = is_revising or (asked != "none" and not has_quota)
+          expect send("a", "KEY {asked}").starts_with("ERR ") == is_refused
+          if not is_refused { key = asked }
+        }
+        :bad_key(pick) => {
+          secret = ["", "short", "None", "NONE", "none at all", "{key_a}-"][pick % 6]
+          expect send("a", "KEY {secret}").starts_with("ERR bad_key ")
+          is_refused = true
+        }
+        :use_up_quota => if has_quota {
+          _ = send("b", "KEY {key_b}\n".repeat(200))
+          has_quota = false
+        }
+        :revise => {
+          is_revising = key == key_a
+          expect send("a", "NEW\nREVISE {returned}").contains("revises") == is_revising
+        }
+        :new => {
+          _ = send("a", "NEW")
+          is_revising = false
+        }
+        :submit => {
+          if not is_revising { _ = send("a", "NEW\nLINE {ghalib[0]}\nLINE {ghalib[1]}") }
+          reply = send("a", "SUBMIT poet {n}")
+          if is_refused and not is_revising {
+            expect reply.starts_with("ERR key_refused ")
+            continue
+          }
+
+          receipt = reply.trim_prefix("OK receipt ").to_int() else panic("SUBMIT got {reply}")
+          if key == "none" {
+            expect as_editor("READ {receipt}").contains("\n  key: no\n")
+          } else {
+            expect send(if key == key_a { "holder" } else { "b" }, "STATUS {receipt}")
+              .ends_with("\nOK poem {receipt}")
+          }
+
+          if is_revising {
+            expect as_editor("RETURN {receipt} Again.").starts_with("OK ")
+            returned = receipt
+          }
+
+          is_revising = false
+        }
+      }
+    }
+  })
+}

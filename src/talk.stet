@@ -39,6 +39,14 @@ pub fn options_for(meters: [Meter]) -> listener.Options {
   }
 }
 
+// A KEY whose secret isn't allowed never reaches `set_key`, and no key is the one that it asked
+// for.
+spec fn is_as_last_asked(key: PoetKey?) -> Bool {
+  (after protocol.parse(_) failed :bad_key { set_key called })
+    and ((set_key never called and key is none)
+      or (last set_key(new_key: asked) returned _ and identical(key, some(asked))))
+}
+
 pub fn handle_connection(
   edit connection: listener.Connection,
   meters: Frozen<List<Meter>>,
@@ -46,6 +54,10 @@ pub fn handle_connection(
 ) {
   // An editor's command is only run after a sign-in on this same connection.
   claim before Editor.run(_, _) { editor.sign_in returned some(_) }
+
+  // **Keys.** Apart from a revision, a poem is only filed as the connection's last KEY asked, or
+  // with no key if there was no KEY.
+  claim before submit(page, _, held, _) { page.revises is not none or is_as_last_asked(held) }
 
   connection.send("OK Ghazal submission desk. HELP lists the commands.\n")
   var session = Session(meters), key: PoetKey? = none, signed_in: Editor? = none, is_stranger = true
