@@ -1,7 +1,10 @@
 # Notes
 
 ## Open questions
-None.
+- **Is a KEY that gets `ERR unknown` or `ERR too_long` a refused KEY?** One with a tab after the word KEY is
+  an example. The ticket only names `bad_key`, `revising` and `quota`, so the desk treats it as any other row
+  that can't be read. SUBMIT gets `ERR left_out`, but after SHOW or NEW, a poem is filed under the earlier key,
+  or none.
 
 ## Rules that must always hold
 1. An accepted poem has at least one meter of the editor's table that fits every line.
@@ -32,6 +35,8 @@ None.
     A couplet with a gap may always come first, and the rhyme and refrain are then forgotten, as when an
     opening line is withdrawn.
 16. No newly filed poem has the same couplet twice.
+17. Apart from a revision, a poem is only filed as its connection's last KEY asked, or with no key if there
+    was no KEY.
 
 ## Other rules
 - The desk trusts the poet's marks. It doesn't judge a syllable's length from its letters.
@@ -48,6 +53,8 @@ None.
 - Withdrawing an opening line forgets the rhyme and refrain. Its replacement may set new ones, but
   only if the later couplets keep them.
 - SUBMIT leaves out a later couplet whose lines were both withdrawn. Any other gap stops it.
+- SUBMIT's refusals, in order, are `bad_name`, `in_repair`, `left_out`, `unfinished`, `repeated`,
+  `key_refused` and `quota`, and then `inbox_full` or `not_saved`. Only those last two count toward the quota.
 - In a repeat, words are compared by their spelling, with capitals and apostrophes. A couplet that has
   another's two lines the other way round isn't one. The first repeat is the one whose later couplet comes
   first.
@@ -76,6 +83,7 @@ None.
 - KEY's refusals, in order, are `bad_key`, `revising` and `quota`. A refused KEY leaves any earlier key
   set, and doesn't count toward the quota. Setting the same key again does count. Capitals are
   different letters in a key.
+- A KEY whose secret isn't UTF-8 gets `ERR bad_key`, and causes both `ERR left_out` and `ERR key_refused`.
 - Anyone but an editor gets `ERR not_editor` for an answer, whatever its note. Spaces around a note
   are dropped. Repeating a RETURN gets its OK even after the poem has been revised.
 - A page with nothing but gaps is blank enough for REVISE. A revision may be submitted under another

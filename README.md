@@ -70,6 +70,7 @@ letters with no mark between them are one vowel, so `kaam=` doesn't rhyme with `
 | `SHOW`, `METERS` | Show the poem so far, and the table with the meters that remain. |
 | `SUBMIT name` | Saves the poem for the editors, and starts a blank page. |
 | `KEY secret` | Sets the key that the next poems belong to, until the connection ends or sets another. |
+| `KEY none` | Forgets any key, so that the next poems have none. Write `none` in small letters. It's outside the quota on keys. |
 | `MINE [after-receipt]`, `STATUS receipt` | List the key's poems (100 at a time), and show one with its answer. |
 | `REVISE receipt` | Puts the lines of the key's returned poem on a blank page. |
 | `NEW`, `HELP`, `QUIT` | Start again, list the commands, and leave. |
@@ -104,8 +105,11 @@ one.** So after a refused SUBMIT, send NEW before pasting another poem.
 **Keys.** To hear back, a poet sets a key before they SUBMIT. It's 16 to 64 ASCII letters and digits.
 Whoever has it or guesses it can read and revise its poems, so **choose a random one,** as from
 `od -An -N16 -tx1 /dev/urandom | tr -d ' '`. **A lost key can't be recovered:** the desk only saves a
-hash of it. A key crosses the network unencrypted, as the poems do. Wait for `OK key set`, since after
-a refused KEY, a poem is filed under the connection's earlier key, or under none.
+hash of it. A key crosses the network unencrypted, as the poems do.
+
+While a connection's last KEY was refused, as `bad_key`, `revising` or `quota`, SUBMIT gets
+`ERR key_refused`, even after NEW. The poet has to set a key, or send `KEY none` to go on without one.
+MINE, STATUS and REVISE still use any earlier key, and a revision is never held back in this way.
 
 | An editor's command | What it does |
 |-|-|
@@ -191,10 +195,12 @@ crash or run out of time or memory.
 - It has just the lines of the poet's draft, in their order.
 - It never has the same couplet twice.
 - A draft of whole, different couplets with an opening always counts as finished, unless a line is under repair or
-  was just left out of a full poem. The quota, a full inbox or a failed save can still refuse it. That
+  was left out. A refused KEY, the quota, a full inbox or a failed save can still refuse it. That
   SUBMIT files it otherwise is only tested.
 
 **The inbox.** These take the store's word for what its tables and changes do.
+- Apart from a revision, a poem is only filed as its connection's last KEY asked, or with no key if there
+  was no KEY. Which rows are KEYs, and which key each one names, is only tested.
 - A receipt is only given after the store has confirmed the change, and names a waiting poem with that
   poet's name, key and lines.
 - A new poem is saved with its meters, rhyme and refrain. If it revises a poem of the same key that's

@@ -520,7 +520,7 @@ test "a key has 16 to 64 letters and digits, and a bad one leaves the last one s
       .bytes()
       .starts_with("ERR bad_key ")
     expect send("poet", "NEW") == "OK The page is blank."
-    expect submit("poet", ghalib) == "OK receipt 1"
+    expect send("poet", "MINE") == "  1: waiting, 3 couplets by Asad\nOK 1 of 1 yours"
 
     set_key("poet", key_a.upper_ascii())
     expect submit("poet", ghalib) == "OK receipt 2"
@@ -557,10 +557,13 @@ test "a key is never printed, logged or saved" {
 test "an address may set 200 keys in an hour, and can still submit under the last" {
   with_server(() => {
     expect send("guesser", "KEY short").starts_with("ERR bad_key ")
+    expect send("guesser", "KEY none") == "OK no key"
     for n in 1..200 { set_key("guesser", n.zero_pad(16)) }
     set_key("poet", key_a)
-    expect send("poet", "KEY {key_b}").starts_with("ERR quota ")
     expect submit("poet", ghalib) == "OK receipt 1"
+    expect send("poet", "KEY {key_b}").starts_with("ERR quota ")
+    expect send("poet", "MINE").ends_with("\nOK 1 of 1 yours")
+    expect submit("poet", ghalib).starts_with("ERR key_refused ")
 
     wait(61m)
     set_key("later", key_a)
@@ -1015,6 +1018,7 @@ test "HELP covers keys, answers and revisions" {
       expect help.contains("\n  {verb} ")
     }
 
+    expect help.contains("KEY none")
     expect help.contains("random") and help.contains("\n  A lost key can't be recovered")
   })
 }
@@ -1327,5 +1331,41 @@ test "whatever KEYs are sent, a poem is filed as the last one asked" (steps: Key
         }
       }
     }
+  })
+}
+
+test "SUBMIT's refusals come in order, leave the page alone and don't count toward the quota" {
+  with_server(() => {
+    type_in("poet", in_order([1, 2, 1, 2, 3]))
+    _ = send("poet", "KEY short\nLINE dil=")
+    for (slip, request, refusal, remedy) in [
+      ("HLEP", "SUBMIT", "ERR bad_name", "SHOW"),
+      ("HLEP", "SUBMIT Asad", "ERR in_repair", "DROP"),
+      ("HLEP", "SUBMIT Asad", "ERR left_out", "SHOW"),
+      ("", "SUBMIT Asad", "ERR unfinished", "WITHDRAW 5"),
+      ("", "SUBMIT Asad", "ERR repeated", "WITHDRAW 3\nWITHDRAW 4"),
+      ("", "SUBMIT Asad", "ERR key_refused", "KEY none"),
+    ] {
+      before = send("poet", "SHOW")
+      replies = statuses(send("poet", slip + "\n{request}".repeat(200)))
+      expect replies.count(reply => reply == refusal) == 200
+      expect send("poet", "SHOW") == before
+      _ = send("poet", remedy)
+    }
+
+    expect send("poet", "SUBMIT Asad") == "OK receipt 1"
+  })
+}
+
+test "a KEY that can't be read is left out, and only counts as refused if it got ERR bad_key" {
+  (row, refusal, answer) = each(
+    (concat(["KEY {key_a}", [0xa0]]), "ERR bad_key", "ERR key_refused"),
+    (concat(["KEY\t{key_a}"]), "ERR unknown", "OK receipt 1"),
+    (concat(["KEY {key_a}".pad_end(501)]), "ERR too_long", "OK receipt 1"),
+  )
+  with_server(() => {
+    type_in("poet", ghalib)
+    expect statuses(send("poet", concat([row, "\nSUBMIT Asad\nSHOW\nSUBMIT Asad"])))
+      == [refusal, "ERR left_out", "OK line 7", answer]
   })
 }

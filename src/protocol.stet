@@ -17,7 +17,7 @@ table Verb | arguments: Str      | purpose: Str {
   meters   | ""                  | "list the editor's meters, and mark those that remain"
   submit   | "name"              | "send the poem to the editor, under this name, if no couplet repeats another"
   new      | ""                  | "throw the poem away, and begin another"
-  key      | "secret"            | "set the key that your next poems belong to: 16 to 64 ASCII letters and digits"
+  key      | "secret"            | "set the key that your next poems belong to: 16 to 64 ASCII letters and digits, or none for no key"
   mine     | "[n]"               | "list your key's poems, or those after receipt n"
   status   | "n"                 | "show your poem with receipt n, and any answer and note from the editors"
   revise   | "n"                 | "put your returned poem n on a blank page: SUBMIT files the revision, and NEW gives it up"
@@ -36,7 +36,7 @@ table Verb | arguments: Str      | purpose: Str {
 pub type Request =
   | command(Command)
   | submit(Poet)
-  | set_key(PoetKey)
+  | set_key(PoetKey?)
   | for_key_holder(KeyCommand)
   | sign_in(token: Text)
   | for_editor(EditorCommand)
@@ -81,6 +81,7 @@ pub fn parse(bytes: [u8]) -> Request {
     :meters => :command(:meters)
     :new => :command(:new)
     :submit => :submit(Poet.of(argument) else fail Refusal.bad_name)
+    :key if argument == "none" => :set_key(none)
     :key => :set_key(poet_key.from_secret(argument) else fail Refusal.bad_key)
     :mine => :for_key_holder(:mine(parse_page_start(argument)))
     :status => :for_key_holder(:status(parse_number(argument)))
@@ -126,6 +127,7 @@ const advice = """
   If a row can't be read, or a LINE finds the poem full, it's left out: SHOW the poem before you SUBMIT it.
   A refused SUBMIT leaves the poem on the page, so send NEW before you paste it again, or paste another.
   To hear back, set a key before you SUBMIT. Choose a random one, and keep it safe.
+  After a refused KEY, SUBMIT only files a revision, until you set a key or send KEY none.
   A lost key can't be recovered, and whoever has a key can read and revise its poems.
   With it, you learn whether each poem is waiting, selected, declined, returned or revised, and any note.
   Other poets learn nothing of those poems, beyond the count of receipts and whether the desk is full.

@@ -26,6 +26,7 @@ pub table Refusal | message: Str {
   left_out        | "A row was left out, as it couldn't be read or the poem was full. SHOW the poem before you SUBMIT it."
   bad_name        | "A poet's name has 1 to 200 bytes of printable text."
   bad_key         | "A key has 16 to 64 ASCII letters and digits."
+  key_refused     | "Your last KEY was refused. Send a KEY that's accepted, or KEY none to go on without one, and then just SUBMIT again."
   bad_note        | "A note has 1 to 400 bytes of printable text, and RETURN needs one."
   quota           | "Too many poems have come from your address. Try again in an hour."
   inbox_full      | "The editor's inbox is full. Try again later."

@@ -39,12 +39,18 @@ pub fn options_for(meters: [Meter]) -> listener.Options {
   }
 }
 
+// What a connection's KEY commands have left it with.
+type KeyState {
+  held: PoetKey? = none,      // A refused KEY leaves this set, for MINE, STATUS and REVISE.
+  was_refused: Bool = false,  // The last KEY was refused.
+}
+
 // A KEY whose secret isn't allowed never reaches `set_key`, and no key is the one that it asked
 // for.
 spec fn is_as_last_asked(key: PoetKey?) -> Bool {
   (after protocol.parse(_) failed :bad_key { set_key called })
     and ((set_key never called and key is none)
-      or (last set_key(new_key: asked) returned _ and identical(key, some(asked))))
+      or (last set_key(new_key: asked) returned _ and identical(key, asked)))
 }
 
 pub fn handle_connection(
@@ -56,14 +62,17 @@ pub fn handle_connection(
   claim before Editor.run(_, _) { editor.sign_in returned some(_) }
 
   // **Keys.** Apart from a revision, a poem is only filed as the connection's last KEY asked, or
-  // with no key if there was no KEY.
-  claim before submit(page, _, held, _) { page.revises is not none or is_as_last_asked(held) }
+  // with no key if there was no KEY. `submit` claims to file nothing else after a refused one.
+  claim before submit(_, _, state, _) { state.was_refused or is_as_last_asked(state.held) }
 
   connection.send("OK Ghazal submission desk. HELP lists the commands.\n")
-  var session = Session(meters), key: PoetKey? = none, signed_in: Editor? = none, is_stranger = true
+  var session = Session(meters), key = KeyState {}, signed_in: Editor? = none, is_stranger = true
   loop {
+    invariant key.was_refused or is_as_last_asked(key.held)
+
     connection.mark_idle()  // A shutdown doesn't wait for a connection that is between requests.
     request = read_request(edit connection, edit session) catch Refusal(refusal) {
+      if refusal is :bad_key { key.was_refused = true }
       connection.send(refusal.reply().on_wire())
 
       // A stranger may be speaking some other protocol, so its later lines mustn't run as commands.
@@ -81,7 +90,7 @@ pub fn handle_connection(
         submit(edit session, poet, key, connection.source())
       }
       :set_key(new_key) => set_key(edit key, new_key, session, connection.source())
-      :for_key_holder(command) => run_with_key(edit session, key, command)
+      :for_key_holder(command) => run_with_key(edit session, key.held, command)
       :sign_in(token) => {
         signed_in = editor.sign_in(connection.socket, token, editors)
         if signed_in is none { return connection.send("BYE That token wasn't accepted.\n") }
@@ -121,19 +130,24 @@ fn read_request(edit connection: listener.Connection, edit session: Session) -> 
 }
 
 // It doesn't look at the inbox, so its reply can't tell whether the key is known.
-fn set_key(edit key: PoetKey?, new_key: PoetKey, session: Session, address: u64) -> Reply {
-  claim if result.is_refusal() { identical(key, old key) } else { identical(key, some(new_key)) }
+fn set_key(edit key: KeyState, new_key: PoetKey?, session: Session, address: u64) -> Reply {
+  claim identical(key.held, if result.is_refusal() { old key.held } else { new_key })
+  claim key.was_refused == result.is_refusal()
   claim if session.revises is not none { result.is_refusal() }
 
+  // Outside a revision, a poet can always go on without a key.
+  claim if session.revises is none and new_key is none { not result.is_refusal() }
+
+  key.was_refused = true  // until it's taken
   if session.revises is not none { return Refusal.revising.reply() }
-  if not rate.spend(keys_set, "{address}", 1) {
+  if new_key is not none and not rate.spend(keys_set, "{address}", 1) {
     return Reply {
       status: "ERR quota Too many keys have come from your address. Try again in an hour.",
     }
   }
 
-  key = new_key
-  Reply { status: "OK key set" }
+  key = KeyState { held: new_key }
+  Reply { status: if new_key is none { "OK no key" } else { "OK key set" } }
 }
 
 fn run_with_key(edit session: Session, key: PoetKey?, command: protocol.KeyCommand) -> Reply {
@@ -154,7 +168,7 @@ spec fn tells(reply: Reply, answer: Int?) -> Bool {
 spec fn is_for(reply: Reply, refusal: Refusal) -> Bool { reply == refusal.reply() }
 
 // The receipt is only given once the poem is on disk. Until then, the poet keeps their draft.
-fn submit(edit session: Session, poet: Poet, key: PoetKey?, address: u64) -> Reply {
+fn submit(edit session: Session, poet: Poet, key: KeyState, address: u64) -> Reply {
   claim if result.is_refusal() {
     identical(session, old session)
   } else {
@@ -164,9 +178,10 @@ fn submit(edit session: Session, poet: Poet, key: PoetKey?, address: u64) -> Rep
   // What's filed is this poet's poem, under their key, in one change at most.
   claim before Inbox.file(_, name, owner, sent, _, revises) {
     name == poet
-      and identical(owner, key)
+      and identical(owner, key.held)
       and sent == (old session).finished()
       and revises == old session.revises
+      and (revises is not none or not key.was_refused)
   }
 
   claim never uses saved_state.Store except [saved_state.Database.change]
@@ -186,11 +201,12 @@ fn submit(edit session: Session, poet: Poet, key: PoetKey?, address: u64) -> Rep
   }
 
   poem = session.finished() catch refusal { return refusal }
+  if key.was_refused and session.revises is none { return Refusal.key_refused.reply() }
   if not rate.spend(submissions, "{address}", 1) { return Refusal.quota.reply() }
 
   filed = database.change(
     rules.no_caller(),
-    (state, tx) => state.file(poet, key, poem, tx.now, session.revises),
+    (state, tx) => state.file(poet, key.held, poem, tx.now, session.revises),
   ) catch e {
     Log.line("can't save a poem: {e}")
     return Refusal.not_saved.reply()
