@@ -1369,3 +1369,26 @@ test "a KEY that can't be read is left out, and only counts as refused if it got
       == [refusal, "ERR left_out", "OK line 7", answer]
   })
 }
+
+test "a name or a note that's pasted with direction marks is taken without them" {
+  with_server(() => {
+    type_in("poet", pasted_ghalib[..2])
+    expect statuses(send("poet", "SUBMIT \u{200f}\nSUBMIT A\u{1b}sad")) == ["ERR bad_name"; 2]
+    expect send("poet", "SUBMIT \u{202b}اسد\u{202c} \u{200f}") == "OK receipt 1"
+    expect as_editor("READ 1").starts_with("  poet: اسد\n")
+    for (name, receipt) in [(Text("اسد"), 1), ("a".repeat(200) + "\u{200f}", 2)] {
+      type_in("poet", pasted_ghalib[..2])
+      expect send("poet", "SUBMIT {name}") == "OK receipt {receipt}"
+    }
+
+    for note in ["بہت\u{200f} خوب", "بہت خوب"] {
+      expect as_editor("SELECT 1 {note}") == "OK poem 1 selected"
+    }
+
+    expect as_editor("READ 1").contains("\n  note: بہت خوب\n")
+    expect as_editor("RETURN 2 \u{200f}").starts_with("ERR bad_note ")
+    expect as_editor("DECLINE 2 {"\u{200f}".repeat(164)}").starts_with("ERR too_long ")
+    expect as_editor("DECLINE 2 \u{200f}") == "OK poem 2 declined"
+    expect as_editor("READ 2").contains("\n  status: declined\n  meters: ")
+  })
+}
