@@ -97,8 +97,8 @@
 - Commands may be in either case. A connection is closed after a wrong token, after 30 minutes of
   silence, if one command takes 5 minutes to arrive, or if it sends an unknown or overlong command
   before any good one. An empty line is an unknown command, and one with no newline isn't run.
-- A poet's name can't have control characters or marks that set the text's direction, such as U+200F.
-  It may be made of invisible characters, such as a no-break space.
+- A poet's name may be made of invisible characters, such as a no-break space. A direction mark outside a
+  name or a note isn't dropped, so one that touches the word SUBMIT makes an unknown command.
 - A command has 500 bytes at most, a line 400 bytes and 64 syllables, a poem 50 couplets, a poet's
   name 200 bytes, a note 400 bytes, and the table 4,096 patterns. An address may submit 200 times an
   hour and set 200 keys, and the inbox holds 10,000 poems, answered or not.

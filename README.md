@@ -101,6 +101,10 @@ names the first such couplet. One line may be repeated. Only SUBMIT checks this,
 doubled stays as it is, and can be revised. **Two different poems of one form, on one page, are filed as
 one.** So after a refused SUBMIT, send NEW before pasting another poem.
 
+**Pasting Urdu.** The marks that set a text's direction (U+061C, U+200E, U+200F, U+202A to U+202E and U+2066
+to U+2069) are dropped from a name or a note, which is then treated as if only the rest had been typed. They
+still count toward a command's 500 bytes. Other control characters are refused.
+
 ## Keys, answers and revisions
 **Keys.** To hear back, a poet sets a key before they SUBMIT. It's 16 to 64 ASCII letters and digits.
 Whoever has it or guesses it can read and revise its poems, so **choose a random one,** as from
@@ -116,7 +120,7 @@ MINE, STATUS and REVISE still use any earlier key, and a revision is never held 
 | `INBOX [after-receipt]`, `ANSWERED [after-receipt]` | List the waiting poems, and the rest, 100 at a time. |
 | `READ receipt` | Shows a poem, with `key: yes` or `no`, its `status:`, and any `note:`, `revises:` and `revised as:`. |
 | `SELECT receipt [note]`, `DECLINE receipt [note]` | Answer a waiting poem. A note has 1 to 400 bytes, in any script. |
-| `RETURN receipt note` | Answers a waiting poem by asking for a revision. The poem has to have a key. |
+| `RETURN receipt note` | Answers a waiting poem by asking for a revision. The poem has to have been filed with a key. |
 | `REMOVE receipt` | Deletes a poem and any answer, so its poet can't read them either. |
 
 A poem is answered once. The very same answer and note get their OK again, and any other gets
@@ -224,6 +228,7 @@ the whole key, which is what keeps one poet's key from opening another's poems.
 
 ## What's only tested
 - Reading the table, dividing a request into its command and arguments, and running that very command.
+- That direction marks are dropped from names and notes.
 - That a connection keeps its draft and key from one command to the next, even after a request that
   can't be read, and that it has the memory for the longest replies.
 - Which lines the notation allows, which letters are vowels, and how FIX splices its syllables in.

@@ -615,7 +615,7 @@ test "a note has up to 400 bytes, of the characters that a name allows" {
     file_three()
     longest = "خ".repeat(200)
     for i, verb in ["RETURN", "DECLINE", "SELECT"] {
-      for note in ["{longest}a", "a\u{1b}[2J", "a\rOK", "a\u{200f}"] {
+      for note in ["{longest}a", "a\u{1b}[2J", "a\rOK", "a\u{2029}"] {
         expect as_editor("{verb} {i + 1} {note}").starts_with("ERR bad_note ")
       }
 

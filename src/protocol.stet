@@ -80,7 +80,7 @@ pub fn parse(bytes: [u8]) -> Request {
     :show => :command(:show)
     :meters => :command(:meters)
     :new => :command(:new)
-    :submit => :submit(Poet.of(argument) else fail Refusal.bad_name)
+    :submit => :submit(Poet.of(parse_free_text(argument)) else fail Refusal.bad_name)
     :key if argument == "none" => :set_key(none)
     :key => :set_key(poet_key.from_secret(argument) else fail Refusal.bad_key)
     :mine => :for_key_holder(:mine(parse_page_start(argument)))
@@ -114,7 +114,17 @@ fn parse_move(argument: Str) -> Command {
 
 fn parse_answer(verdict: Verdict, argument: Str) -> EditorCommand {
   (number, note) = argument.cut(' ')
-  :answer(parse_number(number), verdict, (note else "").trim())
+  :answer(parse_number(number), verdict, parse_free_text(note else ""))
+}
+
+// Reads a name or a note. Pasted Urdu often has direction marks, which its writer can't see.
+fn parse_free_text(typed: Str) -> Text {
+  kept = Text.from_chars(typed.char_list().filter(c => not is_direction_mark(c)))
+  kept.trim()
+}
+
+fn is_direction_mark(c: Char) -> Bool {
+  c is '\u{61c}' | '\u{200e}' | '\u{200f}' | '\u{202a}'..='\u{202e}' | '\u{2066}'..='\u{2069}'
 }
 
 fn parse_page_start(argument: Str) -> Int {
