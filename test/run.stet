@@ -138,7 +138,17 @@ fn main() {
       _ = ask(edit client, "WITHDRAW 100", "OK withdrew line 100")
       _ = ask(edit client, "LINE {largest_line(99, "-").replace("=", "-")}", "syllable 52, ")
       _ = ask(edit client, "FIX 1-52 {"abab= ".repeat(52)}", "OK line 100")
-      _ = ask(edit client, "SUBMIT {"n".repeat(200)}", "OK receipt 1")
+
+      // This repeat is the last that's looked for, and the name's marks fill a whole command.
+      submit = "SUBMIT {"n".repeat(200)}{"\u{200f}".repeat(97)}\u{61c}"
+      for (place, wanted) in [(99, "Couplet 50 repeats couplet 49."), (1, "OK receipt 1")] {
+        _ = ask(edit client, "WITHDRAW 100", "OK withdrew line 100")
+        _ = ask(edit client, "LINE {largest_line(place, "-")}", "OK line 100")
+        _ = ask(edit client, "LINE {"a".repeat(1 << 20)}", "ERR too_long ")
+        _ = ask(edit client, submit, "ERR left_out ")
+        _ = ask(edit client, "SHOW", "  100: abab=")
+        _ = ask(edit client, submit, wanted)
+      }
     })
 
     _ = tasks.map_index(120, i => with_client(port, client => {
@@ -150,7 +160,7 @@ fn main() {
   with_server(port, () => with_client(port, client => {
     _ = ask(edit client, "EDITOR {token}", "OK Welcome.")
     _ = ask(edit client, "INBOX", "OK 100 of 121 waiting")
-    _ = ask(edit client, "READ 1", "  100: {largest_line(99, "-")}\n")
+    _ = ask(edit client, "READ 1", "  100: {largest_line(1, "-")}\n")
     _ = ask(edit client, "REMOVE 1", "OK removed poem 1")
 
     // This fills a page of each list with the largest poems.
