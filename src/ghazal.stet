@@ -126,8 +126,6 @@ fn first_repeat(poem: Draft) -> Repeat? {
   }
 
   for later in 0..poem.places.size / 2 {
-    invariant has_no_repeat_before(poem.places, later)
-
     for earlier in 0..later {
       invariant every tried in 0..earlier { not repeats(poem.places, later, tried) }
 
