@@ -171,14 +171,14 @@ crash or run out of time or memory.
   One that isn't taken changes nothing in the poem.
 - Only FIX, DROP or NEW replaces a line under repair, or gives it up.
 - If a new page is sent only LINEs and rows that can't be read, and can then be submitted, the poem has
-  every one of them that had any text, in order. Telling a LINE from an unknown command is only tested.
+  every one of them that had any text, in order. Which rows are LINEs, unknown or too long is only tested.
 - WITHDRAW n takes out line n, if it's there and nothing is under repair, and moves no other. That
   restores exactly the meters that it alone had ruled out.
 - MOVE a b makes just that move. It never adds, loses or rewords a line, and each couplet's two lines
   or gaps stay together and in order. If both couplets are there and nothing is under repair, it's only
   refused when a new opening would set no rhyme, or a rhyme and refrain that another couplet doesn't keep.
 - A command on the draft that gets `ERR`, including SUBMIT, leaves the lines and any repair alone.
-- Once a line has been left out, the page can't be submitted until SHOW, NEW, or a MOVE or REVISE that's
+- Once a row has been left out, the page can't be submitted until SHOW, NEW, or a MOVE or REVISE that's
   taken.
 - The repair of a line that's off meter sets the whole line beside a whole pattern of a meter that
   remains. It finds at least one departure, and no remaining pattern could be reached with fewer
@@ -197,10 +197,10 @@ crash or run out of time or memory.
 - Its refrain ends both opening lines and the second line of each later couplet, and the word before
   the refrain has the rhyme.
 - It has just the lines of the poet's draft, in their order.
-- It never has the same couplet twice.
-- A draft of whole, different couplets with an opening always counts as finished, unless a line is under repair or
-  was left out. A refused KEY, the quota, a full inbox or a failed save can still refuse it. That
-  SUBMIT files it otherwise is only tested.
+- No two of its couplets have the same words in both lines.
+- A draft of whole, different couplets with an opening always counts as finished, unless a line is under
+  repair or a row was left out. A refused KEY, the quota, a full inbox or a failed save can still refuse
+  it. That SUBMIT files it otherwise is only tested.
 
 **The inbox.** These take the store's word for what its tables and changes do.
 - Apart from a revision, a poem is only filed as its connection's last KEY asked, or with no key if there
@@ -229,8 +229,9 @@ the whole key, which is what keeps one poet's key from opening another's poems.
 ## What's only tested
 - Reading the table, dividing a request into its command and arguments, and running that very command.
 - That direction marks are dropped from names and notes.
-- That a connection keeps its draft and key from one command to the next, even after a request that
-  can't be read, and that it has the memory for the longest replies.
+- The order of SUBMIT's refusals, and the numbers that `ERR repeated` prints.
+- That a connection keeps its draft, its key and any `ERR left_out` from one command to the next, even
+  after a request that can't be read, and that it has the memory for the longest replies.
 - Which lines the notation allows, which letters are vowels, and how FIX splices its syllables in.
 - The replies' other words, such as the lists of meters, the explanation of a broken rhyme or a refused
   opening, and what SHOW, MOVE, READ, STATUS and the lists of poems print, and that each reply is sent.
