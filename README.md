@@ -10,15 +10,16 @@ can read the answer, and revise a poem that's returned.
     tmp/main --listen 127.0.0.1:7040 --meters meters.txt --data data
 
 EDITORS holds `name:token` pairs, with commas between them. meters.txt is the editor's table, and
-explains its own notation. It's read at startup. There's no TLS, so editors should connect from the
-same machine or through a tunnel.
+explains its own notation. It's read at startup. Editors sign in on the same port as poets. There's no
+TLS, so they should connect from the same machine or through a tunnel.
 
 The saved poems are held in memory too. A full inbox of the largest ones takes about 500 MB, so
 allow the desk 1 GB. With less, it may refuse poems sooner, or cut off a poet who has a long draft.
 
 **Anyone who can reach the desk can fill its inbox:** one address in 50 hours, or 50 addresses at
 once. Every new poem is then refused until editors remove some, which they do one at a time.
-Answering a poem doesn't make room: all count toward the 10,000 until they're removed.
+Answering a poem doesn't make room: all count toward the 10,000 until they're removed. An address may
+submit 200 times an hour, and set 200 keys. Repeats of a poem or a key count too.
 
 Poems that were saved before the desk had keys are waiting, and have none. An older build won't start
 on data that has keys or answers, so take a backup before you upgrade.
@@ -109,7 +110,8 @@ still count toward a command's 500 bytes. Other control characters are refused.
 **Keys.** To hear back, a poet sets a key before they SUBMIT. It's 16 to 64 ASCII letters and digits.
 Whoever has it or guesses it can read and revise its poems, so **choose a random one,** as from
 `od -An -N16 -tx1 /dev/urandom | tr -d ' '`. **A lost key can't be recovered:** the desk only saves a
-hash of it. A key crosses the network unencrypted, as the poems do.
+hash of it. A key crosses the network unencrypted, as the poems do. **Look for `OK key set`** before you
+SUBMIT, since any other reply means that the key wasn't taken.
 
 While a connection's last KEY was refused, as `bad_key`, `revising` or `quota`, SUBMIT gets
 `ERR key_refused`, even after NEW. The poet has to set a key, or send `KEY none` to go on without one.
