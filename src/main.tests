@@ -2,46 +2,28 @@
 // clock.
 import tasks
 import server/scenarios {
-  checkpoint, close, count_writes_containing, run_command, power_loss, start, send_sigterm,
-  set_disk_fault, wait, write_bytes, write_file,
+  checkpoint, close, count_writes_containing, power_loss, run_command, send_sigterm, set_disk_fault,
+  start, wait, write_bytes, write_file,
 }
-import ./samples { editors_table, four_couplets, full_page, ghalib, in_order, pasted_ghalib }
+import ./samples {
+  editors_table, four_couplets, full_page, ghalib, in_order, khafif_form, numbered, pasted_ghalib,
+}
+import ./scenes/client {
+  as_editor, begin_revision, file_three, file_three_and_return_one, filed_lines, greeting, key_a,
+  key_b, paste, receive, send, set_key, status_of, statuses, submit, token, type_in,
+}
 
 with scenarios
 
-const token = "0123456789abcdef0123456789abcdef"
-const key_a = "bulbul4gulshan7saba"
-const key_b = "parvaana9shama2raat"
-const greeting = "OK Ghazal submission desk. HELP lists the commands.\n"
+pub fn with_server(scenario: fn()) { with_server_on([], scenario) }
 
-fn with_server(scenario: fn()) { with_server_on([], scenario) }
-
-fn with_server_on(saved: [(Str, [u8])], scenario: fn()) {
+pub fn with_server_on(saved: [(Str, [u8])], scenario: fn()) {
   scenarios.run(
     main,
     settings: ["EDITORS=hali:{token}", "--listen", "127.0.0.1:8090", "--meters", "meters.txt"],
     files: [("meters.txt", editors_table)] + saved,
     scenario,
   )
-}
-
-fn receive(connection: Str) -> Text { write_bytes(connection, "", 1s).bytes().utf8_lossy() }
-
-// Sends a request on the named connection, which stays open. Returns the reply without any greeting
-// or final newline, so it's empty if there wasn't one.
-fn send(connection: Str, request: [u8]) -> Text {
-  reply = write_bytes(connection, concat([request, "\r\n"]), 10s).bytes().utf8_lossy()
-  reply.trim_prefix(greeting).trim_end()
-}
-
-fn type_in(connection: Str, lines: [Text]) {
-  replies = send(connection, lines.map(line => "LINE {line}").join("\n"))
-  expect replies.count("OK line ") == lines.size
-}
-
-// Signs in on the connection "editor", and returns the reply to the request.
-fn as_editor(request: Str) -> Text {
-  send("editor", "EDITOR {token}\n{request}").trim_prefix("OK Welcome.\n")
 }
 
 test "a poet is greeted, reads the editor's table and leaves" {
@@ -81,26 +63,6 @@ test "only a finished poem gets a receipt, and then the page is blank" {
 
     expect send("poet", "SUBMIT Asad") == "OK receipt 1"
     expect send("poet", "SUBMIT Asad") == "ERR unfinished Line 1 is missing."
-  })
-}
-
-// Sends the lines and a SUBMIT all at once, without reading a reply in between.
-fn paste(lines: [Text]) -> Text {
-  send("poet", lines.map(line => "LINE {line}\n").join("") + "SUBMIT Asad")
-}
-
-// Returns each reply's status, without the words that explain it.
-fn statuses(replies: Str) -> List<Text> {
-  replies.lines().filter(row => not row.starts_with(" ")).map(row => {
-    row.cut(':').0.words().list().first_items(if row.starts_with("ERR") { 2 } else { 3 }).join(" ")
-  })
-}
-
-fn filed_lines() -> List<Text> {
-  as_editor("READ 1").lines().filter_map(row => {
-    (number, line) = row.trim().cut_text(": ")
-    _ = try number.to_int()
-    Text(try line)
   })
 }
 
@@ -499,14 +461,6 @@ test "a shutdown doesn't wait for an idle poet" {
   })
 }
 
-fn set_key(connection: Str, key: Str) { expect send(connection, "KEY {key}") == "OK key set" }
-
-// Adds the lines to the page, and returns the reply to SUBMIT.
-fn submit(connection: Str, lines: [Text]) -> Text {
-  type_in(connection, lines)
-  send(connection, "SUBMIT Asad")
-}
-
 test "a key has 16 to 64 letters and digits, and a bad one leaves the last one set" {
   with_server(() => {
     for key in ["Z9".repeat(8), "z0".repeat(32), key_a] { set_key("poet", key) }
@@ -525,15 +479,6 @@ test "a key has 16 to 64 letters and digits, and a bad one leaves the last one s
     set_key("poet", key_a.upper_ascii())
     expect submit("poet", ghalib) == "OK receipt 2"
   })
-}
-
-// Files one poem three times, on the connections "a" with key A, "keyless", and "b" with key B.
-fn file_three() {
-  set_key("a", key_a)
-  set_key("b", key_b)
-  for i, connection in ["a", "keyless", "b"] {
-    expect submit(connection, pasted_ghalib[..4]) == "OK receipt {i + 1}"
-  }
 }
 
 test "a poem that's sent again only gets its receipt with the same key, or none both times" {
@@ -682,17 +627,6 @@ test "MINE lists just the key's poems, a hundred at a time" {
   })
 }
 
-const khafif_form = "  meters: khafif\n  rhyme: -aa\n  refrain: kyaa hai"
-
-fn numbered(lines: [Text]) -> Text {
-  List.filled_by(lines.size, i => "  {i + 1}: {lines[i]}").join("\n")
-}
-
-fn file_three_and_return_one() {
-  file_three()
-  expect as_editor("RETURN 1 Line 3 is weak.") == "OK poem 1 returned"
-}
-
 test "after a power cut, a poem's own key reads its answer, and no other does" {
   with_server(() => {
     file_three_and_return_one()
@@ -748,18 +682,6 @@ test "only a returned poem can be revised, with its key and on a blank page" {
     expect as_editor("{each("SELECT", "DECLINE")} 3 Thank you.").starts_with("OK ")
     expect send("b", "REVISE 3").starts_with("ERR not_returned ")
   })
-}
-
-// Sets key A, and takes up the poem that `file_three_and_return_one` returned.
-fn begin_revision(connection: Str) {
-  set_key(connection, key_a)
-  expect send(connection, "REVISE 1")
-    == "  revises: 1\n{numbered(pasted_ghalib[..4])}\n{khafif_form}\nOK line 5 is next"
-}
-
-// Returns what STATUS shows from the poem's status to its last line.
-fn status_of(connection: Str, receipt: Int) -> Text {
-  send(connection, "STATUS {receipt}").trim_suffix("\nOK poem {receipt}").lines()[3..].join("\n")
 }
 
 fn restart_with_table(table: Str) {

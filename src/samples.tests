@@ -41,3 +41,11 @@ pub fn in_order(numbers: [Int]) -> List<Text> {
 // Fifty couplets, no two of which are the same.
 pub const full_page: List<Text> =
   List.filled_by(100, place => ghalib[place % 2].replace("daan", "daan{"n".repeat(place / 2)}"))
+
+// What the desk says of the form of those lines.
+pub const khafif_form = "  meters: khafif\n  rhyme: -aa\n  refrain: kyaa hai"
+
+// Returns the lines as SHOW, READ and STATUS print them.
+pub fn numbered(lines: [Text]) -> Text {
+  List.filled_by(lines.size, i => "  {i + 1}: {lines[i]}").join("\n")
+}
