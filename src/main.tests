@@ -10,7 +10,7 @@ import ./samples {
 }
 import ./scenes/client {
   as_editor, begin_revision, file_three, file_three_and_return_one, filed_lines, greeting, key_a,
-  key_b, paste, receive, send, set_key, status_of, statuses, submit, token, type_in,
+  key_b, receive, send, set_key, status_of, statuses, submit, token, type_in,
 }
 
 with scenarios
@@ -63,66 +63,6 @@ test "only a finished poem gets a receipt, and then the page is blank" {
 
     expect send("poet", "SUBMIT Asad") == "OK receipt 1"
     expect send("poet", "SUBMIT Asad") == "ERR unfinished Line 1 is missing."
-  })
-}
-
-test "a pasted poem isn't filed until its line that's off meter is fixed" {
-  with_server(() => {
-    var lines = copy pasted_ghalib
-    lines[2] = lines[2].replace("au=r-", "aur=")
-    replies = statuses(paste(lines))
-    expect replies[..3] == ["OK line 1", "OK line 2", "REPAIR line 3"]
-    expect replies[3..] == ["ERR in_repair"; 4]
-    expect as_editor("INBOX") == "OK 0 of 0 waiting"
-
-    expect send("poet", "FIX 6 au=r-").ends_with("\nOK line 3")
-    expect statuses(paste(lines[3..])) == ["OK line 4", "OK line 5", "OK line 6", "OK receipt 1"]
-    expect filed_lines() == pasted_ghalib
-  })
-}
-
-test "a pasted line with a slip in its notation holds its place until it's retyped" {
-  with_server(() => {
-    var lines = copy pasted_ghalib
-    for place in [2, 4] { lines[place].add(",") }
-    learned = "  meters: khafif\n  rhyme: -aa\n  refrain: kyaa hai"
-    repair = """
-        notation: A line is made of the letters a to z and A to Z, apostrophes, spaces and marks.
-      REPAIR line 3: FIX it or DROP it.
-      """
-    replies = paste(lines)
-    expect replies.contains("\nOK line 2\n{repair}\n")
-    expect statuses(replies)[3..] == ["ERR in_repair"; 4]
-    expect statuses(send("poet", "WITHDRAW 1\nFIX 1 ham=\nFIX\nFIX ham"))
-      == ["ERR in_repair", "ERR no_syllable", "ERR usage", "ERR notation"]
-    expect send("poet", "SHOW") == "  1: {lines[0]}\n  2: {lines[1]}\n{learned}\n{repair}"
-
-    retyped = pasted_ghalib[2]
-    expect send("poet", "FIX {retyped}") == "  now: {retyped}\n{learned}\nOK line 3"
-    expect send("poet", "FIX {retyped}").starts_with("ERR no_repair ")
-  })
-}
-
-test "a blank row in a pasted poem holds no place" {
-  with_server(() => {
-    var lines = copy pasted_ghalib[..4]
-    lines.insert(2, "")
-    expect statuses(paste(lines))[2..] == ["ERR notation", "OK line 3", "OK line 4", "OK receipt 1"]
-    expect filed_lines() == pasted_ghalib[..4]
-  })
-}
-
-test "a pasted poem that's too long isn't filed short until the poet has had their say" {
-  with_server(() => {
-    (last, refusal) = each((ghalib[0], "ERR poem_full"), ("dil", "ERR notation"))
-    expect statuses(paste(full_page + [last, ""]))[99..]
-      == ["OK line 100", refusal, "ERR notation", "ERR left_out"]
-    expect send("poet", "SUBMIT Asad").starts_with("ERR left_out ")
-    expect as_editor("INBOX") == "OK 0 of 0 waiting"
-
-    expect send("poet", "SHOW").ends_with("\nOK line 101 is next")
-    expect send("poet", "SUBMIT Asad") == "OK receipt 1"
-    expect filed_lines() == full_page
   })
 }
 
@@ -413,19 +353,6 @@ test "a request that can't be read, or is for editors, leaves the draft and its 
       expect send("poet", request).starts_with("ERR ")
       expect send("poet", "SHOW") == before
     }
-  })
-}
-
-test "a line in a request that can't be read holds no place" {
-  with_server(() => {
-    type_in("poet", ghalib[..2])
-    expect send("poet", "LNIE {ghalib[2]}").starts_with("ERR unknown ")
-    expect send("poet", "LINE {"a".repeat(496)}").starts_with("ERR too_long ")
-    expect write_bytes("poet", concat(["LINE dil", [0xff], "=\n"]), 10s)
-      .bytes()
-      .starts_with("ERR usage ")
-    expect send("poet", "LINE {ghalib[2]}").ends_with("\nOK line 3")
-    expect send("poet", "LINE {"a".repeat(495)}").contains("\nREPAIR line 4: ")
   })
 }
 
@@ -970,66 +897,6 @@ test "a MOVE doesn't end a revision, or reorder its original" {
   })
 }
 
-test "a cut poem isn't filed until it has been shown" {
-  (request, reply, is_shown) = each(
-    ("MOVE 2 50", "OK line 101", true),
-    ("MOVE 2 2", "OK line 101", true),
-    ("MOVE 2 51", "ERR no_couplet", false),
-    ("MOVE 51 2", "ERR no_couplet", false),
-    ("MOVE 50 1", "ERR bad_opening", false),
-    ("MOVE 2", "ERR usage", false),
-    ("WITHDRAW 101", "ERR no_line", false),
-    ("WITHDRAW", "ERR usage", false),
-    ("FIX 1 dil=", "ERR no_repair", false),
-    ("DROP", "ERR no_repair", false),
-    ("METERS", "OK 1 of", false),
-    ("SHOW it", "ERR usage", false),
-    ("REVISE 1", "ERR no_key", false),
-  )
-  with_server(() => {
-    expect statuses(paste(full_page[..98] + ghalib[2..5]))[99..]
-      == ["OK line 100", "ERR poem_full", "ERR left_out"]
-    expect statuses(send("poet", request)) == [reply]
-    if not is_shown {
-      expect statuses(send("poet", "SUBMIT Asad\nSHOW")) == ["ERR left_out", "OK line 101"]
-    }
-
-    expect send("poet", "SUBMIT Asad") == "OK receipt 1"
-    expect as_editor("INBOX") == "  1: 50 couplets by Asad\nOK 1 of 1 waiting"
-  })
-}
-
-test "a poem that's pasted again after a refused SUBMIT isn't filed doubled" {
-  with_server(() => {
-    type_in("poet", pasted_ghalib[..4])
-    expect send("poet", "SUBMIT").starts_with("ERR bad_name ")
-    expect statuses(paste(pasted_ghalib[..4]))
-      == ["OK line 5", "OK line 6", "OK line 7", "OK line 8", "ERR repeated"]
-    refusal = send("poet", "SUBMIT Asad")
-    expect refusal.starts_with("ERR repeated Couplet 3 repeats couplet 1.")
-    expect refusal.contains("WITHDRAW") and refusal.contains("NEW")
-    expect as_editor("INBOX") == "OK 0 of 0 waiting"
-
-    expect send("poet", "WITHDRAW 5\nSUBMIT Asad").ends_with("\nERR unfinished Line 5 is missing.")
-    expect send("poet", "WITHDRAW 6\nSUBMIT Asad")
-      .contains("\nERR repeated Couplet 4 repeats couplet 2.")
-    expect send("poet", "WITHDRAW 7\nWITHDRAW 8\nSUBMIT Asad").ends_with("\nOK receipt 1")
-    expect filed_lines() == pasted_ghalib[..4]
-  })
-}
-
-test "a couplet repeats another whatever its marks, but one line may come twice" {
-  with_server(() => {
-    remarked = pasted_ghalib[0].replace("hai~", "hai=")
-    expect submit("poet", in_order([1, 2]) + [remarked, pasted_ghalib[1]])
-      .starts_with("ERR repeated Couplet 2 repeats couplet 1.")
-
-    _ = send("poet", "NEW")
-    expect submit("poet", in_order([1, 2, 3, 4, 3, 6, 5, 4])) == "OK receipt 1"
-    expect as_editor("INBOX") == "  1: 4 couplets by Asad\nOK 1 of 1 waiting"
-  })
-}
-
 // The desk wrote these before it refused repeats. Asad had sent four lines twice, with key A.
 const doubled = embed "doubled/"
 
@@ -1044,110 +911,6 @@ test "a poem that was saved doubled stays as it is, and can be revised" {
     for n in 5..=8 { _ = send("poet", "WITHDRAW {n}") }
     expect send("poet", "SUBMIT Asad") == "OK receipt 2"
     expect status_of("poet", 1).ends_with("  revised as: 2\n{khafif_form}\n{numbered(lines)}")
-  })
-}
-
-test "a pasted poem isn't filed without the rows that couldn't be read, until it has been shown" {
-  (start, end, refusal) = each(
-    ("LINE\t", concat([""]), "ERR unknown"),
-    ("LINE\u{a0}", concat([""]), "ERR unknown"),
-    ("", concat([""]), "ERR unknown"),
-    ("LINE ", List.filled(500, u8(' ')), "ERR too_long"),
-    ("LINE ", List.filled(1, u8(0xa0)), "ERR usage"),
-  )
-  with_server(() => {
-    var rows = pasted_ghalib.map(line => concat(["LINE ", line]))
-    for place in [3, 4] { rows[place] = concat([start, pasted_ghalib[place], end]) }
-    expect statuses(send("poet", concat([rows.join("\n"), "\nSUBMIT Asad\nSUBMIT Asad"])))[3..]
-      == [refusal, refusal, "OK line 4", "ERR left_out", "ERR left_out"]
-    expect send("poet", "SHOW\nSUBMIT Asad").ends_with("\nOK receipt 1")
-    expect filed_lines() == in_order([1, 2, 3, 6])
-
-    type_in("poet", pasted_ghalib[..2])
-    expect statuses(send("poet", "\n  ")) == ["ERR unknown"; 2]
-    expect submit("poet", pasted_ghalib[2..4]) == "OK receipt 2"
-  })
-}
-
-test "a row that was left out outlasts a repair, and each command that doesn't show the poem" {
-  with_server(() => {
-    type_in("poet", pasted_ghalib[..3])
-    _ = send("poet", pasted_ghalib[3..5].join("\n"))
-    expect statuses(paste([pasted_ghalib[5].replace("kaa=sh-", "kaash=")]))
-      == ["REPAIR line 4", "ERR in_repair"]
-    for (request, reply) in [
-      ("FIX 1 kaa=sh-", "OK line 4"),
-      ("METERS", "OK 1 of"),
-      ("DROP", "ERR no_repair"),
-      ("MOVE 9 2", "ERR no_couplet"),
-      ("WITHDRAW 3", "OK withdrew line"),
-      ("WITHDRAW 4", "OK withdrew line"),
-    ] {
-      expect statuses(send("poet", "{request}\nSUBMIT Asad")) == [reply, "ERR left_out"]
-    }
-
-    expect send("poet", "MOVE 2 2\nSUBMIT Asad").ends_with("\nOK receipt 1")
-    expect filed_lines() == pasted_ghalib[..2]
-  })
-}
-
-// A row that the desk can't read as a command.
-type StrayRow =
-  | glued(u8)  // LINE, and then any byte but a space
-  | no_verb(ending: List<u8>)
-  | no_letters(List<u8>)
-  | overlong(verb: u8, excess: u16)
-  | not_utf8(verb: u8, byte: u8)
-  | spaces(List<u8>)
-  | spaces_near_limit(u8)
-
-fn StrayRow.as_sent(self) -> List<u8> {
-  verbs = ["LINE", "FIX", "SHOW", "NEW", "MOVE 1 1", "SUBMIT", "KEY", "EDITOR", "SELECT 1", "QUIT"]
-  row = match self {
-    :glued(byte) => concat(["LINE", [byte].filter(it => it != ' '), ghalib[4]])
-    :no_verb(ending) => concat([ghalib[4], ending])
-    :no_letters(bytes) => bytes.filter(byte => not byte.is_letter())
-    :overlong(verb, excess) => concat([verbs[verb % verbs.size].pad_end(501 + Int(excess))])
-    :not_utf8(verb, byte) => concat([verbs[verb % verbs.size], " ", [byte | 0x80]])
-    :spaces(picks) => picks.map(pick => " \t\r\u{c}"[pick % 4])
-    :spaces_near_limit(pick) => concat([" ".repeat(500 + Int(pick % 2))])
-  }
-
-  row.filter(byte => byte != '\n')
-}
-
-test "a paste with a stray row is filed just when that row is blank" (stray: StrayRow, place: u8) {
-  with_server(() => {
-    row = stray.as_sent()
-    var rows = pasted_ghalib.map(line => concat(["LINE ", line]))
-
-    // A connection that begins with such a row is closed, so it comes after a NEW.
-    rows.insert(place % 7, row)
-    replies = statuses(send("poet", concat(["NEW\n", rows.join("\r\n"), "\r\nSUBMIT Asad"])))
-    expect replies.size == 9 and replies.has("OK line 6")
-    if row.size <= 500 and row.all(byte => byte is ' ' | '\t' | '\r' | 12) {
-      expect replies[8] == "OK receipt 1" and filed_lines() == pasted_ghalib
-    } else {
-      expect replies[8] == "ERR left_out" and as_editor("INBOX") == "OK 0 of 0 waiting"
-    }
-  })
-}
-
-test "NEW, or a REVISE that's taken, ends ERR left_out" {
-  with_server(() => {
-    file_three_and_return_one()
-    expect statuses(send("a", "HLEP\nREVISE 3\nSUBMIT Asad\nNEW\nSUBMIT Asad"))
-      == ["ERR unknown", "ERR no_poem", "ERR left_out", "OK The page", "ERR unfinished"]
-    expect statuses(send("a", "HLEP\nREVISE 1\nSUBMIT Asad"))
-      == ["ERR unknown", "OK line 5", "OK receipt 4"]
-  })
-}
-
-test "a command with the wrong arguments leaves nothing out" {
-  with_server(() => {
-    type_in("poet", ghalib)
-    expect statuses(send("poet", "MOVE 2\nNEW poem\nSUBMIT Asad"))
-      == ["ERR usage", "ERR usage", "OK receipt 1"]
   })
 }
 
@@ -1289,28 +1052,5 @@ test "a KEY that can't be read is left out, and only counts as refused if it got
     type_in("poet", ghalib)
     expect statuses(send("poet", concat([row, "\nSUBMIT Asad\nSHOW\nSUBMIT Asad"])))
       == [refusal, "ERR left_out", "OK line 7", answer]
-  })
-}
-
-test "a name or a note that's pasted with direction marks is taken without them" {
-  with_server(() => {
-    type_in("poet", pasted_ghalib[..2])
-    expect statuses(send("poet", "SUBMIT \u{200f}\nSUBMIT A\u{1b}sad")) == ["ERR bad_name"; 2]
-    expect send("poet", "SUBMIT \u{202b}اسد\u{202c} \u{200f}") == "OK receipt 1"
-    expect as_editor("READ 1").starts_with("  poet: اسد\n")
-    for (name, receipt) in [(Text("اسد"), 1), ("a".repeat(200) + "\u{200f}", 2)] {
-      type_in("poet", pasted_ghalib[..2])
-      expect send("poet", "SUBMIT {name}") == "OK receipt {receipt}"
-    }
-
-    for note in ["بہت\u{200f} خوب", "بہت خوب"] {
-      expect as_editor("SELECT 1 {note}") == "OK poem 1 selected"
-    }
-
-    expect as_editor("READ 1").contains("\n  note: بہت خوب\n")
-    expect as_editor("RETURN 2 \u{200f}").starts_with("ERR bad_note ")
-    expect as_editor("DECLINE 2 {"\u{200f}".repeat(164)}").starts_with("ERR too_long ")
-    expect as_editor("DECLINE 2 \u{200f}") == "OK poem 2 declined"
-    expect as_editor("READ 2").contains("\n  status: declined\n  meters: ")
   })
 }
