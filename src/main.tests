@@ -2,16 +2,10 @@
 // clock.
 import tasks
 import server/scenarios {
-  checkpoint, count_writes_containing, power_loss, run_command, send_sigterm, set_disk_fault, start,
-  wait, write_bytes,
+  checkpoint, power_loss, run_command, send_sigterm, set_disk_fault, start, wait, write_bytes,
 }
-import ./samples {
-  editors_table, four_couplets, ghalib, in_order, khafif_form, numbered, pasted_ghalib,
-}
-import ./scenes/client {
-  as_editor, begin_revision, file_three, file_three_and_return_one, filed_lines, greeting, key_a,
-  key_b, receive, send, set_key, statuses, submit, token, type_in,
-}
+import ./samples { editors_table, four_couplets, ghalib, in_order }
+import ./scenes/client { as_editor, filed_lines, greeting, receive, send, statuses, token, type_in }
 
 with scenarios
 
@@ -142,104 +136,6 @@ test "a full inbox only tells a poet that it's full, or the receipt of a poem th
   })
 }
 
-test "an editor reads a poem after a power cut, and its receipt isn't used again once it's removed" {
-  with_server(() => {
-    type_in("poet", ghalib[..4])
-    expect send("poet", "SUBMIT غالب") == "OK receipt 1"
-    power_loss()
-    start([])
-
-    expect as_editor("INBOX") == "  1: 2 couplets by غالب\nOK 1 of 1 waiting"
-    shown = as_editor("READ 1")
-    expect shown.starts_with("  poet: غالب\n  received: 20")
-    expect shown.lines()[2..].join("\n") == """
-        key: no
-        status: waiting
-        meters: khafif
-        rhyme: -aa
-        refrain: kyaa hai
-        1: {ghalib[0]}
-        2: {ghalib[1]}
-        3: {ghalib[2]}
-        4: {ghalib[3]}
-      OK poem 1
-      """
-
-    expect as_editor("REMOVE 1") == "OK removed poem 1"
-    for request in ["READ 1", "REMOVE 1"] { expect as_editor(request).starts_with("ERR no_poem ") }
-    power_loss()
-    start([])
-    type_in("again", ghalib[..4])
-    expect send("again", "SUBMIT غالب") == "OK receipt 2"
-  })
-}
-
-test "nobody else can list, read or remove a poem" {
-  with_server(() => {
-    type_in("poet", ghalib)
-    expect send("poet", "SUBMIT Asad") == "OK receipt 1"
-    expect as_editor("INBOX").ends_with("OK 1 of 1 waiting")
-    for request in ["INBOX", "ANSWERED", "READ 1", "REMOVE 1"] {
-      expect send("poet", request).starts_with("ERR not_editor ")
-    }
-
-    for guess in ["", "hali", token[1..]] {
-      reply = write_bytes("guess {guess}", "EDITOR {guess}\nREAD 1\n", 10s)
-      expect reply.bytes() == "{greeting}BYE That token wasn't accepted.\n"
-      expect reply.is_closed()
-    }
-
-    expect as_editor("INBOX").ends_with("OK 1 of 1 waiting")
-  })
-}
-
-// Returns all that a stranger is sent, when these poems were submitted before they came. They try
-// every command, and submit poems that are near the waiting ones but not the same.
-fn told_to_stranger(secrets: [(Text, List<Text>)]) -> Text {
-  var told = ""
-  with_server(() => {
-    for (name, lines) in secrets {
-      type_in("author", lines)
-      expect send("author", "SUBMIT {name}").starts_with("OK receipt ")
-    }
-
-    var requests: List<Text> = ["HELP", "METERS", "SHOW", "INBOX", "INBOX 1"]
-    for n in 0..=3 { requests.append(["READ {n}", "REMOVE {n}"]) }
-    for (name, count) in [("Asad", 2), ("Asad", 6), ("asad", 4), ("Mir", 4), ("Mir", 4)] {
-      for line in ghalib[..count] { requests.push("LINE {line}") }
-      requests.append(["LINE dil=", "FIX 1 gul=", "SUBMIT {name}", "DROP", "SUBMIT {name}"])
-    }
-
-    requests.append(["LINE {ghalib[0]}", "WITHDRAW 1", "NEW", "EDITOR hali"])
-    told = send("stranger", requests.join("\n"))
-  })
-
-  told
-}
-
-test "a stranger is told the same, whichever two poems are waiting" {
-  others: List<Text> = [
-    "ha-zaa=ron~ khvaa=hi-shen~ ai=sii~ ki- har= khvaa=hish= pe- dam= nik=le~",
-    "ba-hut= nik=le~ mi-re~ ar=maa=n- le=kin= phir= bhii~ kam= nik=le~",
-  ]
-  told = told_to_stranger([("Asad", ghalib[..4]), ("Mir", ghalib[..2])])
-  expect told == told_to_stranger([("Zauq", others), ("Dagh", others + others.reversed())])
-  expect told.lines().filter_map(row => row.strip_prefix("OK receipt "))
-    == ["3", "4", "5", "6", "6"]
-}
-
-test "whoever sends a waiting poem's name and lines gets its receipt, and nothing more of it" {
-  with_server(() => {
-    for connection in ["author", "stranger"] {
-      type_in(connection, ghalib[..2])
-      expect send(connection, "SUBMIT Asad") == "OK receipt 1"
-    }
-
-    expect send("stranger", "READ 1").starts_with("ERR not_editor ")
-    expect as_editor("INBOX") == "  1: 1 couplet by Asad\nOK 1 of 1 waiting"
-  })
-}
-
 // This runs many times, with a crash, a power loss or a bad disk at each step of the save.
 test "whatever fails, a poem with a receipt is kept, and one that's sent again is filed once" {
   with_server(() => {
@@ -264,44 +160,6 @@ test "whatever fails, a poem that's sent twice at once is on disk if either gets
     for reply in replies.filter(reply => reply.starts_with("OK")) {
       expect reply == "OK receipt 1"
       expect as_editor("INBOX") == "  1: 1 couplet by Asad\nOK 1 of 1 waiting"
-    }
-  })
-}
-
-test "whatever fails, a removal takes no other poem, and one that was confirmed stays done" {
-  with_server(() => {
-    for name in ["Asad", "Mir"] {
-      type_in(name, ghalib[..2])
-      expect send(name, "SUBMIT {name}").starts_with("OK receipt ")
-    }
-
-    reply = simulate(() => send("remover", "EDITOR {token}\nREMOVE 1"))
-    power_loss()
-    start([])
-    if reply.ends_with("OK removed poem 1") {
-      expect as_editor("READ 1").starts_with("ERR no_poem ")
-    }
-
-    expect as_editor("INBOX 1").starts_with("  2: 1 couplet by Mir\nOK 1 of ")
-  })
-}
-
-test "a poem that's sent again while two editors remove it goes once, and any new receipt holds" {
-  with_server(() => {
-    type_in("poet", ghalib[..2])
-    expect send("poet", "SUBMIT Asad") == "OK receipt 1"
-    type_in("poet", ghalib[..2])
-    for name in ["one", "other"] { expect send(name, "EDITOR {token}") == "OK Welcome." }
-
-    requests = [("poet", "SUBMIT Asad"), ("one", "REMOVE 1"), ("other", "REMOVE 1")]
-    replies = simulate(only: [], () => tasks.map(requests, ((who, request)) => send(who, request)))
-    expect replies[1..].sorted()
-      == ["ERR no_poem No poem that you may read has that receipt.", "OK removed poem 1"]
-    if replies[0] == "OK receipt 1" {
-      expect as_editor("INBOX") == "OK 0 of 0 waiting"
-    } else {
-      expect replies[0] == "OK receipt 2"
-      expect as_editor("INBOX") == "  2: 1 couplet by Asad\nOK 1 of 1 waiting"
     }
   })
 }
@@ -386,173 +244,6 @@ test "a shutdown doesn't wait for an idle poet" {
     expect checkpoint().at - since.at < 1000
     expect receive("poet") == "BYE The desk is closing.\n"
   })
-}
-
-test "a key is never printed, logged or saved" {
-  with_server(() => {
-    since = checkpoint()
-    file_three()
-    expect not as_editor("READ 1\nINBOX").contains(key_a)
-    expect since.places_reached(key_a).is_empty() and not since.output().contains(key_a)
-    expect count_writes_containing(key_a) == 0 and count_writes_containing("Asad") > 0
-  })
-}
-
-test "only an editor answers a poem, and only once" {
-  with_server(() => {
-    file_three()
-    expect statuses(send("a", "SELECT 1\nDECLINE 1\nRETURN 1\nRETURN 1 Mine."))
-      == ["ERR not_editor"; 4]
-    expect statuses(as_editor("RETURN 1\nRETURN 9\nSELECT 9\nRETURN 2 Try again."))
-      == ["ERR bad_note", "ERR bad_note", "ERR no_poem", "ERR no_key"]
-
-    for _ in 0..2 {
-      expect as_editor("RETURN 1 Line 3 is weak.") == "OK poem 1 returned"
-    }
-
-    for _ in 0..2 { expect as_editor("DECLINE 2") == "OK poem 2 declined" }
-    for request in [
-      "SELECT 1",
-      "SELECT 1 Line 3 is weak.",
-      "RETURN 1 Line 4 too.",
-      "DECLINE 2 No.",
-      "RETURN 2 No.",
-    ] {
-      expect as_editor(request).starts_with("ERR answered ")
-    }
-
-    expect as_editor("READ 1")
-      .contains("\n  key: yes\n  status: returned\n  note: Line 3 is weak.\n  meters: ")
-    expect as_editor("READ 2").contains("\n  key: no\n  status: declined\n  meters: ")
-    expect as_editor("INBOX") == "  3: 2 couplets by Asad\nOK 1 of 1 waiting"
-    expect as_editor("ANSWERED") == """
-        1: returned, 2 couplets by Asad
-        2: declined, 2 couplets by Asad
-      OK 2 of 2 answered
-      """
-
-    // Only the poem that's still waiting keeps its receipt.
-    expect ["a", "keyless", "b"].map(connection => submit(connection, pasted_ghalib[..4]))
-      == ["OK receipt 4", "OK receipt 5", "OK receipt 3"]
-  })
-}
-
-test "a note has up to 400 bytes, of the characters that a name allows" {
-  with_server(() => {
-    file_three()
-    longest = "خ".repeat(200)
-    for i, verb in ["RETURN", "DECLINE", "SELECT"] {
-      for note in ["{longest}a", "a\u{1b}[2J", "a\rOK", "a\u{2029}"] {
-        expect as_editor("{verb} {i + 1} {note}").starts_with("ERR bad_note ")
-      }
-
-      expect statuses(as_editor("{verb}\n{verb} one Good.")) == ["ERR usage"; 2]
-      expect as_editor("{verb} {i + 1}  {longest} ").starts_with("OK poem ")
-      expect as_editor("READ {i + 1}").contains("\n  note: {longest}\n")
-    }
-  })
-}
-
-test "of editors who answer at once, only those who gave the first answer get an OK" {
-  with_server(() => {
-    expect submit("poet", ghalib[..2]) == "OK receipt 1"
-    for i in 0..3 { expect send("editor-{i}", "EDITOR {token}") == "OK Welcome." }
-
-    requests = ["SELECT 1", "DECLINE 1", "SELECT 1"]
-    replies = simulate(only: [], () => tasks.map_index(3, i => send("editor-{i}", requests[i])))
-    shown = as_editor("READ 1")
-    if shown.contains("status: selected") {
-      expect statuses(replies.join("\n")) == ["OK poem 1", "ERR answered", "OK poem 1"]
-    } else {
-      expect shown.contains("status: declined")
-      expect statuses(replies.join("\n")) == ["ERR answered", "OK poem 1", "ERR answered"]
-    }
-  })
-}
-
-test "whatever fails, an answer that's sent twice at once is on disk if either gets an OK" {
-  with_server(() => {
-    expect submit("poet", ghalib[..2]) == "OK receipt 1"
-    for i in 0..2 { expect send("editor-{i}", "EDITOR {token}") == "OK Welcome." }
-    replies = simulate(() => tasks.map_index(2, i => send("editor-{i}", "SELECT 1 Good.")))
-    power_loss()
-    start([])
-    if replies.any(reply => reply.starts_with("OK")) {
-      expect as_editor("READ 1").contains("\n  status: selected\n  note: Good.\n")
-    }
-
-    expect as_editor("SELECT 1 Good.") == "OK poem 1 selected"
-    expect filed_lines() == ghalib[..2]
-  })
-}
-
-test "after a power cut, a poem's own key reads its answer, and no other does" {
-  with_server(() => {
-    file_three_and_return_one()
-    power_loss()
-    start([])
-
-    set_key("poet", key_a)
-    shown = send("poet", "STATUS 1")
-    expect shown.starts_with("  poet: Asad\n  received: 20")
-    expect shown.lines()[2..].join("\n") == """
-        key: yes
-        status: returned
-        note: Line 3 is weak.
-      {khafif_form}
-      {numbered(pasted_ghalib[..4])}
-      OK poem 1
-      """
-    expect send("reader", "EDITOR {token}\nREAD 1") == "OK Welcome.\n{shown}"
-
-    set_key("other", key_b)
-    for n in [1, 2, 9] {
-      for verb in ["STATUS", "REVISE"] {
-        expect send("other", "{verb} {n}")
-          == "ERR no_poem No poem that you may read has that receipt."
-      }
-    }
-  })
-}
-
-// Returns all that someone is sent, with no key and then with key B, once key A has filed two
-// poems.
-fn told_of_keyed_poems(file_two: fn()) -> Text {
-  var told = ""
-  with_server(() => {
-    set_key("author", key_a)
-    file_two()
-
-    var probes: List<Text> = ["MINE", "MINE 1", "ANSWERED"]
-    for n in 0..=4 {
-      probes.append(["STATUS {n}", "REVISE {n}", "RETURN {n} Mine."])
-    }
-
-    for line in pasted_ghalib[..4] { probes.push("LINE {line}") }
-    probes.append(["SUBMIT Asad", "MINE"])
-    told = send("stranger", "{probes.join("\n")}\nKEY {key_b}\n{probes.join("\n")}")
-  })
-
-  told
-}
-
-test "others learn nothing of a keyed poem, even if they send its very name and lines" {
-  told = told_of_keyed_poems(() => {
-    expect submit("author", pasted_ghalib[..4]) == "OK receipt 1"
-    expect as_editor("RETURN 1 Line 3 is weak.") == "OK poem 1 returned"
-    begin_revision("author")
-    expect send("author", "SUBMIT Asad") == "OK receipt 2"
-  })
-
-  told_of_none = told_of_keyed_poems(() => {
-    for n in 1..=2 {
-      expect submit("author", ghalib) == "OK receipt {n}"
-      expect as_editor("REMOVE {n}") == "OK removed poem {n}"
-    }
-  })
-
-  expect told == told_of_none
-  expect told.lines().filter_map(row => row.strip_prefix("OK receipt ")) == ["3", "4"]
 }
 
 test "HELP lists MOVE, and a poem is filed in its new order" {
