@@ -1,5 +1,5 @@
 import ./meter_table
-import ./samples { editors_meters, four_couplets, ghalib, in_order }
+import ./samples { editors_meters, four_couplets, ghalib, in_order, khafif_form, numbered }
 
 fn Session.say(edit self, request: Str) -> Text {
   parsed = protocol.parse(request) catch refusal { return refusal.reply().on_wire().trim_end() }
@@ -46,8 +46,7 @@ test "SHOW numbers the lines, and NEW clears them" {
 
 test "the opening couplet sets the scheme, and only a couplet's second line is held to it" {
   var session = session_after(ghalib[..1])
-  expect session.say("LINE {ghalib[1]}")
-    == "  meters: khafif\n  rhyme: -aa\n  refrain: kyaa hai\nOK line 2"
+  expect session.say("LINE {ghalib[1]}") == "{khafif_form}\nOK line 2"
   expect session.say("LINE {ghalib[2]}").ends_with("OK line 3")
   expect session.say("LINE {ghalib[4]}")
     .contains("\n  refrain: the line doesn't end with \"kyaa hai\"\n")
@@ -307,9 +306,7 @@ test "a revision outlasts a repair and all of its lines, until another takes its
 
 // Returns what SHOW says of these lines of `four_couplets`, if they have their own opening.
 fn page(numbers: [Int], next: Int) -> Text {
-  var rows = ""
-  for place, line in in_order(numbers) { rows.add("  {place + 1}: {line}\n") }
-  "{rows}  meters: khafif\n  rhyme: -aa\n  refrain: kyaa hai\nOK line {next} is next"
+  "{numbered(in_order(numbers))}\n{khafif_form}\nOK line {next} is next"
 }
 
 test "MOVE answers as SHOW does" {

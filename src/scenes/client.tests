@@ -25,20 +25,22 @@ pub fn statuses(replies: Str) -> List<Text> {
   })
 }
 
+pub fn line_commands(lines: [Text]) -> Text { lines.map(line => "LINE {line}").join("\n") }
+
 pub fn type_in(connection: Str, lines: [Text]) {
-  replies = send(connection, lines.map(line => "LINE {line}").join("\n"))
+  expect send(connection, line_commands(lines)).count("OK line ") == lines.size
+}
+
+// Sends the lines and a SUBMIT all at once, and returns every reply.
+pub fn paste(connection: Str, lines: [Text], poet: Str = "Asad") -> Text {
+  send(connection, "{line_commands(lines)}\nSUBMIT {poet}")
+}
+
+// Pastes lines that all have to be taken, and returns just the reply to SUBMIT.
+pub fn submit(connection: Str, lines: [Text], poet: Str = "Asad") -> Text {
+  replies = paste(connection, lines, poet)
   expect replies.count("OK line ") == lines.size
-}
-
-// Sends the lines and a SUBMIT all at once, without reading a reply in between.
-pub fn paste(lines: [Text]) -> Text {
-  send("poet", lines.map(line => "LINE {line}\n").join("") + "SUBMIT Asad")
-}
-
-// Adds the lines to the page, and returns the reply to SUBMIT.
-pub fn submit(connection: Str, lines: [Text]) -> Text {
-  type_in(connection, lines)
-  send(connection, "SUBMIT Asad")
+  replies.cut_last('\n').1 else panic("SUBMIT got no reply")
 }
 
 pub fn set_key(connection: Str, key: Str) { expect send(connection, "KEY {key}") == "OK key set" }
@@ -53,6 +55,7 @@ pub fn as_editor(request: Str) -> Text {
   send("editor", "EDITOR {token}\n{request}").trim_prefix("OK Welcome.\n")
 }
 
+// Returns the lines of poem 1, as an editor reads them.
 pub fn filed_lines() -> List<Text> {
   as_editor("READ 1").lines().filter_map(row => {
     (number, line) = row.trim().cut_text(": ")

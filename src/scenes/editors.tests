@@ -2,15 +2,14 @@
 import tasks
 import server/scenarios { power_loss, start }
 import ../main { with_server }
-import ../samples { ghalib, pasted_ghalib }
+import ../samples { ghalib, khafif_form, numbered, pasted_ghalib }
 import ./client { as_editor, file_three, filed_lines, send, statuses, submit, token, type_in }
 
 with scenarios
 
 test "an editor reads a poem after a power cut, and its receipt isn't used again once it's removed" {
   with_server(() => {
-    type_in("poet", ghalib[..4])
-    expect send("poet", "SUBMIT غالب") == "OK receipt 1"
+    expect submit("poet", ghalib[..4], "غالب") == "OK receipt 1"
     power_loss()
     start([])
 
@@ -20,13 +19,8 @@ test "an editor reads a poem after a power cut, and its receipt isn't used again
     expect shown.lines()[2..].join("\n") == """
         key: no
         status: waiting
-        meters: khafif
-        rhyme: -aa
-        refrain: kyaa hai
-        1: {ghalib[0]}
-        2: {ghalib[1]}
-        3: {ghalib[2]}
-        4: {ghalib[3]}
+      {khafif_form}
+      {numbered(ghalib[..4])}
       OK poem 1
       """
 
@@ -34,8 +28,7 @@ test "an editor reads a poem after a power cut, and its receipt isn't used again
     for request in ["READ 1", "REMOVE 1"] { expect as_editor(request).starts_with("ERR no_poem ") }
     power_loss()
     start([])
-    type_in("again", ghalib[..4])
-    expect send("again", "SUBMIT غالب") == "OK receipt 2"
+    expect submit("again", ghalib[..4], "غالب") == "OK receipt 2"
   })
 }
 
@@ -129,8 +122,7 @@ test "whatever fails, an answer that's sent twice at once is on disk if either g
 
 test "a poem that's sent again while two editors remove it goes once, and any new receipt holds" {
   with_server(() => {
-    type_in("poet", ghalib[..2])
-    expect send("poet", "SUBMIT Asad") == "OK receipt 1"
+    expect submit("poet", ghalib[..2]) == "OK receipt 1"
     type_in("poet", ghalib[..2])
     for name in ["one", "other"] { expect send(name, "EDITOR {token}") == "OK Welcome." }
 
@@ -150,8 +142,7 @@ test "a poem that's sent again while two editors remove it goes once, and any ne
 test "whatever fails, a removal takes no other poem, and one that was confirmed stays done" {
   with_server(() => {
     for name in ["Asad", "Mir"] {
-      type_in(name, ghalib[..2])
-      expect send(name, "SUBMIT {name}").starts_with("OK receipt ")
+      expect submit(name, ghalib[..2], name).starts_with("OK receipt ")
     }
 
     reply = simulate(() => send("remover", "EDITOR {token}\nREMOVE 1"))

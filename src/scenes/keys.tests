@@ -3,8 +3,8 @@ import server/scenarios { wait, write_bytes }
 import ../main { with_server }
 import ../samples { full_page, ghalib, pasted_ghalib }
 import ./client {
-  as_editor, file_three, file_three_and_return_one, key_a, key_b, send, set_key, statuses, submit,
-  type_in,
+  as_editor, file_three, file_three_and_return_one, key_a, key_b, line_commands, send, set_key,
+  statuses, submit, type_in,
 }
 
 with scenarios
@@ -76,7 +76,7 @@ test "MINE lists just the key's poems, a hundred at a time" {
     expect send("a", "MINE") == "  1: waiting, 2 couplets by Asad\nOK 1 of 1 yours"
     expect send("keyless", "STATUS 2").starts_with("ERR no_key ")
 
-    opening = "LINE {ghalib[0]}\nLINE {ghalib[1]}"
+    opening = line_commands(ghalib[..2])
     _ = send("a", List.filled_by(100, n => "{opening}\nSUBMIT poet {n + 4}").join("\n"))
     expect as_editor("SELECT 103") == "OK poem 103 selected"
     expect send("a", "MINE")
@@ -196,7 +196,7 @@ test "whatever KEYs are sent, a poem is filed as the last one asked" (steps: Key
           is_revising = false
         }
         :submit => {
-          if not is_revising { _ = send("a", "NEW\nLINE {ghalib[0]}\nLINE {ghalib[1]}") }
+          if not is_revising { _ = send("a", "NEW\n{line_commands(ghalib[..2])}") }
           reply = send("a", "SUBMIT poet {n}")
           if is_refused and not is_revising {
             expect reply.starts_with("ERR key_refused ")

@@ -1,7 +1,7 @@
 // A poem that's sent without waiting for replies is filed whole and once, or is held back.
 import server/scenarios { write_bytes }
 import ../main { with_server }
-import ../samples { full_page, ghalib, in_order, pasted_ghalib }
+import ../samples { full_page, ghalib, in_order, khafif_form, numbered, pasted_ghalib }
 import ./client {
   as_editor, file_three_and_return_one, filed_lines, paste, send, statuses, submit, type_in,
 }
@@ -12,13 +12,14 @@ test "a pasted poem isn't filed until its line that's off meter is fixed" {
   with_server(() => {
     var lines = copy pasted_ghalib
     lines[2] = lines[2].replace("au=r-", "aur=")
-    replies = statuses(paste(lines))
+    replies = statuses(paste("poet", lines))
     expect replies[..3] == ["OK line 1", "OK line 2", "REPAIR line 3"]
     expect replies[3..] == ["ERR in_repair"; 4]
     expect as_editor("INBOX") == "OK 0 of 0 waiting"
 
     expect send("poet", "FIX 6 au=r-").ends_with("\nOK line 3")
-    expect statuses(paste(lines[3..])) == ["OK line 4", "OK line 5", "OK line 6", "OK receipt 1"]
+    expect statuses(paste("poet", lines[3..]))
+      == ["OK line 4", "OK line 5", "OK line 6", "OK receipt 1"]
     expect filed_lines() == pasted_ghalib
   })
 }
@@ -27,20 +28,19 @@ test "a pasted line with a slip in its notation holds its place until it's retyp
   with_server(() => {
     var lines = copy pasted_ghalib
     for place in [2, 4] { lines[place].add(",") }
-    learned = "  meters: khafif\n  rhyme: -aa\n  refrain: kyaa hai"
     repair = """
         notation: A line is made of the letters a to z and A to Z, apostrophes, spaces and marks.
       REPAIR line 3: FIX it or DROP it.
       """
-    replies = paste(lines)
+    replies = paste("poet", lines)
     expect replies.contains("\nOK line 2\n{repair}\n")
     expect statuses(replies)[3..] == ["ERR in_repair"; 4]
     expect statuses(send("poet", "WITHDRAW 1\nFIX 1 ham=\nFIX\nFIX ham"))
       == ["ERR in_repair", "ERR no_syllable", "ERR usage", "ERR notation"]
-    expect send("poet", "SHOW") == "  1: {lines[0]}\n  2: {lines[1]}\n{learned}\n{repair}"
+    expect send("poet", "SHOW") == "{numbered(lines[..2])}\n{khafif_form}\n{repair}"
 
     retyped = pasted_ghalib[2]
-    expect send("poet", "FIX {retyped}") == "  now: {retyped}\n{learned}\nOK line 3"
+    expect send("poet", "FIX {retyped}") == "  now: {retyped}\n{khafif_form}\nOK line 3"
     expect send("poet", "FIX {retyped}").starts_with("ERR no_repair ")
   })
 }
@@ -49,7 +49,8 @@ test "a blank row in a pasted poem holds no place" {
   with_server(() => {
     var lines = copy pasted_ghalib[..4]
     lines.insert(2, "")
-    expect statuses(paste(lines))[2..] == ["ERR notation", "OK line 3", "OK line 4", "OK receipt 1"]
+    expect statuses(paste("poet", lines))[2..]
+      == ["ERR notation", "OK line 3", "OK line 4", "OK receipt 1"]
     expect filed_lines() == pasted_ghalib[..4]
   })
 }
@@ -57,7 +58,7 @@ test "a blank row in a pasted poem holds no place" {
 test "a pasted poem that's too long isn't filed short until the poet has had their say" {
   with_server(() => {
     (last, refusal) = each((ghalib[0], "ERR poem_full"), ("dil", "ERR notation"))
-    expect statuses(paste(full_page + [last, ""]))[99..]
+    expect statuses(paste("poet", full_page + [last, ""]))[99..]
       == ["OK line 100", refusal, "ERR notation", "ERR left_out"]
     expect send("poet", "SUBMIT Asad").starts_with("ERR left_out ")
     expect as_editor("INBOX") == "OK 0 of 0 waiting"
@@ -85,7 +86,7 @@ test "a cut poem isn't filed until it has been shown" {
     ("REVISE 1", "ERR no_key", false),
   )
   with_server(() => {
-    expect statuses(paste(full_page[..98] + ghalib[2..5]))[99..]
+    expect statuses(paste("poet", full_page[..98] + ghalib[2..5]))[99..]
       == ["OK line 100", "ERR poem_full", "ERR left_out"]
     expect statuses(send("poet", request)) == [reply]
     if not is_shown {
@@ -178,7 +179,7 @@ test "a row that was left out outlasts a repair, and each command that doesn't s
   with_server(() => {
     type_in("poet", pasted_ghalib[..3])
     _ = send("poet", pasted_ghalib[3..5].join("\n"))
-    expect statuses(paste([pasted_ghalib[5].replace("kaa=sh-", "kaash=")]))
+    expect statuses(paste("poet", [pasted_ghalib[5].replace("kaa=sh-", "kaash=")]))
       == ["REPAIR line 4", "ERR in_repair"]
     for (request, reply) in [
       ("FIX 1 kaa=sh-", "OK line 4"),
@@ -218,7 +219,7 @@ test "a poem that's pasted again after a refused SUBMIT isn't filed doubled" {
   with_server(() => {
     type_in("poet", pasted_ghalib[..4])
     expect send("poet", "SUBMIT").starts_with("ERR bad_name ")
-    expect statuses(paste(pasted_ghalib[..4]))
+    expect statuses(paste("poet", pasted_ghalib[..4]))
       == ["OK line 5", "OK line 6", "OK line 7", "OK line 8", "ERR repeated"]
     refusal = send("poet", "SUBMIT Asad")
     expect refusal.starts_with("ERR repeated Couplet 3 repeats couplet 1.")
@@ -252,8 +253,7 @@ test "a name or a note that's pasted with direction marks is taken without them"
     expect send("poet", "SUBMIT \u{202b}اسد\u{202c} \u{200f}") == "OK receipt 1"
     expect as_editor("READ 1").starts_with("  poet: اسد\n")
     for (name, receipt) in [(Text("اسد"), 1), ("a".repeat(200) + "\u{200f}", 2)] {
-      type_in("poet", pasted_ghalib[..2])
-      expect send("poet", "SUBMIT {name}") == "OK receipt {receipt}"
+      expect submit("poet", pasted_ghalib[..2], name) == "OK receipt {receipt}"
     }
 
     for note in ["بہت\u{200f} خوب", "بہت خوب"] {

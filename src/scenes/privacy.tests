@@ -4,15 +4,14 @@ import ../main { with_server }
 import ../samples { ghalib, khafif_form, numbered, pasted_ghalib }
 import ./client {
   as_editor, begin_revision, file_three, file_three_and_return_one, greeting, key_a, key_b, send,
-  set_key, submit, token, type_in,
+  set_key, submit, token,
 }
 
 with scenarios
 
 test "nobody else can list, read or remove a poem" {
   with_server(() => {
-    type_in("poet", ghalib)
-    expect send("poet", "SUBMIT Asad") == "OK receipt 1"
+    expect submit("poet", ghalib) == "OK receipt 1"
     expect as_editor("INBOX").ends_with("OK 1 of 1 waiting")
     for request in ["INBOX", "ANSWERED", "READ 1", "REMOVE 1"] {
       expect send("poet", request).starts_with("ERR not_editor ")
@@ -31,8 +30,7 @@ test "nobody else can list, read or remove a poem" {
 test "whoever sends a waiting poem's name and lines gets its receipt, and nothing more of it" {
   with_server(() => {
     for connection in ["author", "stranger"] {
-      type_in(connection, ghalib[..2])
-      expect send(connection, "SUBMIT Asad") == "OK receipt 1"
+      expect submit(connection, ghalib[..2]) == "OK receipt 1"
     }
 
     expect send("stranger", "READ 1").starts_with("ERR not_editor ")
@@ -46,8 +44,7 @@ fn told_to_stranger(secrets: [(Text, List<Text>)]) -> Text {
   var told = ""
   with_server(() => {
     for (name, lines) in secrets {
-      type_in("author", lines)
-      expect send("author", "SUBMIT {name}").starts_with("OK receipt ")
+      expect submit("author", lines, name).starts_with("OK receipt ")
     }
 
     var requests: List<Text> = ["HELP", "METERS", "SHOW", "INBOX", "INBOX 1"]

@@ -3,14 +3,13 @@ import tasks
 import server/scenarios { power_loss, set_disk_fault, start, wait }
 import ../main { with_server }
 import ../samples { four_couplets, ghalib, in_order }
-import ./client { as_editor, filed_lines, send, statuses, type_in }
+import ./client { as_editor, filed_lines, line_commands, send, statuses, submit, type_in }
 
 with scenarios
 
 test "only a finished poem gets a receipt, and then the page is blank" {
   with_server(() => {
-    type_in("poet", ghalib[..3])
-    expect send("poet", "SUBMIT Asad") == "ERR unfinished Line 4 is missing."
+    expect submit("poet", ghalib[..3]) == "ERR unfinished Line 4 is missing."
     type_in("poet", ghalib[3..4])
     expect send("poet", "LINE dil=").contains("\nREPAIR ")
     expect send("poet", "SUBMIT Asad").starts_with("ERR in_repair ")
@@ -60,12 +59,10 @@ test "SUBMIT's refusals come in order, leave the page alone and don't count towa
 test "an address may submit 200 poems in an hour" {
   with_server(() => {
     for n in 1..=200 {
-      type_in("poet", ghalib[..2])
-      expect send("poet", "SUBMIT poet {n}") == "OK receipt {n}"
+      expect submit("poet", ghalib[..2], "poet {n}") == "OK receipt {n}"
     }
 
-    type_in("poet", ghalib[..2])
-    expect send("poet", "SUBMIT Asad").starts_with("ERR quota ")
+    expect submit("poet", ghalib[..2]).starts_with("ERR quota ")
     for _ in 0..3 {
       wait(25m, jumps: 5)
       expect send("poet", "SHOW").ends_with("OK line 3 is next")
@@ -88,18 +85,16 @@ test "an address may submit 200 poems in an hour" {
 test "a full inbox only tells a poet that it's full, or the receipt of a poem that it has" {
   set_time_limit(120s)
   with_server(() => {
-    opening = "LINE {ghalib[0]}\nLINE {ghalib[1]}"
+    opening = line_commands(ghalib[..2])
     for hour in 0..50 {
       requests = List.filled_by(200, n => "{opening}\nSUBMIT poet {hour * 200 + n + 1}")
       expect send("crowd {hour}", requests.join("\n")).ends_with("OK receipt {hour * 200 + 200}")
       wait(61m)
     }
 
-    type_in("poet", ghalib[..2])
-    expect send("poet", "SUBMIT Asad")
+    expect submit("poet", ghalib[..2])
       == "ERR inbox_full The editor's inbox is full. Try again later."
-    type_in("again", ghalib[..2])
-    expect send("again", "SUBMIT poet 7") == "OK receipt 7"
+    expect submit("again", ghalib[..2], "poet 7") == "OK receipt 7"
 
     // An answered poem takes up room too.
     expect as_editor("DECLINE 1") == "OK poem 1 declined"
@@ -142,8 +137,7 @@ test "whatever fails, a poem with a receipt is kept, and one that's sent again i
       expect as_editor("READ 1").ends_with("{ghalib[5]}\nOK poem 1")
     }
 
-    type_in("again", ghalib)
-    expect send("again", "SUBMIT Asad") == "OK receipt 1"
+    expect submit("again", ghalib) == "OK receipt 1"
     expect as_editor("INBOX") == "  1: 3 couplets by Asad\nOK 1 of 1 waiting"
   })
 }
