@@ -41,7 +41,7 @@ test "a key has 16 to 64 letters and digits, and a bad one leaves the last one s
   })
 }
 
-test "an address may set 200 keys in an hour, and can still submit under the last" {
+test "an address may set 200 keys in an hour, and one more holds back SUBMIT but leaves the last set" {
   with_server(() => {
     expect send("guesser", "KEY short").starts_with("ERR bad_key ")
     expect send("guesser", "KEY none") == "OK no key"

@@ -55,22 +55,11 @@ test "a blank row in a pasted poem holds no place" {
   })
 }
 
-test "a pasted poem that's too long isn't filed short until the poet has had their say" {
-  with_server(() => {
-    (last, refusal) = each((ghalib[0], "ERR poem_full"), ("dil", "ERR notation"))
-    expect statuses(paste("poet", full_page + [last, ""]))[99..]
-      == ["OK line 100", refusal, "ERR notation", "ERR left_out"]
-    expect send("poet", "SUBMIT Asad").starts_with("ERR left_out ")
-    expect as_editor("INBOX") == "OK 0 of 0 waiting"
-
-    expect send("poet", "SHOW").ends_with("\nOK line 101 is next")
-    expect send("poet", "SUBMIT Asad") == "OK receipt 1"
-    expect filed_lines() == full_page
-  })
-}
-
-test "a cut poem isn't filed until it has been shown" {
+test "a pasted poem that's cut at 100 lines isn't filed until it has been shown" {
+  page = full_page[..98] + ghalib[2..4]  // Its last couplet has no rhyme, so it can't come first.
+  (extra, refusal) = each((ghalib[4], "ERR poem_full"), ("dil", "ERR notation"))
   (request, reply, is_shown) = each(
+    ("SHOW", "OK line 101", true),
     ("MOVE 2 50", "OK line 101", true),
     ("MOVE 2 2", "OK line 101", true),
     ("MOVE 2 51", "ERR no_couplet", false),
@@ -86,15 +75,21 @@ test "a cut poem isn't filed until it has been shown" {
     ("REVISE 1", "ERR no_key", false),
   )
   with_server(() => {
-    expect statuses(paste("poet", full_page[..98] + ghalib[2..5]))[99..]
-      == ["OK line 100", "ERR poem_full", "ERR left_out"]
+    expect statuses(paste("poet", page + [extra, ""]))[99..]
+      == ["OK line 100", refusal, "ERR notation", "ERR left_out"]
+    expect send("poet", "SUBMIT Asad").starts_with("ERR left_out ")
+    expect as_editor("INBOX") == "OK 0 of 0 waiting"
+
     expect statuses(send("poet", request)) == [reply]
     if not is_shown {
-      expect statuses(send("poet", "SUBMIT Asad\nSHOW")) == ["ERR left_out", "OK line 101"]
+      expect statuses(send("poet", "SUBMIT Asad")) == ["ERR left_out"]
+      expect send("poet", "SHOW").ends_with("\nOK line 101 is next")
     }
 
     expect send("poet", "SUBMIT Asad") == "OK receipt 1"
     expect as_editor("INBOX") == "  1: 50 couplets by Asad\nOK 1 of 1 waiting"
+    moved = page[..2] + page[4..] + page[2..4]
+    expect filed_lines() == if request == "MOVE 2 50" { moved } else { page }
   })
 }
 
