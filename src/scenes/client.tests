@@ -38,9 +38,9 @@ pub fn paste(connection: Str, lines: [Text], poet: Str = "Asad") -> Text {
 
 // Pastes lines that all have to be taken, and returns just the reply to SUBMIT.
 pub fn submit(connection: Str, lines: [Text], poet: Str = "Asad") -> Text {
-  replies = paste(connection, lines, poet)
-  expect replies.count("OK line ") == lines.size
-  replies.cut_last('\n').1 else panic("SUBMIT got no reply")
+  parts = paste(connection, lines, poet).split_text("\nOK line ").list()
+  expect parts.size == lines.size + 1
+  parts[lines.size].cut('\n').1 else panic("SUBMIT got no reply")
 }
 
 pub fn set_key(connection: Str, key: Str) { expect send(connection, "KEY {key}") == "OK key set" }
