@@ -9,17 +9,8 @@ pub fn editors_meters() -> Frozen<List<Meter>> {
 }
 
 // Three couplets by Ghalib, in the meter khafif, with the rhyme "aa" and the refrain "kyaa hai".
+// The saved folders in scenes/ hold the first two, so their marks can't change.
 pub const ghalib: List<Text> = [
-  "di-le~ naa=daan= tu-jhe~ hu-aa= kyaa= hai~",
-  "aa=khi-r is= dar=d- kii~ da-vaa= kyaa= hai~",
-  "ham= hain~ mush=taa=q- au=r- vo~ be=zaa=r-",
-  "yaa= i-laa=hii~ ye~ maa=j-raa= kyaa= hai~",
-  "ham= ko~ un= se~ va-faa= kii~ hai~ um=mii=d-",
-  "jo~ na-hiin~ jaa=n-te~ va-faa= kyaa= hai~",
-]
-
-// The first three couplets of the same ghazal, as a poet pasted them in.
-pub const pasted_ghalib: List<Text> = [
   "di-le~ naa=daan= tu-jhe~ hu-aa= kyaa= hai~",
   "aa=khi-r is= dar=d- kii= da-vaa= kyaa= hai~",
   "ham= hain~ mush=taa=q- au=r- vo~ be=zaa=r-",
@@ -28,7 +19,8 @@ pub const pasted_ghalib: List<Text> = [
   "kaa=sh- puu=chho~ ki- mud=da-'aa= kyaa= hai~",
 ]
 
-pub const four_couplets: List<Text> = pasted_ghalib + [
+// The same, with one more for the tests of MOVE.
+pub const four_couplets: List<Text> = ghalib + [
   "ham= ne~ maa=naa= ki- kuchh= na-hiin= Ghaa=lib=",
   "muf=t- haa=th aa=e~ to~ bu-raa= kyaa= hai~",
 ]
@@ -38,7 +30,8 @@ pub fn in_order(numbers: [Int]) -> List<Text> {
   numbers.map(n => if n == 0 { "(gap)" } else { four_couplets[n - 1] })
 }
 
-// Fifty couplets, no two of which are the same.
+// Fifty copies of the opening. SUBMIT refuses a repeat, so each has one more n in "naadaan" than
+// the last, which changes that word but not the meter or the rhyme.
 pub const full_page: List<Text> =
   List.filled_by(100, place => ghalib[place % 2].replace("daan", "daan{"n".repeat(place / 2)}"))
 

@@ -1,6 +1,6 @@
 // What the scenes share: how a poet or an editor talks to the desk, and some common beginnings.
 import server/scenarios { write_bytes }
-import ../samples { khafif_form, numbered, pasted_ghalib }
+import ../samples { ghalib, khafif_form, numbered }
 
 with scenarios
 
@@ -69,7 +69,7 @@ pub fn file_three() {
   set_key("a", key_a)
   set_key("b", key_b)
   for i, connection in ["a", "keyless", "b"] {
-    expect submit(connection, pasted_ghalib[..4]) == "OK receipt {i + 1}"
+    expect submit(connection, ghalib[..4]) == "OK receipt {i + 1}"
   }
 }
 
@@ -82,5 +82,5 @@ pub fn file_three_and_return_one() {
 pub fn begin_revision(connection: Str) {
   set_key(connection, key_a)
   expect send(connection, "REVISE 1")
-    == "  revises: 1\n{numbered(pasted_ghalib[..4])}\n{khafif_form}\nOK line 5 is next"
+    == "  revises: 1\n{numbered(ghalib[..4])}\n{khafif_form}\nOK line 5 is next"
 }

@@ -2,7 +2,7 @@
 import tasks
 import server/scenarios { power_loss, start }
 import ../main { with_server }
-import ../samples { ghalib, khafif_form, numbered, pasted_ghalib }
+import ../samples { ghalib, khafif_form, numbered }
 import ./client { as_editor, file_three, filed_lines, send, statuses, submit, token, type_in }
 
 with scenarios
@@ -66,7 +66,7 @@ test "only an editor answers a poem, and only once" {
       """
 
     // Only the poem that's still waiting keeps its receipt.
-    expect ["a", "keyless", "b"].map(connection => submit(connection, pasted_ghalib[..4]))
+    expect ["a", "keyless", "b"].map(connection => submit(connection, ghalib[..4]))
       == ["OK receipt 4", "OK receipt 5", "OK receipt 3"]
   })
 }

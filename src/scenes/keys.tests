@@ -1,7 +1,7 @@
 // Setting a key, what it files and lists, and what follows a KEY that's refused.
 import server/scenarios { wait, write_bytes }
 import ../main { with_server }
-import ../samples { full_page, ghalib, pasted_ghalib }
+import ../samples { full_page, ghalib }
 import ./client {
   as_editor, file_three, file_three_and_return_one, key_a, key_b, line_commands, send, set_key,
   statuses, submit, type_in,
@@ -108,17 +108,17 @@ test "KEY, MINE and STATUS leave the draft and its repair alone, and don't excus
 test "a poem isn't filed after a refused KEY, until a key or none is set" {
   with_server(() => {
     expect send("poet", "KEY my-secret-key-0123456").starts_with("ERR bad_key ")
-    refusal = submit("poet", pasted_ghalib[..2])
+    refusal = submit("poet", ghalib[..2])
     expect refusal.starts_with("ERR key_refused ") and refusal.contains("KEY none")
     _ = send("poet", "SHOW\nNEW")
-    expect submit("poet", pasted_ghalib[..2]) == refusal
+    expect submit("poet", ghalib[..2]) == refusal
     set_key("poet", "abcdefgh12345678")
     expect send("poet", "SUBMIT Asad") == "OK receipt 1"
     expect as_editor("READ 1").contains("\n  key: yes\n")
 
     expect send("poet", "KEY short").starts_with("ERR bad_key ")
     expect send("poet", "MINE") == "  1: waiting, 1 couplet by Asad\nOK 1 of 1 yours"
-    expect submit("poet", pasted_ghalib[..4]) == refusal
+    expect submit("poet", ghalib[..4]) == refusal
     expect send("poet", "KEY none\nSUBMIT Asad") == "OK no key\nOK receipt 2"
     expect as_editor("READ 2").contains("\n  key: no\n")
     expect send("poet", "MINE").starts_with("ERR no_key ")
@@ -130,14 +130,14 @@ test "a refused KEY doesn't hold back a revision, but does hold back the poem af
   with_server(() => {
     key = "abcdefgh12345678"
     set_key("poet", key)
-    expect submit("poet", pasted_ghalib[..2]) == "OK receipt 1"
+    expect submit("poet", ghalib[..2]) == "OK receipt 1"
     expect as_editor("RETURN 1 again") == "OK poem 1 returned"
     for _ in 1..200 { set_key("poet", key) }
     expect statuses(send("poet", "KEY {key}\nREVISE 1\nKEY none\nSUBMIT Asad"))
       == ["ERR quota", "OK line 3", "ERR revising", "OK receipt 2"]
     expect as_editor("READ 2").contains("\n  revises: 1\n")
 
-    expect submit("poet", pasted_ghalib[..4]).starts_with("ERR key_refused ")
+    expect submit("poet", ghalib[..4]).starts_with("ERR key_refused ")
     expect send("poet", "KEY none\nSUBMIT Asad") == "OK no key\nOK receipt 3"
     expect as_editor("READ 3").contains("\n  key: no\n")
   })

@@ -1,7 +1,7 @@
 // Data folders that earlier builds of the desk wrote still open.
 import server/scenarios
 import ../main { with_server_on }
-import ../samples { khafif_form, numbered, pasted_ghalib }
+import ../samples { ghalib, khafif_form, numbered }
 import ./client { as_editor, key_a, send, set_key, status_of, statuses, submit }
 
 with scenarios
@@ -18,13 +18,13 @@ test "a poem that was saved before there were keys is waiting, and has none" {
         key: no
         status: waiting
       {khafif_form}
-      {numbered(pasted_ghalib[..4])}
+      {numbered(ghalib[..4])}
       OK poem 1
       """
     expect as_editor("INBOX") == "  1: 2 couplets by Asad\nOK 1 of 1 waiting"
-    expect submit("poet", pasted_ghalib[..4]) == "OK receipt 1"
+    expect submit("poet", ghalib[..4]) == "OK receipt 1"
     set_key("poet", key_a)
-    expect submit("poet", pasted_ghalib[..4]) == "OK receipt 3"
+    expect submit("poet", ghalib[..4]) == "OK receipt 3"
     expect statuses(as_editor("RETURN 1 Again.\nSELECT 1")) == ["ERR no_key", "OK poem 1"]
   })
 }
@@ -34,7 +34,7 @@ const doubled = embed "doubled/"
 
 test "a poem that was saved doubled stays as it is, and can be revised" {
   with_server_on(doubled, () => {
-    lines = pasted_ghalib[..4].repeat(2)
+    lines = ghalib[..4].repeat(2)
     expect as_editor("RETURN 1 It's doubled.") == "OK poem 1 returned"
     set_key("poet", key_a)
     expect send("poet", "REVISE 1").starts_with("  revises: 1\n{numbered(lines)}\n")

@@ -1,7 +1,7 @@
 // A poem that's sent without waiting for replies is filed whole and once, or is held back.
 import server/scenarios { write_bytes }
 import ../main { with_server }
-import ../samples { full_page, ghalib, in_order, khafif_form, numbered, pasted_ghalib }
+import ../samples { full_page, ghalib, in_order, khafif_form, numbered }
 import ./client {
   as_editor, file_three_and_return_one, filed_lines, paste, send, statuses, submit, type_in,
 }
@@ -10,7 +10,7 @@ with scenarios
 
 test "a pasted poem isn't filed until its line that's off meter is fixed" {
   with_server(() => {
-    var lines = copy pasted_ghalib
+    var lines = copy ghalib
     lines[2] = lines[2].replace("au=r-", "aur=")
     replies = statuses(paste("poet", lines))
     expect replies[..3] == ["OK line 1", "OK line 2", "REPAIR line 3"]
@@ -20,13 +20,13 @@ test "a pasted poem isn't filed until its line that's off meter is fixed" {
     expect send("poet", "FIX 6 au=r-").ends_with("\nOK line 3")
     expect statuses(paste("poet", lines[3..]))
       == ["OK line 4", "OK line 5", "OK line 6", "OK receipt 1"]
-    expect filed_lines() == pasted_ghalib
+    expect filed_lines() == ghalib
   })
 }
 
 test "a pasted line with a slip in its notation holds its place until it's retyped" {
   with_server(() => {
-    var lines = copy pasted_ghalib
+    var lines = copy ghalib
     for place in [2, 4] { lines[place].add(",") }
     repair = """
         notation: A line is made of the letters a to z and A to Z, apostrophes, spaces and marks.
@@ -39,7 +39,7 @@ test "a pasted line with a slip in its notation holds its place until it's retyp
       == ["ERR in_repair", "ERR no_syllable", "ERR usage", "ERR notation"]
     expect send("poet", "SHOW") == "{numbered(lines[..2])}\n{khafif_form}\n{repair}"
 
-    retyped = pasted_ghalib[2]
+    retyped = ghalib[2]
     expect send("poet", "FIX {retyped}") == "  now: {retyped}\n{khafif_form}\nOK line 3"
     expect send("poet", "FIX {retyped}").starts_with("ERR no_repair ")
   })
@@ -47,11 +47,11 @@ test "a pasted line with a slip in its notation holds its place until it's retyp
 
 test "a blank row in a pasted poem holds no place" {
   with_server(() => {
-    var lines = copy pasted_ghalib[..4]
+    var lines = copy ghalib[..4]
     lines.insert(2, "")
     expect statuses(paste("poet", lines))[2..]
       == ["ERR notation", "OK line 3", "OK line 4", "OK receipt 1"]
-    expect filed_lines() == pasted_ghalib[..4]
+    expect filed_lines() == ghalib[..4]
   })
 }
 
@@ -115,16 +115,16 @@ test "a pasted poem isn't filed without the rows that couldn't be read, until it
     ("LINE ", List.filled(1, u8(0xa0)), "ERR usage"),
   )
   with_server(() => {
-    var rows = pasted_ghalib.map(line => concat(["LINE ", line]))
-    for place in [3, 4] { rows[place] = concat([start, pasted_ghalib[place], end]) }
+    var rows = ghalib.map(line => concat(["LINE ", line]))
+    for place in [3, 4] { rows[place] = concat([start, ghalib[place], end]) }
     expect statuses(send("poet", concat([rows.join("\n"), "\nSUBMIT Asad\nSUBMIT Asad"])))[3..]
       == [refusal, refusal, "OK line 4", "ERR left_out", "ERR left_out"]
     expect send("poet", "SHOW\nSUBMIT Asad").ends_with("\nOK receipt 1")
     expect filed_lines() == in_order([1, 2, 3, 6])
 
-    type_in("poet", pasted_ghalib[..2])
+    type_in("poet", ghalib[..2])
     expect statuses(send("poet", "\n  ")) == ["ERR unknown"; 2]
-    expect submit("poet", pasted_ghalib[2..4]) == "OK receipt 2"
+    expect submit("poet", ghalib[2..4]) == "OK receipt 2"
   })
 }
 
@@ -156,14 +156,14 @@ fn StrayRow.as_sent(self) -> List<u8> {
 test "a paste with a stray row is filed just when that row is blank" (stray: StrayRow, place: u8) {
   with_server(() => {
     row = stray.as_sent()
-    var rows = pasted_ghalib.map(line => concat(["LINE ", line]))
+    var rows = ghalib.map(line => concat(["LINE ", line]))
 
     // A connection that begins with such a row is closed, so it comes after a NEW.
     rows.insert(place % 7, row)
     replies = statuses(send("poet", concat(["NEW\n", rows.join("\r\n"), "\r\nSUBMIT Asad"])))
     expect replies.size == 9 and replies.has("OK line 6")
     if row.size <= 500 and row.all(byte => byte is ' ' | '\t' | '\r' | 12) {
-      expect replies[8] == "OK receipt 1" and filed_lines() == pasted_ghalib
+      expect replies[8] == "OK receipt 1" and filed_lines() == ghalib
     } else {
       expect replies[8] == "ERR left_out" and as_editor("INBOX") == "OK 0 of 0 waiting"
     }
@@ -172,9 +172,9 @@ test "a paste with a stray row is filed just when that row is blank" (stray: Str
 
 test "a row that was left out outlasts a repair, and each command that doesn't show the poem" {
   with_server(() => {
-    type_in("poet", pasted_ghalib[..3])
-    _ = send("poet", pasted_ghalib[3..5].join("\n"))
-    expect statuses(paste("poet", [pasted_ghalib[5].replace("kaa=sh-", "kaash=")]))
+    type_in("poet", ghalib[..3])
+    _ = send("poet", ghalib[3..5].join("\n"))
+    expect statuses(paste("poet", [ghalib[5].replace("kaa=sh-", "kaash=")]))
       == ["REPAIR line 4", "ERR in_repair"]
     for (request, reply) in [
       ("FIX 1 kaa=sh-", "OK line 4"),
@@ -188,7 +188,7 @@ test "a row that was left out outlasts a repair, and each command that doesn't s
     }
 
     expect send("poet", "MOVE 2 2\nSUBMIT Asad").ends_with("\nOK receipt 1")
-    expect filed_lines() == pasted_ghalib[..2]
+    expect filed_lines() == ghalib[..2]
   })
 }
 
@@ -212,9 +212,9 @@ test "a command with the wrong arguments leaves nothing out" {
 
 test "a poem that's pasted again after a refused SUBMIT isn't filed doubled" {
   with_server(() => {
-    type_in("poet", pasted_ghalib[..4])
+    type_in("poet", ghalib[..4])
     expect send("poet", "SUBMIT").starts_with("ERR bad_name ")
-    expect statuses(paste("poet", pasted_ghalib[..4]))
+    expect statuses(paste("poet", ghalib[..4]))
       == ["OK line 5", "OK line 6", "OK line 7", "OK line 8", "ERR repeated"]
     refusal = send("poet", "SUBMIT Asad")
     expect refusal.starts_with("ERR repeated Couplet 3 repeats couplet 1.")
@@ -225,14 +225,14 @@ test "a poem that's pasted again after a refused SUBMIT isn't filed doubled" {
     expect send("poet", "WITHDRAW 6\nSUBMIT Asad")
       .contains("\nERR repeated Couplet 4 repeats couplet 2.")
     expect send("poet", "WITHDRAW 7\nWITHDRAW 8\nSUBMIT Asad").ends_with("\nOK receipt 1")
-    expect filed_lines() == pasted_ghalib[..4]
+    expect filed_lines() == ghalib[..4]
   })
 }
 
 test "a couplet repeats another whatever its marks, but one line may come twice" {
   with_server(() => {
-    remarked = pasted_ghalib[0].replace("hai~", "hai=")
-    expect submit("poet", in_order([1, 2]) + [remarked, pasted_ghalib[1]])
+    remarked = ghalib[0].replace("hai~", "hai=")
+    expect submit("poet", in_order([1, 2]) + [remarked, ghalib[1]])
       .starts_with("ERR repeated Couplet 2 repeats couplet 1.")
 
     _ = send("poet", "NEW")
@@ -243,12 +243,12 @@ test "a couplet repeats another whatever its marks, but one line may come twice"
 
 test "a name or a note that's pasted with direction marks is taken without them" {
   with_server(() => {
-    type_in("poet", pasted_ghalib[..2])
+    type_in("poet", ghalib[..2])
     expect statuses(send("poet", "SUBMIT \u{200f}\nSUBMIT A\u{1b}sad")) == ["ERR bad_name"; 2]
     expect send("poet", "SUBMIT \u{202b}اسد\u{202c} \u{200f}") == "OK receipt 1"
     expect as_editor("READ 1").starts_with("  poet: اسد\n")
     for (name, receipt) in [(Text("اسد"), 1), ("a".repeat(200) + "\u{200f}", 2)] {
-      expect submit("poet", pasted_ghalib[..2], name) == "OK receipt {receipt}"
+      expect submit("poet", ghalib[..2], name) == "OK receipt {receipt}"
     }
 
     for note in ["بہت\u{200f} خوب", "بہت خوب"] {

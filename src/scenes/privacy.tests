@@ -1,7 +1,7 @@
 // What someone who isn't an editor can learn of other poets' poems and keys.
 import server/scenarios { checkpoint, count_writes_containing, power_loss, start, write_bytes }
 import ../main { with_server }
-import ../samples { ghalib, khafif_form, numbered, pasted_ghalib }
+import ../samples { ghalib, khafif_form, numbered }
 import ./client {
   as_editor, begin_revision, file_three, file_three_and_return_one, greeting, key_a, key_b, send,
   set_key, submit, token,
@@ -96,7 +96,7 @@ test "after a power cut, a poem's own key reads its answer, and no other does" {
         status: returned
         note: Line 3 is weak.
       {khafif_form}
-      {numbered(pasted_ghalib[..4])}
+      {numbered(ghalib[..4])}
       OK poem 1
       """
     expect send("reader", "EDITOR {token}\nREAD 1") == "OK Welcome.\n{shown}"
@@ -124,7 +124,7 @@ fn told_of_keyed_poems(file_two: fn()) -> Text {
       probes.append(["STATUS {n}", "REVISE {n}", "RETURN {n} Mine."])
     }
 
-    for line in pasted_ghalib[..4] { probes.push("LINE {line}") }
+    for line in ghalib[..4] { probes.push("LINE {line}") }
     probes.append(["SUBMIT Asad", "MINE"])
     told = send("stranger", "{probes.join("\n")}\nKEY {key_b}\n{probes.join("\n")}")
   })
@@ -134,7 +134,7 @@ fn told_of_keyed_poems(file_two: fn()) -> Text {
 
 test "others learn nothing of a keyed poem, even if they send its very name and lines" {
   told = told_of_keyed_poems(() => {
-    expect submit("author", pasted_ghalib[..4]) == "OK receipt 1"
+    expect submit("author", ghalib[..4]) == "OK receipt 1"
     expect as_editor("RETURN 1 Line 3 is weak.") == "OK poem 1 returned"
     begin_revision("author")
     expect send("author", "SUBMIT Asad") == "OK receipt 2"

@@ -2,7 +2,7 @@
 import tasks
 import server/scenarios { close, power_loss, send_sigterm, set_disk_fault, start, write_file }
 import ../main { with_server }
-import ../samples { editors_table, ghalib, in_order, khafif_form, numbered, pasted_ghalib }
+import ../samples { editors_table, ghalib, in_order, khafif_form, numbered }
 import ./client {
   as_editor, begin_revision, file_three_and_return_one, key_a, key_b, send, set_key, status_of,
   statuses, submit, type_in,
@@ -23,15 +23,15 @@ fn revise_twice() {
   expect statuses(send("first", "KEY {key_a}\nKEY {key_b}")) == ["ERR revising"; 2]
   expect send("first", "WITHDRAW 3").ends_with("\nOK withdrew line 3")
   expect send("first", "SUBMIT Asad") == "ERR unfinished Line 3 is missing."
-  expect submit("first", pasted_ghalib[4..5]) == "OK receipt 4"
-  expect submit("second", pasted_ghalib[4..]) == "OK receipt 5"
+  expect submit("first", ghalib[4..5]) == "OK receipt 4"
+  expect submit("second", ghalib[4..]) == "OK receipt 5"
 }
 
 test "only a returned poem can be revised, with its key and on a blank page" {
   with_server(() => {
     file_three_and_return_one()
     expect send("keyless", "REVISE 1").starts_with("ERR no_key ")
-    for connection in ["a", "b"] { type_in(connection, pasted_ghalib[..1]) }
+    for connection in ["a", "b"] { type_in(connection, ghalib[..1]) }
     expect send("a", "REVISE 1").starts_with("ERR not_blank ")
     expect statuses(send("b", "REVISE 1\nREVISE 3")) == ["ERR no_poem", "ERR not_returned"]
     expect as_editor("{each("SELECT", "DECLINE")} 3 Thank you.").starts_with("OK ")
@@ -42,15 +42,15 @@ test "only a returned poem can be revised, with its key and on a blank page" {
 test "the first revision of a poem is linked to it, and a second is an ordinary poem" {
   with_server(() => {
     revise_twice()
-    revised = numbered([0, 1, 4, 3].map(i => pasted_ghalib[i]))
+    revised = numbered([0, 1, 4, 3].map(i => ghalib[i]))
     expect status_of("a", 4) == "  status: waiting\n  revises: 1\n{khafif_form}\n{revised}"
-    expect status_of("a", 5) == "  status: waiting\n{khafif_form}\n{numbered(pasted_ghalib)}"
+    expect status_of("a", 5) == "  status: waiting\n{khafif_form}\n{numbered(ghalib)}"
     expect status_of("a", 1) == """
         status: revised
         note: Line 3 is weak.
         revised as: 4
       {khafif_form}
-      {numbered(pasted_ghalib[..4])}
+      {numbered(ghalib[..4])}
       """
     expect send("a", "REVISE 1").starts_with("ERR not_returned ")
     set_key("first", key_b)
@@ -70,7 +70,7 @@ test "a revision keeps its answer and its link when its original is removed" {
     expect status_of("a", 4)
       .starts_with("  status: selected\n  note: بہت خوب\n  revises: 1\n  meters: ")
     expect send("a", "MINE 4") == "  5: waiting, 3 couplets by Asad\nOK 1 of 2 yours"
-    expect submit("keyless", pasted_ghalib[..4]) == "OK receipt 6"
+    expect submit("keyless", ghalib[..4]) == "OK receipt 6"
   })
 }
 
@@ -87,7 +87,7 @@ test "a revision is judged by today's table" {
     blank = send("without", "SHOW")
     expect send("without", "REVISE 5").starts_with("ERR outdated ")
     expect send("without", "SHOW") == blank
-    expect status_of("without", 5).ends_with("{khafif_form}\n{numbered(pasted_ghalib)}")
+    expect status_of("without", 5).ends_with("{khafif_form}\n{numbered(ghalib)}")
 
     restart_with_table(table.replace("\nkhafif", "\nlight"))
     set_key("renamed", key_a)
@@ -118,7 +118,7 @@ test "once a revision's lines are all withdrawn, another poem can be revised in 
   with_server(() => {
     set_key("poet", key_a)
     for n in 1..=2 {
-      expect submit("poet", pasted_ghalib[..2 * n]) == "OK receipt {n}"
+      expect submit("poet", ghalib[..2 * n]) == "OK receipt {n}"
       expect as_editor("RETURN {n} Again.") == "OK poem {n} returned"
     }
 
@@ -149,7 +149,7 @@ test "a MOVE doesn't end a revision, or reorder its original" {
 test "a revision that's the same as a waiting poem gets its receipt, and changes neither" {
   with_server(() => {
     file_three_and_return_one()
-    expect submit("a", pasted_ghalib[..4]) == "OK receipt 4"
+    expect submit("a", ghalib[..4]) == "OK receipt 4"
     before = send("a", "STATUS 1\nSTATUS 4\nSHOW")
     begin_revision("a")
     expect send("a", "SUBMIT Asad") == "OK receipt 4"
@@ -217,7 +217,7 @@ test "whatever fails, a revision and the mark on its original are saved together
 
     expect send("again", "MINE")
       == "  1: revised, 2 couplets by Asad\n  4: waiting, 2 couplets by Asad\nOK 2 of 2 yours"
-    poem = "{khafif_form}\n{numbered(pasted_ghalib[..4])}"
+    poem = "{khafif_form}\n{numbered(ghalib[..4])}"
     expect status_of("again", 1).ends_with("  note: Line 3 is weak.\n  revised as: 4\n{poem}")
     expect status_of("again", 4).ends_with("  revises: 1\n{poem}")
   })
