@@ -1,11 +1,8 @@
-import ./meter_table
 import ./meters { Meter }
-import ./samples { editors_meters, ghalib }
+import ./samples { draft_of, editors_meters, ghalib, table_of }
 
 fn diagnose(earlier: [Text], text: Str, meters: Frozen<List<Meter>> = editors_meters()) -> Text {
-  var poem = Draft(meters)
-  for line in earlier { poem.add(verse.parse(line)) }
-
+  var poem = draft_of(earlier, meters)
   line = verse.parse(text)
   poem.add(line) catch :faulty(faults) { return explain(poem, line, faults).join("\n") }
   panic("the line was taken")
@@ -24,14 +21,14 @@ test "a line is set beside the closest pattern, and each departure is named" {
 }
 
 test "a syllable may be extra, or missing at the start" {
-  meters = Frozen.of(meter_table.parse("only - = = ="))
+  meters = table_of("only - = = =")
   expect diagnose([], "a= b= c=", meters)
     .ends_with("\nmeter: a short syllable is missing at the start")
   expect diagnose([], "a- b= c- d= e=", meters).ends_with("^\nmeter: syllable 3, \"c\", is extra")
 }
 
 test "the closest pattern is one that remains, and a meter that was ruled out is only noted" {
-  meters = Frozen.of(meter_table.parse("gone - - -\nkept = = ="))
+  meters = table_of("gone - - -\nkept = = =")
   text = diagnose(["a= b= gul=", "a~ b~ pul~", "a= b= c="], "a- b- kul-", meters)
   expect text.starts_with("closest: kept\n")
   expect text.ends_with("\nnote: it fits gone, which lines 1, 3 ruled out")

@@ -1,17 +1,14 @@
-import ./meter_table
-import ./samples { editors_meters, ghalib }
+import ./samples { draft_of, ghalib, table_of }
 
-// Returns a draft of Ghalib's first `count` lines, with these places withdrawn.
-fn draft_of(count: Size, withdrawn: [Int] = []) -> Draft {
-  var poem = Draft(editors_meters())
-  for line in ghalib[..count] { poem.add(verse.parse(line)) }
-  for place in withdrawn { _ = poem.withdraw(place) }
+fn with_gaps(lines: [Text], places: [Int]) -> Draft {
+  var poem = draft_of(lines)
+  for place in places { _ = poem.withdraw(place) }
   poem
 }
 
 test "a poem of whole couplets is accepted" {
   count = each(2, 4, 6)
-  poem = finish(draft_of(count))
+  poem = finish(draft_of(ghalib[..count]))
   expect poem.lines() == ghalib[..count]
   expect poem.meters.map(meter => meter.name) == ["khafif"]
   expect poem.scheme == Scheme { rhyme: "aa", refrain: ["kyaa", "hai"] }
@@ -19,17 +16,17 @@ test "a poem of whole couplets is accepted" {
 
 test "a poem with half a couplet, or no opening, is told which line is missing" {
   count = each(0, 1, 3, 5)
-  expect finish(draft_of(count)) fails MissingLine { place } and place == count
+  expect finish(draft_of(ghalib[..count])) fails MissingLine { place } and place == count
 
   gap = each(0..6)
-  expect finish(draft_of(6, [gap])) fails MissingLine { place } and place == gap
-  expect finish(draft_of(6, [0, 1])) fails MissingLine { place: 0 }
-  expect finish(draft_of(6, [3, 4])) fails MissingLine { place: 3 }
+  expect finish(with_gaps(ghalib, [gap])) fails MissingLine { place } and place == gap
+  expect finish(with_gaps(ghalib, [0, 1])) fails MissingLine { place: 0 }
+  expect finish(with_gaps(ghalib, [3, 4])) fails MissingLine { place: 3 }
 }
 
 test "a couplet that's withdrawn whole is left out" {
-  expect finish(draft_of(6, [2, 3])).lines() == ghalib[..2] + ghalib[4..]
-  expect finish(draft_of(5, [4])).lines() == ghalib[..4]
+  expect finish(with_gaps(ghalib, [2, 3])).lines() == ghalib[..2] + ghalib[4..]
+  expect finish(with_gaps(ghalib[..5], [4])).lines() == ghalib[..4]
 }
 
 test "the table in meters.txt accepts well-known openings, each in its own meter" {
@@ -65,10 +62,7 @@ test "the table in meters.txt accepts well-known openings, each in its own meter
       "hindi: -aam kiyaa",
     ),
   )
-  var poem = Draft(editors_meters())
-  for line in [first, second] { poem.add(verse.parse(line)) }
-
-  Ghazal { meters, scheme, .. } = finish(poem)
+  Ghazal { meters, scheme, .. } = finish(draft_of([first, second]))
   names = meters.map(meter => meter.name).join(" ")
   expect "{names}: -{scheme.rhyme} {scheme.refrain.join(" ")}" == expected
 }
@@ -82,8 +76,7 @@ test "a repeat has the same words, spelled and divided alike, in the same lines 
     ("Dil~ hu~aa~", "shab~ da~vaa~", false),
     ("dil~ hu~'aa~", "shab~ da~vaa~", false),
   )
-  var poem = Draft(Frozen.of(meter_table.parse("a = = =")))
-  for line in ["dil~ hu~aa~", "shab~ da~vaa~", first, second] { poem.add(verse.parse(line)) }
+  poem = draft_of(["dil~ hu~aa~", "shab~ da~vaa~", first, second], table_of("a = = ="))
   if is_repeat {
     expect finish(poem) fails Repeat { later: 1, earlier: 0 }
   } else {

@@ -1,13 +1,6 @@
-import ./draft { Draft }
-import ./meter_table
-import ./samples { editors_meters, ghalib }
-import ./verse
+import ./samples { draft_of, ghalib, table_of }
 
-fn poem_of(line_count: Size) -> Ghazal {
-  var poem = Draft(editors_meters())
-  for line in ghalib[..line_count] { poem.add(verse.parse(line)) }
-  ghazal.finish(poem)
-}
+fn poem_of(line_count: Size) -> Ghazal { ghazal.finish(draft_of(ghalib[..line_count])) }
 
 test "a poem keeps its receipt if it's filed again, and another poem or poet gets a new one" {
   var inbox = Inbox {}
@@ -19,9 +12,8 @@ test "a poem keeps its receipt if it's filed again, and another poem or poet get
 }
 
 test "a poem that's sent again under another table keeps the meters that it was saved with" {
-  var inbox = Inbox {}, draft = Draft(Frozen.of(meter_table.parse("renamed (=|-)-==-=-===")))
-  for line in ghalib[..2] { draft.add(verse.parse(line)) }
-
+  var inbox = Inbox {}
+  draft = draft_of(ghalib[..2], table_of("renamed (=|-)-==-=-==="))
   expect inbox.file("Asad", none, poem_of(2), Moment.epoch()) == 1
   expect inbox.file("Asad", none, ghazal.finish(draft), Moment.epoch()) == 1
   expect inbox.poems.get(1)?.meters == ["khafif"]

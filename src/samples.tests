@@ -1,11 +1,20 @@
-// Lines for the tests to share.
+// The tables, lines and drafts that the tests share.
+import ./draft { Draft }
 import ./meter_table
 import ./meters { Meter }
+import ./verse
 
 pub const editors_table: [u8] = embed "../meters.txt"
 
-pub fn editors_meters() -> Frozen<List<Meter>> {
-  Frozen.of(meter_table.parse(editors_table.utf8_lossy()))
+pub fn table_of(text: Str) -> Frozen<List<Meter>> { Frozen.of(meter_table.parse(text)) }
+
+pub fn editors_meters() -> Frozen<List<Meter>> { table_of(editors_table.utf8_lossy()) }
+
+// Fails unless every line is taken.
+pub fn draft_of(lines: [Text], meters: Frozen<List<Meter>> = editors_meters()) -> Draft {
+  var draft = Draft(meters)
+  for line in lines { draft.add(verse.parse(line)) }
+  draft
 }
 
 // Three couplets by Ghalib, in the meter khafif, with the rhyme "aa" and the refrain "kyaa hai".

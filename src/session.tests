@@ -1,5 +1,6 @@
-import ./meter_table
-import ./samples { editors_meters, four_couplets, ghalib, in_order, khafif_form, numbered }
+import ./samples {
+  editors_meters, four_couplets, ghalib, in_order, khafif_form, numbered, table_of,
+}
 
 fn Session.say(edit self, request: Str) -> Text {
   parsed = protocol.parse(request) catch refusal { return refusal.reply().on_wire().trim_end() }
@@ -15,9 +16,7 @@ fn session_after(lines: [Text], meters: Frozen<List<Meter>> = editors_meters()) 
 }
 
 // Every meter of two syllables, named by its lengths.
-fn small_table() -> Frozen<List<Meter>> {
-  Frozen.of(meter_table.parse("ll = =\nls = -\nsl - =\nss - -"))
-}
+fn small_table() -> Frozen<List<Meter>> { table_of("ll = =\nls = -\nsl - =\nss - -") }
 
 test "each line narrows the table" {
   var session = Session(small_table())
@@ -359,7 +358,7 @@ test "repairs and withdrawals go by the new line numbers" {
       "dil= hu~aa=", "shab= da~vaa=", "ham= na- the=", "gul= khi~laa=", "vo= ka~hiin=",
       "ye= ha~vaa=",
     ],
-    Frozen.of(meter_table.parse("a = = =\nb = - =")),
+    table_of("a = = =\nb = - ="),
   )
   moved = session.say("MOVE 2 3")
   expect moved.contains("\n  5: ham= na- the=\n") and moved.contains("\n  meters: b\n")

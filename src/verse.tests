@@ -44,16 +44,16 @@ test "slips in the notation are named" {
   expect parse("laa=".repeat(64)).syllables.size == 64
 }
 
-table Key   | typed: Str {
-  vowel     | "a"
-  consonant | "k"
-  space     | " "
-  long      | "="
-  flexible  | "~"
+table Keystroke | typed: Str {
+  vowel         | "a"
+  consonant     | "k"
+  space         | " "
+  long          | "="
+  flexible      | "~"
 }
 
-test "a line that's read keeps all that was typed" (keys: List<Key>) {
-  text = keys.map(key => key.typed).join("") + "a-"
+test "a line that's read keeps all that was typed" (strokes: List<Keystroke>) {
+  text = strokes.map(stroke => stroke.typed).join("") + "a-"
   line = parse(text) catch _ { return }
   expect line.marked() == text.words().list().join(" ")
 }
