@@ -1,8 +1,11 @@
 // A scene runs the real main, with the table in meters.txt, on a simulated network, disk and clock.
 // Those here are about starting, stopping and connections. The rest are in scenes/, by subject.
+import net
 import server/scenarios { checkpoint, run_command, send_sigterm, wait, write_bytes }
 import ./samples { editors_table, ghalib }
-import ./scenes/client { greeting, receive, send, token, type_in }
+import ./scenes/client {
+  as_editor, greeting, line_commands, receive, send, statuses, token, type_in,
+}
 
 with scenarios
 
@@ -56,6 +59,30 @@ test "a first line that isn't a command closes the connection, and the next isn'
   })
 }
 
+test "a row that isn't a command closes the connection, until one has had good arguments" {
+  (first, refusal, stays_open) = each(
+    (concat(["LINE dil", [0xa0]]), "ERR usage", false),
+    (concat(["KEY short"]), "ERR bad_key", false),
+    (concat(["MOVE 2"]), "ERR usage", false),
+    (concat(["MINE"]), "ERR no_key", true),
+  )
+  with_server(() => {
+    expect statuses(send("poet", first)) == [refusal]
+    reply = write_bytes("poet", "HLEP\n", 1s)
+    expect reply.bytes() == "ERR unknown That isn't a command. Try HELP.\n"
+    expect reply.is_closed() == not stays_open
+  })
+}
+
+test "a first row that's empty or too long closes the connection" {
+  (row, refusal) = each((Text(""), "ERR unknown"), ("a".repeat(501), "ERR too_long"))
+  with_server(() => {
+    reply = write_bytes("stranger", "{row}\nMETERS\n", 1s)
+    expect statuses(reply.bytes().utf8_lossy().trim_prefix(greeting)) == [refusal]
+    expect reply.is_closed()
+  })
+}
+
 test "a later slip is refused, and the dialogue goes on" {
   with_server(() => {
     expect send("poet", "SUBMIT").starts_with("ERR bad_name ")
@@ -87,6 +114,19 @@ test "a request that can't be read, or is for editors, leaves the draft and its 
       expect send("poet", request).starts_with("ERR ")
       expect send("poet", "SHOW") == before
     }
+  })
+}
+
+test "a row with no newline isn't run, even when its sender has finished" {
+  with_server(() => {
+    socket = net.connect("127.0.0.1", 8090)
+    expect Net.write(socket, "{line_commands(ghalib[..2])}\nSUBMIT Asad") is :sent
+    Net.shutdown(socket)
+
+    var replies = List<u8>()
+    while Net.read(socket, edit replies, 4096) is :ok(_) {}
+    expect replies.ends_with("\nOK line 2\n")
+    expect as_editor("INBOX") == "OK 0 of 0 waiting"
   })
 }
 

@@ -387,6 +387,13 @@ test "a new opening may set a longer rhyme, once the line in its way is withdraw
   expect session.say("LINE {four_couplets[1]}").contains(" doesn't rhyme with -uraa\n")
 }
 
+test "a new opening may take the refrain away, and moving it back restores that" {
+  third = "ham= ne~ maa=naa= ki- kuchh= na-hiin= ye~ mai~"
+  var session = session_after(ghalib[..2] + [third, ghalib[3]])
+  expect session.say("MOVE 1 2").ends_with("\n  rhyme: -ai\n  refrain: (none)\nOK line 5 is next")
+  expect session.say("MOVE 1 2").ends_with("\n{khafif_form}\nOK line 5 is next")
+}
+
 test "a couplet with a gap may come first, and the line that fills it is held to the rest" {
   var session = session_after(four_couplets[..5])
   expect session.say("MOVE 3 1")

@@ -71,6 +71,20 @@ test "only an editor answers a poem, and only once" {
   })
 }
 
+test "a poet and an editor are each told in their own words that a poem has no key" {
+  with_server(() => {
+    expect submit("poet", ghalib[..2]) == "OK receipt 1"
+    expect send("poet", "STATUS 1")
+      == "ERR no_key That needs a poet's key, and none was set with KEY."
+    expect as_editor("RETURN 1 again")
+      == "ERR no_key That poem was filed without a key, so it can't be returned. SELECT or DECLINE it."
+
+    // A second number is a note, and not another poem.
+    expect as_editor("SELECT 1 2") == "OK poem 1 selected"
+    expect as_editor("READ 1").contains("\n  note: 2\n")
+  })
+}
+
 test "a note has up to 400 bytes, of the characters that a name allows" {
   with_server(() => {
     file_three()

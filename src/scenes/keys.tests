@@ -1,10 +1,10 @@
 // Setting a key, what it files and lists, and what follows a KEY that's refused.
 import server/scenarios { wait, write_bytes }
 import ../main { with_server }
-import ../samples { full_page, ghalib }
+import ../samples { full_page, ghalib, khafif_form, numbered }
 import ./client {
   as_editor, file_three, file_three_and_return_one, key_a, key_b, line_commands, send, set_key,
-  statuses, submit, type_in,
+  statuses, submit, token, type_in,
 }
 
 with scenarios
@@ -55,6 +55,21 @@ test "an address may set 200 keys in an hour, and one more holds back SUBMIT but
     wait(61m)
     set_key("later", key_a)
     expect submit("later", ghalib) == "OK receipt 1"
+  })
+}
+
+test "the same key or poem counts toward its quota each time, and each quota has its own words" {
+  with_server(() => {
+    for _ in 0..200 { set_key("poet", "abcdefgh12345678") }
+    expect send("poet", "KEY abcdefgh12345678")
+      == "ERR quota Too many keys have come from your address. Try again in an hour."
+    expect send("poet", "KEY short").starts_with("ERR bad_key ")
+    expect send("poet", "KEY none") == "OK no key"
+
+    for _ in 0..200 { expect submit("poet", ghalib[..2]) == "OK receipt 1" }
+    expect submit("poet", ghalib[..2])
+      == "ERR quota Too many poems have come from your address. Try again in an hour."
+    expect send("poet", "SHOW") == "{numbered(ghalib[..2])}\n{khafif_form}\nOK line 3 is next"
   })
 }
 
@@ -140,6 +155,22 @@ test "a refused KEY doesn't hold back a revision, but does hold back the poem af
     expect submit("poet", ghalib[..4]).starts_with("ERR key_refused ")
     expect send("poet", "KEY none\nSUBMIT Asad") == "OK no key\nOK receipt 3"
     expect as_editor("READ 3").contains("\n  key: no\n")
+  })
+}
+
+test "a row that was left out and a refused KEY both outlast HELP and an editor's commands" {
+  with_server(() => {
+    set_key("poet", "abcdefgh12345678")
+    type_in("poet", ghalib[..2])
+    expect statuses(send("poet", "HLEP\nKEY short\nHELP\nEDITOR {token}\nINBOX\nSUBMIT Asad"))
+      == ["ERR unknown", "ERR bad_key", "OK", "OK Welcome.", "OK 0 of", "ERR left_out"]
+    expect statuses(send("poet", "SHOW\nSUBMIT Asad")) == ["OK line 3", "ERR key_refused"]
+    set_key("poet", "abcdefgh12345678")
+    expect send("poet", "SUBMIT Asad") == "OK receipt 1"
+
+    goodbye = write_bytes("poet", "EDITOR wrong\n", 10s)
+    expect goodbye.bytes() == "BYE That token wasn't accepted.\n"
+    expect goodbye.is_closed()
   })
 }
 

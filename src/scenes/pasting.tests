@@ -106,6 +106,13 @@ test "a line in a request that can't be read holds no place" {
   })
 }
 
+test "a connection's first row is left out too, if it isn't UTF-8" {
+  with_server(() => {
+    expect send("poet", concat(["LINE dil", [0xa0]])).starts_with("ERR usage ")
+    expect submit("poet", ghalib[..2]).starts_with("ERR left_out ")
+  })
+}
+
 test "a pasted poem isn't filed without the rows that couldn't be read, until it has been shown" {
   (start, end, refusal) = each(
     ("LINE\t", concat([""]), "ERR unknown"),
@@ -260,5 +267,14 @@ test "a name or a note that's pasted with direction marks is taken without them"
     expect as_editor("DECLINE 2 {"\u{200f}".repeat(164)}").starts_with("ERR too_long ")
     expect as_editor("DECLINE 2 \u{200f}") == "OK poem 2 declined"
     expect as_editor("READ 2").contains("\n  status: declined\n  meters: ")
+  })
+}
+
+test "a name keeps its other invisible characters, and may have nothing else" {
+  with_server(() => {
+    expect submit("poet", ghalib[..2], "\u{a0}") == "OK receipt 1"
+    expect submit("poet", ghalib[..2], "A\u{200c}sad\u{200f}") == "OK receipt 2"
+    expect as_editor("INBOX")
+      == "  1: 1 couplet by \u{a0}\n  2: 1 couplet by A\u{200c}sad\nOK 2 of 2 waiting"
   })
 }

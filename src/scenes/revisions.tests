@@ -74,6 +74,18 @@ test "a revision keeps its answer and its link when its original is removed" {
   })
 }
 
+test "a revision outlasts a bad KEY and a stray row, and removing it doesn't reopen its original" {
+  with_server(() => {
+    set_key("poet", "abcdefgh12345678")
+    expect submit("poet", ghalib[..2]) == "OK receipt 1"
+    expect as_editor("RETURN 1 again") == "OK poem 1 returned"
+    expect statuses(send("poet", "REVISE 1\nKEY short\nHLEP\nSUBMIT Asad\nSHOW\nSUBMIT Asad"))
+      == ["OK line 3", "ERR bad_key", "ERR unknown", "ERR left_out", "OK line 3", "OK receipt 2"]
+    expect as_editor("REMOVE 2") == "OK removed poem 2"
+    expect send("poet", "REVISE 1").starts_with("ERR not_returned ")
+  })
+}
+
 test "a revision is judged by today's table" {
   with_server(() => {
     revise_twice()
