@@ -14,7 +14,11 @@ pub fn explain(draft: Draft, line: Line, faults: Faults) -> List<Text> {
     tabulate(numbered(line.syllables.map(syllable => some(syllable))))  // FIX needs the numbers.
   }
 
-  if faults.rhyme is some(fault) { details.push(explain_rhyme(fault)) }
+  if faults.rhyme is some(fault) {
+    label = if fault is :breaks(_, :refrain) { "refrain" } else { "rhyme" }
+    details.push("{label}: {explain_rhyme(fault)}")
+  }
+
   details
 }
 
@@ -128,23 +132,18 @@ fn ruled_out_fits(draft: Draft, line: Line) -> List<Text> {
   })
 }
 
-fn explain_rhyme(fault: RhymeFault) -> Text {
+pub fn explain_rhyme(fault: RhymeFault) -> Text {
   match fault {
-    :unrhymed_opening([]) => "rhyme: the opening lines' last words don't rhyme"
+    :unrhymed_opening([]) => "the opening lines' last words don't rhyme"
     :unrhymed_opening(refrain) =>
-      "rhyme: the opening lines need two words that rhyme before \"{refrain.join(" ")}\""
-    :breaks(scheme, :refrain) => "refrain: the line doesn't end with \"{scheme.refrain.join(" ")}\""
+      "the opening lines need two words that rhyme before \"{refrain.join(" ")}\""
+    :breaks(scheme, :refrain) => "the line doesn't end with \"{scheme.refrain.join(" ")}\""
     :breaks(scheme, :nothing_to_rhyme) =>
-      "rhyme: the refrain needs a word before it that rhymes with -{scheme.rhyme}"
-    :breaks(scheme, :rhyme(word)) => "rhyme: \"{word}\" doesn't rhyme with -{scheme.rhyme}"
+      "the refrain needs a word before it that rhymes with -{scheme.rhyme}"
+    :breaks(scheme, :rhyme(word)) => "\"{word}\" doesn't rhyme with -{scheme.rhyme}"
     :strands(scheme, place) =>
-      "rhyme: this opening would set \"{ending(scheme)}\", which line {place + 1} doesn't keep"
+      "this opening would set \"{ending(scheme)}\", which line {place + 1} doesn't keep"
   }
-}
-
-// Says why a MOVE can't put this couplet first.
-pub fn explain_opening(couplet: Size, fault: RhymeFault) -> Text {
-  "Couplet {couplet + 1} can't open the poem: {explain_rhyme(fault).trim_prefix("rhyme: ")}."
 }
 
 fn ending(scheme: Scheme) -> Text { "-{scheme.rhyme} {scheme.refrain.join(" ")}".trim_end() }

@@ -64,13 +64,8 @@ fn Editor.answer_poem(self, receipt: Int, verdict: Verdict, note: Str) -> Reply 
     return Refusal.not_saved.reply()
   }
 
-  match refused {
-    some(:no_key) => Reply {
-      status: "ERR no_key That poem was filed without a key, so it can't be returned. SELECT or DECLINE it.",
-    }
-    some(refusal) => refusal.reply()
-    none => Reply { status: "OK poem {receipt} {verdict.name}" }
-  }
+  if refused is some(refusal) { return refusal.reply() }
+  Reply { status: "OK poem {receipt} {verdict.name}" }
 }
 
 fn Editor.remove_poem(self, receipt: Int) -> Reply {

@@ -282,7 +282,7 @@ pub fn Inbox.answer(edit self, _editor: Editor, receipt: Int, given: Answer) -> 
     } else if saved.answer is some(earlier) {
       if earlier == given { none } else { some(Refusal.answered) }
     } else if given.verdict is :returned and saved.owner is none {
-      some(Refusal.no_key)
+      some(Refusal.keyless_poem)
     } else {
       none
     }
@@ -298,7 +298,7 @@ pub fn Inbox.answer(edit self, _editor: Editor, receipt: Int, given: Answer) -> 
   saved = @poems.get(receipt) else return :no_poem
   if saved.answer == given { return none }
   if saved.answer is not none { return :answered }
-  if given.verdict is :returned and saved.owner is none { return :no_key }
+  if given.verdict is :returned and saved.owner is none { return :keyless_poem }
   @poems.put(receipt, Submission { ..saved, answer: given })
   none
 }

@@ -3,7 +3,6 @@
 import random
 import ./meter_table
 import ./protocol
-import ./reply { Reply }
 import ./session { Session }
 
 const table_text = "a (=|-) =\nb = (|-) -\nc - (= =|- -)\nd = = (=|-)\ne - - (-|)"
@@ -319,8 +318,8 @@ test "the desk agrees with the model after every step" (seed: u64) {
     for number, _ in poem { row_count = max(row_count, number) }
     expect finished_lines(desk) == accepted_lines(poem)
     if is_whole(poem) and repeat_in(poem) is some(repeat) {
-      expect desk.finished() fails Reply { status, .. }
-        and status.starts_with("ERR repeated {repeat}")
+      expect desk.finished() fails refusal
+        and refusal.reply().status.starts_with("ERR repeated {repeat}")
     }
   }
 }

@@ -184,7 +184,7 @@ pub fn Session.run(edit self, command: Command) -> Reply {
   } catch e {
     match e {
       Refusal(refusal) => refusal.reply()
-      verse.Slip(slip) => Reply { status: "ERR notation {slip.message}" }
+      verse.Slip(slip) => Refusal.notation(slip).reply()
     }
   }
 }
@@ -242,31 +242,24 @@ fn draft_of(meters: Frozen<List<Meter>>, lines: [Text]) -> Draft {
 }
 
 // Fails with what to tell the poet, if the poem isn't ready.
-pub fn Session.finished(self) -> Ghazal fails Reply {
+pub fn Session.finished(self) -> Ghazal fails Refusal {
   claim if succeeds {
     @repair is none and not @has_left_out and result == ghazal.finish(@draft)
   }
 
   claim if @repair is none and not @has_left_out and ghazal.finish(@draft) succeeds { succeeds }
   claim if fails refusal {
-    refusal.is_refusal()
-      and (refusal.status.starts_with("ERR unfinished ")
-        or refusal.status.starts_with("ERR repeated ")
-        or refusal.status.starts_with("ERR in_repair ")
-        or (@has_left_out and refusal.status.starts_with("ERR left_out ")))
+    refusal is :unfinished(_) | :repeated(_, _) | :in_repair
+      or (@has_left_out and refusal is :left_out)
   }
 
-  if @repair is not none { fail Refusal.in_repair.reply() }
-  if @has_left_out { fail Refusal.left_out.reply() }
+  if @repair is not none { fail :in_repair }
+  if @has_left_out { fail :left_out }
   ghazal.finish(@draft) catch e {
-    status = match e {
-      ghazal.MissingLine { place } => "ERR unfinished Line {place + 1} is missing."
-      ghazal.Repeat { later, earlier } =>
-        "ERR repeated Couplet {later + 1} repeats couplet {earlier + 1}. "
-          + "WITHDRAW lines {2 * later + 1} and {2 * later + 2}, or start again with NEW."
+    match e {
+      ghazal.MissingLine { place } => fail :unfinished(place)
+      ghazal.Repeat { later, earlier } => fail :repeated(later, earlier)
     }
-
-    fail Reply { status }
   }
 }
 
@@ -282,7 +275,7 @@ spec fn with_text(rows: [Text?]) -> [Text?] {
 // **Pasting.** If a blank page is sent only LINEs and rows that can't be read, and can then be
 // submitted, the poem has every one of them that had any text, in order. A row here is a LINE's
 // text, or none for text that couldn't be read. Only tests call this: it's here for its claim.
-pub fn pasted(meters: Frozen<List<Meter>>, rows: [Text?]) -> Ghazal fails Reply {
+pub fn pasted(meters: Frozen<List<Meter>>, rows: [Text?]) -> Ghazal fails Refusal {
   claim if succeeds {
     spec filed = result.couplets.flat_map(couplet => [couplet.first, couplet.second])
     spec sent = with_text(rows)
@@ -376,7 +369,7 @@ fn Session.move_couplet(edit self, from: Int, to: Int) -> Reply {
   if @repair is not none { fail Refusal.in_repair }
   @draft.move_couplet(from - 1, to - 1) catch refusal {
     :bad_opening(couplet, fault) = refusal else fail Refusal.no_couplet
-    return Reply { status: "ERR bad_opening {diagnosis.explain_opening(couplet, fault)}" }
+    fail Refusal.bad_opening(couplet, diagnosis.explain_rhyme(fault))
   }
 
   @has_left_out = false

@@ -226,7 +226,7 @@ test "a pasted poem is whole or refused, whichever row is bad and however long t
   if row.is_empty() and lines.size <= 100 {
     expect pasted(small_table(), texts).lines() == lines
   } else {
-    expect pasted(small_table(), texts) fails Reply { .. }
+    expect pasted(small_table(), texts) fails
   }
 }
 
@@ -340,7 +340,8 @@ test "MOVE needs two numbers, then no repair, and then both couplets" {
 test "half a couplet that changes its place has a gap, which the next line fills" {
   var session = session_after(four_couplets[..5])
   expect session.say(each("MOVE 3 2", "MOVE 2 3")) == page([1, 2, 5, 0, 3, 4], 4)
-  expect session.finished() fails Reply { status: "ERR unfinished Line 4 is missing.", .. }
+  expect session.finished() fails refusal
+    and refusal.reply().status == "ERR unfinished Line 4 is missing."
   expect session.say("LINE {four_couplets[5]}").ends_with("\nOK line 4")
   expect session.finished().lines() == in_order([1, 2, 5, 6, 3, 4])
 }
@@ -398,7 +399,8 @@ test "a couplet with a gap may come first, and the line that fills it is held to
   var session = session_after(four_couplets[..5])
   expect session.say("MOVE 3 1")
     .ends_with("{four_couplets[3]}\n  meters: khafif\nOK line 2 is next")
-  expect session.finished() fails Reply { status: "ERR unfinished Line 2 is missing.", .. }
+  expect session.finished() fails refusal
+    and refusal.reply().status == "ERR unfinished Line 2 is missing."
   expect session.say("LINE {four_couplets[5]}").contains(" last words don't rhyme\nREPAIR line 2")
   _ = session.say("DROP")
   expect session.say("MOVE 3 1").starts_with("ERR bad_opening Couplet 3 ")

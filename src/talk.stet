@@ -141,9 +141,7 @@ fn set_key(edit key: KeyState, new_key: PoetKey?, session: Session, address: u64
   key.was_refused = true  // until it's taken
   if session.revises is not none { return Refusal.revising.reply() }
   if new_key is not none and not rate.spend(keys_set, "{address}", 1) {
-    return Reply {
-      status: "ERR quota Too many keys have come from your address. Try again in an hour.",
-    }
+    return Refusal.key_quota.reply()
   }
 
   key = KeyState { held: new_key }
@@ -200,9 +198,9 @@ fn submit(edit session: Session, poet: Poet, key: KeyState, address: u64) -> Rep
       or (is_for(result, :not_saved) and saved_state.Database.change failed _)
   }
 
-  poem = session.finished() catch refusal { return refusal }
+  poem = session.finished() catch refusal { return refusal.reply() }
   if key.was_refused and session.revises is none { return Refusal.key_refused.reply() }
-  if not rate.spend(submissions, "{address}", 1) { return Refusal.quota.reply() }
+  if not rate.spend(submissions, "{address}", 1) { return Refusal.poem_quota.reply() }
 
   filed = database.change(
     rules.no_caller(),
