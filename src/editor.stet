@@ -44,27 +44,27 @@ pub fn Editor.run(self, command: EditorCommand) -> Reply {
 }
 
 fn Editor.read_poem(self, receipt: Int) -> Reply {
-  poem = database.state().poem(self, receipt) else return Refusal.no_poem.reply()
+  poem = database.state().poem(self, receipt) else fail Refusal.no_poem
   report.poem(receipt, poem)
 }
 
 fn Editor.answer_poem(self, receipt: Int, verdict: Verdict, note: Str) -> Reply {
   // The OK only comes once the inbox has taken the answer, in a change that was saved.
-  claim if not result.is_refusal() {
+  claim if succeeds {
     saved_state.Database<Inbox>.change<Refusal?>(_, _, _) returned none
       and Inbox.answer returned none
   }
 
-  given = answer.with_note(verdict, note) else return Refusal.bad_note.reply()
+  given = answer.with_note(verdict, note) else fail Refusal.bad_note
   refused = database.change(
     rules.no_caller(),
     (state, _) => state.answer(self, receipt, given),
   ) catch e {
     Log.line("can't save an answer: {e}")
-    return Refusal.not_saved.reply()
+    fail Refusal.not_saved
   }
 
-  if refused is some(refusal) { return refusal.reply() }
+  if refused is some(refusal) { fail refusal }
   Reply { status: "OK poem {receipt} {verdict.name}" }
 }
 
@@ -74,10 +74,10 @@ fn Editor.remove_poem(self, receipt: Int) -> Reply {
     state.remove(self, receipt)
   }) catch e {
     Log.line("can't remove a poem: {e}")
-    return Refusal.not_saved.reply()
+    fail Refusal.not_saved
   }
 
-  if not was_there { return Refusal.no_poem.reply() }
+  if not was_there { fail Refusal.no_poem }
 
   Log.line("{@name} removed poem {receipt}")
   Reply { status: "OK removed poem {receipt}" }

@@ -7,16 +7,16 @@ import ./report
 import ./session { Session }
 
 pub fn run(edit session: Session, inbox: Inbox, held: PoetKey?, command: KeyCommand) -> Reply {
-  claim if held is none { result == Refusal.no_key.reply() }
+  claim if held is none { fails :no_key }
 
   // Anyone else's poem is treated just as one that doesn't exist.
   claim if held is some(key) and command is :status(receipt) | :revise(receipt) {
-    if inbox.seen_by(key, receipt) is none { result == Refusal.no_poem.reply() }
+    if inbox.seen_by(key, receipt) is none { fails :no_poem }
   }
 
   // Only a REVISE that's taken touches the page, and it gives a blank one the lines of a returned
   // poem of this key's.
-  claim if command is :revise(receipt) and not result.is_refusal() {
+  claim if command is :revise(receipt) and succeeds {
     held is some(key)
       and inbox.seen_by(key, receipt) is some(poem)
       and poem.awaits_revision()
@@ -26,16 +26,16 @@ pub fn run(edit session: Session, inbox: Inbox, held: PoetKey?, command: KeyComm
     identical(session, old session)
   }
 
-  key = held else return Refusal.no_key.reply()
+  key = held else fail Refusal.no_key
   match command {
     :mine(after) => report.list(inbox.own_after(key, after), :yours)
     :status(receipt) => {
-      poem = inbox.own_poem(key, receipt) else return Refusal.no_poem.reply()
+      poem = inbox.own_poem(key, receipt) else fail Refusal.no_poem
       report.poem(receipt, poem)
     }
     :revise(receipt) => {
-      poem = inbox.own_poem(key, receipt) else return Refusal.no_poem.reply()
-      if not poem.awaits_revision() { return Refusal.not_returned.reply() }
+      poem = inbox.own_poem(key, receipt) else fail Refusal.no_poem
+      if not poem.awaits_revision() { fail Refusal.not_returned }
       session.revise(receipt, poem.lines)
     }
   }

@@ -112,7 +112,7 @@ fn summary(poem: Poem) -> Text {
 
 fn say(edit desk: Session, request: Str) -> Text {
   :command(command) = protocol.parse(request) else panic("{request} isn't for a session")
-  desk.run(command).on_wire()
+  desk.run(command).on_wire() catch refusal { refusal.on_wire() }
 }
 
 fn next_number(poem: Poem) -> Int {
@@ -278,12 +278,12 @@ fn revise(edit desk: Session, edit poem: Poem, edit row_count: Int, edit rng: ra
 
   lines = verses.map(verse => typed(verse))
   if poem.size > 0 {
-    expect desk.revise(7, lines).status.starts_with("ERR not_blank ")
+    expect desk.revise(7, lines) fails :not_blank
     _ = say(edit desk, "NEW")
     row_count = 0
   }
 
-  reply = desk.revise(7, lines).on_wire()
+  reply = desk.revise(7, lines).on_wire() catch refusal { refusal.on_wire() }
   poem = Poem()
   for i, verse in verses { poem[i + 1] = verse }
   if is_sound(poem) {
@@ -319,7 +319,7 @@ test "the desk agrees with the model after every step" (seed: u64) {
     expect finished_lines(desk) == accepted_lines(poem)
     if is_whole(poem) and repeat_in(poem) is some(repeat) {
       expect desk.finished() fails refusal
-        and refusal.reply().status.starts_with("ERR repeated {repeat}")
+        and refusal.on_wire().starts_with("ERR repeated {repeat}")
     }
   }
 }

@@ -2,9 +2,8 @@
 // program reads up to the first line that isn't indented.
 import ./verse { Slip }
 
-pub data Reply { details: List<Text> = [], status: Text }
-
-pub spec fn Reply.is_refusal(self) -> Bool { @status.starts_with("ERR ") }
+// A command that's refused has no Reply. It fails with a Refusal.
+pub data Reply { details: List<Text> = [], status: Text } where not status.starts_with("ERR ")
 
 pub fn Reply.on_wire(self) -> Text {
   var text = ""
@@ -91,8 +90,8 @@ table message(refusal: Refusal) -> Text {
   :keyless_poem                 => "That poem was filed without a key, so it can't be returned. SELECT or DECLINE it."
 }
 
-pub fn Refusal.reply(self) -> Reply {
-  claim result.is_refusal()
+pub fn Refusal.on_wire(self) -> Text {
+  claim result.starts_with("ERR ")
 
-  Reply { status: "ERR {@word} {message(self)}" }
+  "ERR {@word} {message(self)}\n"
 }

@@ -36,32 +36,35 @@ type Repair {
 
 pub fn Session.new(meters: Frozen<List<Meter>>) -> Session { Session { draft: Draft(meters) } }
 
-// What comes of offering a line. It goes in the first gap, or else the draft stays as it was, and
-// the reply says which. One that keeps the poem's form is taken, if there's room.
-spec fn was_offered(line: Line, before: Session, after: Session, reply: Reply) -> Bool {
+// What comes of offering a line. It's only refused if there's no room. It goes in the first gap, or
+// else under repair, and the reply says which. One that keeps the poem's form is taken.
+spec fn was_offered(line: Line, before: Session, after: Session, outcome: Reply?) -> Bool {
   spec place = before.draft.next_place()
+  reply = outcome else return place >= max_lines
   spec filled = with_line(before.draft.places, place, line)
-  if reply.status.starts_with("OK ") {
-    reply.status == "OK line {place + 1}" and after.draft.places == filled and after.repair is none
-  } else {
-    identical(after.draft, before.draft)
-      and reply.is_refusal() == (place >= max_lines)
-      and if place < max_lines {
-        after.repair is some(repair)
-          and repair.line == line
-          and reply.details.last_items(repair.diagnosis.size) == repair.diagnosis
-          and every scheme: Scheme { not has_form(filled, before.draft.meters.value, scheme) }
-      }
-  }
+  place < max_lines
+    and if reply.status.starts_with("OK ") {
+      reply.status == "OK line {place + 1}"
+        and after.draft.places == filled
+        and after.repair is none
+    } else {
+      identical(after.draft, before.draft)
+        and after.repair is some(repair)
+        and repair.line == line
+        and reply.details.last_items(repair.diagnosis.size) == repair.diagnosis
+        and every scheme: Scheme { not has_form(filled, before.draft.meters.value, scheme) }
+    }
 }
 
 spec fn is_same_page(before: Session, after: Session) -> Bool {
   identical(after.draft, before.draft) and identical(after.repair, before.repair)
 }
 
-pub fn Session.run(edit self, command: Command) -> Reply {
+pub fn Session.run(edit self, command: Command) -> Reply fails Refusal {
+  spec outcome = if succeeds { some(result) } else { none }
+
   // A command that's refused leaves the draft and its repair alone.
-  claim if result.is_refusal() { is_same_page(old self, self) }
+  claim if fails { is_same_page(old self, self) }
 
   // Only the poet's FIX, DROP or NEW replaces a line under repair, or gives it up.
   claim if old @repair is not none and command is not :fix(_, _, _) | :retype(_) | :drop | :new {
@@ -71,11 +74,12 @@ pub fn Session.run(edit self, command: Command) -> Reply {
   // WITHDRAW n takes out line n and no other, if it's there and no line is under repair.
   claim if command is :withdraw(n) {
     if old @repair is none and is_filled(old @draft.places, n - 1) {
-      result.status == "OK withdrew line {n}"
+      succeeds
+        and result.status == "OK withdrew line {n}"
         and @draft.places == (old @draft.places).with_item_at(n - 1, none)
         and @repair is none
     } else {
-      result.is_refusal()
+      fails
     }
   }
 
@@ -83,13 +87,13 @@ pub fn Session.run(edit self, command: Command) -> Reply {
   // it's only refused if the poem would have no form in that order.
   claim if command is :move(a, b) {
     if old @repair is not none {
-      result == Refusal.in_repair.reply()
+      fails :in_repair
     } else if not has_couplets(old @draft.places, a - 1, b - 1) {
-      result == Refusal.no_couplet.reply()
+      fails :no_couplet
     } else {
       spec moved = with_move(old @draft.places, a - 1, b - 1)
-      if result.is_refusal() {
-        result.status.starts_with("ERR bad_opening ")
+      if fails {
+        fails :bad_opening(_, _)
           and min(a, b) == 1
           and every scheme: Scheme { not has_form(moved, @draft.meters.value, scheme) }
       } else {
@@ -101,21 +105,22 @@ pub fn Session.run(edit self, command: Command) -> Reply {
   // LINE offers the line that was typed, unless another is under repair.
   claim if command is :line(text) {
     if old @repair is not none {
-      result == Refusal.in_repair.reply()
+      fails :in_repair
     } else if verse.parse(text) returns line {
-      was_offered(line, old self, self, result)
+      was_offered(line, old self, self, outcome)
     }
   }
 
   // One with a slip goes under repair, if it has any text and there's room for it.
   claim if command is :line(text) and old @repair is none and verse.parse(text) fails {
     if has_text(text) and old @draft.next_place() < max_lines {
-      result.status.starts_with("REPAIR ")
+      succeeds
+        and result.status.starts_with("REPAIR ")
         and identical(@draft, old @draft)
         and @repair is some(repair)
         and repair.line is none
     } else {
-      result.is_refusal()
+      fails
     }
   }
 
@@ -125,20 +130,20 @@ pub fn Session.run(edit self, command: Command) -> Reply {
         and repair.line is some(faulty)
         and 1 <= first <= last <= faulty.syllables.size {
       if faulty.spliced(first - 1, last, replacement) returns line {
-        was_offered(line, old self, self, result)
+        was_offered(line, old self, self, outcome)
       } else {
-        result.is_refusal()
+        fails
       }
     } else {
-      result.is_refusal()
+      fails
     }
   }
 
   claim if command is :retype(text) {
     if old @repair is not none and verse.parse(text) returns line {
-      was_offered(line, old self, self, result)
+      was_offered(line, old self, self, outcome)
     } else {
-      result.is_refusal()
+      fails
     }
   }
 
@@ -153,13 +158,13 @@ pub fn Session.run(edit self, command: Command) -> Reply {
     :line(text) => old @has_left_out
       or (old @repair is none and old @draft.next_place() >= max_lines and has_text(text))
     :show | :new => false
-    :move(_, _) => old @has_left_out and result.is_refusal()
+    :move(_, _) => old @has_left_out and fails
     else => old @has_left_out
   }
 
   // **Left out.** A poem that lacks a line is held back until it's been shown or thrown away.
   claim if old @has_left_out and not @has_left_out {
-    result == @show() or identical(self, Session(@draft.meters))
+    (succeeds and result == @show()) or identical(self, Session(@draft.meters))
   }
 
   // Of these commands, only NEW ends a revision.
@@ -180,11 +185,6 @@ pub fn Session.run(edit self, command: Command) -> Reply {
     :new => {
       @clear()
       Reply { status: "OK The page is blank." }
-    }
-  } catch e {
-    match e {
-      Refusal(refusal) => refusal.reply()
-      verse.Slip(slip) => Refusal.notation(slip).reply()
     }
   }
 }
@@ -212,7 +212,7 @@ spec fn has_just(draft: Draft, lines: [Text]) -> Bool {
 // Puts a returned poem's lines on the page. They're judged afresh, since the table may have
 // changed.
 pub fn Session.revise(edit self, receipt: Int, lines: [Text]) -> Reply {
-  claim if result.is_refusal() {
+  claim if fails {
     identical(self, old self)
   } else {
     (old self).is_blank() and @has_begun_revising(receipt, lines)
@@ -220,11 +220,9 @@ pub fn Session.revise(edit self, receipt: Int, lines: [Text]) -> Reply {
 
   claim identical(@draft.meters, old @draft.meters)
 
-  if @repair is not none or @draft.places.any(held => held is not none) {
-    return Refusal.not_blank.reply()
-  }
+  if @repair is not none or @draft.places.any(held => held is not none) { fail Refusal.not_blank }
 
-  draft = draft_of(@draft.meters, lines) catch _ { return Refusal.outdated.reply() }
+  draft = draft_of(@draft.meters, lines) catch _ { fail Refusal.outdated }
   self = Session { draft, revises: receipt }
   @show()
 }
@@ -292,7 +290,10 @@ pub fn pasted(meters: Frozen<List<Meter>>, rows: [Text?]) -> Ghazal fails Refusa
       }
     }
 
-    if row is some(text) { _ = session.run(:line(text)) } else { session.leave_out() }
+    match row {
+      some(text) => _ = session.run(:line(text)) catch _ { continue }
+      none => session.leave_out()
+    }
   }
 
   session.finished()
@@ -304,7 +305,7 @@ fn Session.enter(edit self, text: Str) -> Reply {
   place = @draft.next_place()
   if place >= max_lines and text.words().count() > 0 { @leave_out() }
   line = verse.parse(text) catch slip {
-    if slip is :empty or place >= max_lines { fail slip }
+    if slip is :empty or place >= max_lines { fail Refusal.notation(slip) }
     repair = Repair { line: none, diagnosis: ["notation: {slip.message}"] }
     @repair = repair
     return repair.prompt(place)
@@ -314,8 +315,9 @@ fn Session.enter(edit self, text: Str) -> Reply {
 }
 
 fn Session.offer(edit self, line: Line) -> Reply {
-  claim fails == (old @draft.next_place() >= max_lines)
-  claim if fails { identical(self, old self) } else { was_offered(line, old self, self, result) }
+  spec outcome = if succeeds { some(result) } else { none }
+  claim was_offered(line, old self, self, outcome)
+  claim if fails { identical(self, old self) }
   claim identical(@draft.meters, old @draft.meters)
 
   place = @draft.next_place()
@@ -338,12 +340,14 @@ fn Session.fix(edit self, first: Int, last: Int, replacement: Str) -> Reply {
   repair = @repair else fail Refusal.no_repair
   line = repair.line else fail Refusal.no_syllable
   if not (1 <= first <= last <= line.syllables.size) { fail Refusal.no_syllable }
-  @offer_fixed(line.spliced(first - 1, last, replacement))
+  fixed = line.spliced(first - 1, last, replacement) catch slip { fail Refusal.notation(slip) }
+  @offer_fixed(fixed)
 }
 
 fn Session.retype(edit self, text: Str) -> Reply {
   if @repair is none { fail Refusal.no_repair }
-  @offer_fixed(verse.parse(text))
+  fixed = verse.parse(text) catch slip { fail Refusal.notation(slip) }
+  @offer_fixed(fixed)
 }
 
 // The poet may not have typed this line whole, so they're shown what it came to.

@@ -3,9 +3,10 @@ import ./samples {
 }
 
 fn Session.say(edit self, request: Str) -> Text {
-  parsed = protocol.parse(request) catch refusal { return refusal.reply().on_wire().trim_end() }
+  parsed = protocol.parse(request) catch refusal { return refusal.on_wire().trim_end() }
   :command(command) = parsed else panic("{request} isn't for a session")
-  @run(command).on_wire().trim_end()
+  answer = @run(command).on_wire() catch refusal { refusal.on_wire() }
+  answer.trim_end()
 }
 
 fn session_after(lines: [Text], meters: Frozen<List<Meter>> = editors_meters()) -> Session {
@@ -279,12 +280,12 @@ test "a repair doesn't blame a syllable's length for a word too many" {
 test "a revision needs a page with no line and no repair, though it may have gaps" {
   var session = session_after(ghalib)
   for n in 1..=6 {
-    expect session.revise(1, ghalib[..2]).status.starts_with("ERR not_blank ")
+    expect session.revise(1, ghalib[..2]) fails :not_blank
     _ = session.say("WITHDRAW {n}")
   }
 
   _ = session.say("LINE {each("dil=", "dil")}")
-  expect session.revise(1, ghalib[..2]).status.starts_with("ERR not_blank ")
+  expect session.revise(1, ghalib[..2]) fails :not_blank
   _ = session.say("DROP")
   expect session.revise(1, ghalib[..2]).on_wire()
     == "  revises: 1\n{session_after(ghalib[..2]).say("SHOW")}\n"
@@ -298,7 +299,7 @@ test "a revision outlasts a repair and all of its lines, until another takes its
     expect session.say("SHOW").starts_with("  revises: 1\n  1: ")
   }
 
-  expect session.revise(2, ghalib[..3] + ghalib[4..5]).status.starts_with("ERR outdated ")
+  expect session.revise(2, ghalib[..3] + ghalib[4..5]) fails :outdated
   expect session.say("SHOW").starts_with("  revises: 1\n  1: (gap)\n")
   expect session.revise(3, ghalib).details[0] == "revises: 3"
 }
@@ -341,7 +342,7 @@ test "half a couplet that changes its place has a gap, which the next line fills
   var session = session_after(four_couplets[..5])
   expect session.say(each("MOVE 3 2", "MOVE 2 3")) == page([1, 2, 5, 0, 3, 4], 4)
   expect session.finished() fails refusal
-    and refusal.reply().status == "ERR unfinished Line 4 is missing."
+    and refusal.on_wire() == "ERR unfinished Line 4 is missing.\n"
   expect session.say("LINE {four_couplets[5]}").ends_with("\nOK line 4")
   expect session.finished().lines() == in_order([1, 2, 5, 6, 3, 4])
 }
@@ -400,7 +401,7 @@ test "a couplet with a gap may come first, and the line that fills it is held to
   expect session.say("MOVE 3 1")
     .ends_with("{four_couplets[3]}\n  meters: khafif\nOK line 2 is next")
   expect session.finished() fails refusal
-    and refusal.reply().status == "ERR unfinished Line 2 is missing."
+    and refusal.on_wire() == "ERR unfinished Line 2 is missing.\n"
   expect session.say("LINE {four_couplets[5]}").contains(" last words don't rhyme\nREPAIR line 2")
   _ = session.say("DROP")
   expect session.say("MOVE 3 1").starts_with("ERR bad_opening Couplet 3 ")

@@ -73,7 +73,7 @@ pub fn handle_connection(
     connection.mark_idle()  // A shutdown doesn't wait for a connection that is between requests.
     request = read_request(edit connection, edit session) catch Refusal(refusal) {
       if refusal is :bad_key { key.was_refused = true }
-      connection.send(refusal.reply().on_wire())
+      connection.send(refusal.on_wire())
 
       // A stranger may be speaking some other protocol, so its later lines mustn't run as commands.
       // But once a poet has begun, a slip of the finger doesn't cost them their work.
@@ -98,10 +98,14 @@ pub fn handle_connection(
       }
       :for_editor(command) => {
         connection.flush()
-        if signed_in is some(who) { who.run(command) } else { Refusal.not_editor.reply() }
+        who = signed_in else fail Refusal.not_editor
+        who.run(command)
       }
       :help => Reply { details: protocol.help(), status: "OK" }
       :quit => return connection.send("BYE Khuda hafiz.\n")
+    } catch Refusal(refusal) {
+      connection.send(refusal.on_wire())
+      continue
     }
 
     connection.send(answer.on_wire())
@@ -131,18 +135,16 @@ fn read_request(edit connection: listener.Connection, edit session: Session) -> 
 
 // It doesn't look at the inbox, so its reply can't tell whether the key is known.
 fn set_key(edit key: KeyState, new_key: PoetKey?, session: Session, address: u64) -> Reply {
-  claim identical(key.held, if result.is_refusal() { old key.held } else { new_key })
-  claim key.was_refused == result.is_refusal()
-  claim if session.revises is not none { result.is_refusal() }
+  claim identical(key.held, if fails { old key.held } else { new_key })
+  claim key.was_refused == fails
+  claim if session.revises is not none { fails }
 
   // Outside a revision, a poet can always go on without a key.
-  claim if session.revises is none and new_key is none { not result.is_refusal() }
+  claim if session.revises is none and new_key is none { succeeds }
 
   key.was_refused = true  // until it's taken
-  if session.revises is not none { return Refusal.revising.reply() }
-  if new_key is not none and not rate.spend(keys_set, "{address}", 1) {
-    return Refusal.key_quota.reply()
-  }
+  if session.revises is not none { fail Refusal.revising }
+  if new_key is not none and not rate.spend(keys_set, "{address}", 1) { fail Refusal.key_quota }
 
   key = KeyState { held: new_key }
   Reply { status: if new_key is none { "OK no key" } else { "OK key set" } }
@@ -154,20 +156,9 @@ fn run_with_key(edit session: Session, key: PoetKey?, command: protocol.KeyComma
   key_holder.run(edit session, database.state().value, key, command)
 }
 
-// The reply passes on the inbox's answer, and nothing else.
-spec fn tells(reply: Reply, answer: Int?) -> Bool {
-  if answer is some(receipt) {
-    reply.details.is_empty() and reply.status == "OK receipt {receipt}"
-  } else {
-    is_for(reply, :inbox_full)
-  }
-}
-
-spec fn is_for(reply: Reply, refusal: Refusal) -> Bool { reply == refusal.reply() }
-
 // The receipt is only given once the poem is on disk. Until then, the poet keeps their draft.
 fn submit(edit session: Session, poet: Poet, key: KeyState, address: u64) -> Reply {
-  claim if result.is_refusal() {
+  claim if fails {
     identical(session, old session)
   } else {
     session.is_blank() and session.revises is none
@@ -187,30 +178,37 @@ fn submit(edit session: Session, poet: Poet, key: KeyState, address: u64) -> Rep
 
   // A receipt, or the news that the inbox is full, is what `file` answered in a change that was
   // saved. Any other reply is made before the store is asked, or says only that the change failed.
-  claim if not result.is_refusal() or is_for(result, :inbox_full) {
+  claim if succeeds {
     any saved_state.Database<Inbox>.change<Int?>(_, _, _) returned answer {
-      tells(result, answer) and Inbox.file returned answer
+      Inbox.file returned answer
+        and answer is some(receipt)
+        and result.details.is_empty()
+        and result.status == "OK receipt {receipt}"
     }
   }
 
-  claim if result.is_refusal() and not is_for(result, :inbox_full) {
-    saved_state.Database.change never called
-      or (is_for(result, :not_saved) and saved_state.Database.change failed _)
+  claim if fails :inbox_full {
+    saved_state.Database<Inbox>.change<Int?>(_, _, _) returned none and Inbox.file returned none
   }
 
-  poem = session.finished() catch refusal { return refusal.reply() }
-  if key.was_refused and session.revises is none { return Refusal.key_refused.reply() }
-  if not rate.spend(submissions, "{address}", 1) { return Refusal.poem_quota.reply() }
+  claim if fails refusal and refusal is not :inbox_full {
+    saved_state.Database.change never called
+      or (refusal is :not_saved and saved_state.Database.change failed _)
+  }
+
+  poem = session.finished()
+  if key.was_refused and session.revises is none { fail Refusal.key_refused }
+  if not rate.spend(submissions, "{address}", 1) { fail Refusal.poem_quota }
 
   filed = database.change(
     rules.no_caller(),
     (state, tx) => state.file(poet, key.held, poem, tx.now, session.revises),
   ) catch e {
     Log.line("can't save a poem: {e}")
-    return Refusal.not_saved.reply()
+    fail Refusal.not_saved
   }
 
-  receipt = filed else return Refusal.inbox_full.reply()
+  receipt = filed else fail Refusal.inbox_full
   session.clear()
   Reply { status: "OK receipt {receipt}" }
 }
