@@ -9,7 +9,9 @@ import tasks
 import server/config
 import server/listener
 import server/saved_state
+import ./connection_limits
 import ./editor { Editor }
+import ./filing
 import ./inbox { database }
 import ./meter_table
 import ./meters { Meter }
@@ -29,12 +31,12 @@ fn load_meters(file: cli.File) -> List<Meter> {
 
 fn run_listener(address: net.Address, meters: Frozen<List<Meter>>, editors: config.Tokens) {
   // A connection only reaches the saved poems by submitting one, by its key, or as an editor.
-  claim never uses saved_state.Store except [talk.submit, talk.run_with_key, Editor.run]
+  claim never uses saved_state.Store except [filing.submit, talk.run_with_key, Editor.run]
 
   has_listened = listener.serve(
     address.host,
     address.port,
-    talk.options_for(meters.value),
+    connection_limits.options_for(meters.value),
     port => Console.line("listening on {address.line_with_port(port)}"),
     connection => talk.handle_connection(edit connection, meters, editors),
     talk.send_goodbye,
