@@ -2,7 +2,7 @@
 import ./answer { Verdict }
 import ./inbox { Poet }
 import ./poet_key { PoetKey }
-import ./reply { Refusal }
+import ./refused_row { RefusedRow }
 
 pub const max_request_size = 500
 
@@ -64,12 +64,16 @@ pub type EditorCommand =
   | answer(receipt: Int, verdict: Verdict, note: Text)
   | remove(receipt: Int)
 
-pub fn parse(bytes: [u8]) -> Request {
-  (word, rest) = bytes.trim().cut(' ')
-  verb = Verb.from_name(word.utf8_lossy().lower_ascii()) else fail Refusal.unknown
-  argument = (rest else []).trim().utf8()
-    else fail if verb is :key { Refusal.bad_key } else { Refusal.usage }
-  if verb.arguments.is_empty() and not argument.is_empty() { fail Refusal.usage }
+pub fn parse(row: [u8]) -> Request fails RefusedRow {
+  text = row.utf8() else fail match verb_of(row) {
+    some(:key) => :key_not_utf8
+    some(_) => :not_utf8
+    none => :unknown
+  }
+
+  verb = verb_of(row) else fail if row.words().count() == 0 { :blank } else { :unknown }
+  argument = (text.trim().cut(' ').1 else "").trim()
+  if verb.arguments.is_empty() and not argument.is_empty() { fail RefusedRow.usage }
 
   match verb {
     :line => :command(:line(argument))
@@ -80,9 +84,9 @@ pub fn parse(bytes: [u8]) -> Request {
     :show => :command(:show)
     :meters => :command(:meters)
     :new => :command(:new)
-    :submit => :submit(Poet.of(parse_free_text(argument)) else fail Refusal.bad_name)
+    :submit => :submit(Poet.of(parse_free_text(argument)) else fail RefusedRow.bad_name)
     :key if argument == "none" => :set_key(none)
-    :key => :set_key(poet_key.from_secret(argument) else fail Refusal.bad_key)
+    :key => :set_key(poet_key.from_secret(argument) else fail RefusedRow.bad_key)
     :mine => :for_key_holder(:mine(parse_page_start(argument)))
     :status => :for_key_holder(:status(parse_number(argument)))
     :revise => :for_key_holder(:revise(parse_number(argument)))
@@ -99,6 +103,10 @@ pub fn parse(bytes: [u8]) -> Request {
   }
 }
 
+fn verb_of(row: [u8]) -> Verb? {
+  Verb.from_name(row.trim().cut(' ').0.utf8_lossy().lower_ascii())
+}
+
 fn parse_fix(argument: Str) -> Command {
   if argument.get(0) is some(byte) and not byte.is_digit() { return :retype(argument) }
 
@@ -108,7 +116,7 @@ fn parse_fix(argument: Str) -> Command {
 }
 
 fn parse_move(argument: Str) -> Command {
-  [from, to] = argument.words().list() else fail Refusal.usage
+  [from, to] = argument.words().list() else fail RefusedRow.usage
   :move(parse_number(from), parse_number(to))
 }
 
@@ -131,7 +139,7 @@ fn parse_page_start(argument: Str) -> Int {
   if argument.is_empty() { 0 } else { parse_number(argument) }
 }
 
-fn parse_number(word: Str) -> Int { word.parse_digits(10) else fail Refusal.usage }
+fn parse_number(word: Str) -> Int { word.parse_digits(10) else fail RefusedRow.usage }
 
 const advice = """
   If a row can't be read, or a LINE finds the poem full, it's left out: SHOW the poem before you SUBMIT it.

@@ -1,8 +1,8 @@
 const direction_marks = "\u{61c}\u{200e}\u{200f}\u{202a}\u{202b}\u{202c}\u{202d}\u{202e}\u{2066}\u{2067}\u{2068}\u{2069}".char_list()
 
 // Returns the request, or why it's refused.
-fn outcome(row: Str) -> (Request?, Refusal?) {
-  request = parse(row) catch refusal { return (none, refusal) }
+fn outcome(row: Str) -> (Request?, RefusedRow?) {
+  request = parse(row) catch refused { return (none, refused) }
   (request, none)
 }
 

@@ -3,7 +3,7 @@ import ./samples {
 }
 
 fn Session.say(edit self, request: Str) -> Text {
-  parsed = protocol.parse(request) catch refusal { return refusal.on_wire().trim_end() }
+  parsed = protocol.parse(request) catch row { return row.refusal.on_wire().trim_end() }
   :command(command) = parsed else panic("{request} isn't for a session")
   answer = @run(command).on_wire() catch refusal { refusal.on_wire() }
   answer.trim_end()

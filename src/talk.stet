@@ -11,6 +11,7 @@ import ./key_state { KeyState }
 import ./meters { Meter }
 import ./poet_key { PoetKey }
 import ./protocol
+import ./refused_row { RefusedRow }
 import ./reply { Refusal, Reply }
 import ./session { Session }
 import ./verse { has_text }
@@ -18,7 +19,7 @@ import ./verse { has_text }
 // A KEY whose secret isn't allowed never reaches `KeyState.set`, and no key is the one that it
 // asked for.
 spec fn is_as_last_asked(key: PoetKey?) -> Bool {
-  (after protocol.parse(_) failed :bad_key { KeyState.set called })
+  (after protocol.parse(_) failed :bad_key | :key_not_utf8 { KeyState.set called })
     and ((KeyState.set never called and key is none)
       or (last KeyState.set(new_key: asked) returned _ and identical(key, asked)))
 }
@@ -35,46 +36,51 @@ pub fn handle_connection(
   // with no key if there was no KEY. `submit` claims to file nothing else after a refused one.
   claim before submit(_, _, state, _) { state.was_refused or is_as_last_asked(state.held) }
 
+  // No row that's refused as it's read goes unrecorded.
+  claim after read_request(_) failed RefusedRow(row) { RefusedRow.record(row) called }
+
   connection.send("OK Ghazal submission desk. HELP lists the commands.\n")
   var session = Session(meters), key = KeyState(), signed_in: Editor? = none, is_stranger = true
   loop {
     invariant key.was_refused or is_as_last_asked(key.held)
 
     connection.mark_idle()  // A shutdown doesn't wait for a connection that is between requests.
-    request = read_request(edit connection, edit session) catch Refusal(refusal) {
-      if refusal is :bad_key { key.mark_refused() }
-      connection.send(refusal.on_wire())
+    answer = {
+      request = read_request(edit connection)
+      is_stranger = false
+      match request {
+        :command(command) => session.run(command)
+        :submit(poet) => {
+          connection.flush()  // Earlier replies needn't wait for the disk.
+          submit(edit session, poet, key, connection.source())
+        }
+        :set_key(new_key) => key.set(new_key, session, connection.source())
+        :for_key_holder(command) => run_with_key(edit session, key.held, command)
+        :sign_in(token) => {
+          signed_in = editor.sign_in(connection.socket, token, editors)
+          if signed_in is none { return connection.send("BYE That token wasn't accepted.\n") }
+          Reply { status: "OK Welcome." }
+        }
+        :for_editor(command) => {
+          connection.flush()
+          who = signed_in else fail Refusal.not_editor
+          who.run(command)
+        }
+        :help => Reply { details: protocol.help(), status: "OK" }
+        :quit => return connection.send("BYE Khuda hafiz.\n")
+      }
+    } catch failure {
+      match failure {
+        Refusal(refusal) => connection.send(refusal.on_wire())
+        RefusedRow(row) => {
+          row.record(edit session, edit key)
+          connection.send(row.refusal.on_wire())
+          if is_stranger and row.closes_stranger { return }
+          if row is :too_long { connection.skip_line() }
+        }
+        listener.EndReason(reason) => fail reason
+      }
 
-      // A stranger may be speaking some other protocol, so its later lines mustn't run as commands.
-      // But once a poet has begun, a slip of the finger doesn't cost them their work.
-      if is_stranger and refusal is :unknown | :too_long { return }
-      if refusal is :too_long { connection.skip_line() }
-      continue
-    }
-
-    is_stranger = false
-    answer = match request {
-      :command(command) => session.run(command)
-      :submit(poet) => {
-        connection.flush()  // Earlier replies needn't wait for the disk.
-        submit(edit session, poet, key, connection.source())
-      }
-      :set_key(new_key) => key.set(new_key, session, connection.source())
-      :for_key_holder(command) => run_with_key(edit session, key.held, command)
-      :sign_in(token) => {
-        signed_in = editor.sign_in(connection.socket, token, editors)
-        if signed_in is none { return connection.send("BYE That token wasn't accepted.\n") }
-        Reply { status: "OK Welcome." }
-      }
-      :for_editor(command) => {
-        connection.flush()
-        who = signed_in else fail Refusal.not_editor
-        who.run(command)
-      }
-      :help => Reply { details: protocol.help(), status: "OK" }
-      :quit => return connection.send("BYE Khuda hafiz.\n")
-    } catch Refusal(refusal) {
-      connection.send(refusal.on_wire())
       continue
     }
 
@@ -82,25 +88,15 @@ pub fn handle_connection(
   }
 }
 
-fn read_request(edit connection: listener.Connection, edit session: Session) -> protocol.Request {
+fn read_request(edit connection: listener.Connection) -> protocol.Request {
   // A row holds back SUBMIT just when it's too long, isn't UTF-8, or has text but no command.
-  claim session.has_left_out
-    == (old session.has_left_out
-      or fails Refusal(:too_long)
-      or any listener.Connection.read_line(_, _) returned row {
-        row.utf8() is none or (fails Refusal(:unknown) and has_text(row))
-      })
+  claim (fails RefusedRow(refused) and refused.is_left_out)
+    == (fails RefusedRow(:too_long) or any listener.Connection.read_line(_, _) returned row {
+      row.utf8() is none or (fails RefusedRow(:blank | :unknown) and has_text(row))
+    })
 
-  row = connection.read_line(protocol.max_request_size) catch :too_long {
-    session.leave_out()
-    fail Refusal.too_long
-  }
-
-  if row.utf8() is none { session.leave_out() }
-  protocol.parse(row) catch :unknown {
-    if row.words().count() > 0 { session.leave_out() }
-    fail Refusal.unknown
-  }
+  row = connection.read_line(protocol.max_request_size) catch :too_long { fail RefusedRow.too_long }
+  protocol.parse(row)
 }
 
 fn run_with_key(edit session: Session, key: PoetKey?, command: protocol.KeyCommand) -> Reply {
