@@ -12,6 +12,8 @@ import ./reply { Refusal, Reply }
 import ./rhyme { Scheme }
 import ./verse { Line, has_text, written }
 
+part session/arranging, session/display, session/lines, session/pasting, session/revising
+
 pub type Session {
   draft: Draft,
   repair: Repair? = none,  // The draft doesn't change while there's one.
@@ -35,26 +37,6 @@ type Repair {
 }
 
 pub fn Session.new(meters: Frozen<List<Meter>>) -> Session { Session { draft: Draft(meters) } }
-
-// What comes of offering a line. It's only refused if there's no room. It goes in the first gap, or
-// else under repair, and the reply says which. One that keeps the poem's form is taken.
-spec fn was_offered(line: Line, before: Session, after: Session, outcome: Reply?) -> Bool {
-  spec place = before.draft.next_place()
-  reply = outcome else return place >= max_lines
-  spec filled = with_line(before.draft.places, place, line)
-  place < max_lines
-    and if reply.status.starts_with("OK ") {
-      reply.status == "OK line {place + 1}"
-        and after.draft.places == filled
-        and after.repair is none
-    } else {
-      identical(after.draft, before.draft)
-        and after.repair is some(repair)
-        and repair.line == line
-        and reply.details.last_items(repair.diagnosis.size) == repair.diagnosis
-        and every scheme: Scheme { not has_form(filled, before.draft.meters.value, scheme) }
-    }
-}
 
 spec fn is_same_page(before: Session, after: Session) -> Bool {
   identical(after.draft, before.draft) and identical(after.repair, before.repair)
@@ -199,46 +181,6 @@ pub spec fn Session.is_blank(self) -> Bool {
   @repair is none and every held in @draft.places { held is none }
 }
 
-pub spec fn Session.has_begun_revising(self, receipt: Int, lines: [Text]) -> Bool {
-  @revises == receipt and @repair is none and not @has_left_out and has_just(@draft, lines)
-}
-
-spec fn has_just(draft: Draft, lines: [Text]) -> Bool {
-  draft.places.size == lines.size and every i in 0..lines.size {
-    draft.places[i] is some(line) and is_as_typed(line, lines[i])
-  }
-}
-
-// Puts a returned poem's lines on the page. They're judged afresh, since the table may have
-// changed.
-pub fn Session.revise(edit self, receipt: Int, lines: [Text]) -> Reply {
-  claim if fails {
-    identical(self, old self)
-  } else {
-    (old self).is_blank() and @has_begun_revising(receipt, lines)
-  }
-
-  claim identical(@draft.meters, old @draft.meters)
-
-  if @repair is not none or @draft.places.any(held => held is not none) { fail Refusal.not_blank }
-
-  draft = draft_of(@draft.meters, lines) catch _ { fail Refusal.outdated }
-  self = Session { draft, revises: receipt }
-  @show()
-}
-
-fn draft_of(meters: Frozen<List<Meter>>, lines: [Text]) -> Draft {
-  claim if succeeds { has_just(result, lines) and identical(result.meters, meters) }
-
-  var draft = Draft(meters)
-  for text in lines {
-    draft.add(verse.parse(text))
-    _ = tasks.yield_now()  // Under the largest table, a whole poem takes over a second.
-  }
-
-  draft
-}
-
 // Fails with what to tell the poet, if the poem isn't ready.
 pub fn Session.finished(self) -> Ghazal fails Refusal {
   claim if succeeds {
@@ -263,157 +205,4 @@ pub fn Session.finished(self) -> Ghazal fails Refusal {
 
 spec fn is_as_typed(line: Line, text: [u8]) -> Bool {
   written(line.syllables) == text.word_list().join(" ")
-}
-
-// These are the rows that a poet would miss.
-spec fn with_text(rows: [Text?]) -> [Text?] {
-  rows.filter(row => row is not some(text) or has_text(text))
-}
-
-// **Pasting.** If a blank page is sent only LINEs and rows that can't be read, and can then be
-// submitted, the poem has every one of them that had any text, in order. A row here is a LINE's
-// text, or none for text that couldn't be read. Only tests call this: it's here for its claim.
-pub fn pasted(meters: Frozen<List<Meter>>, rows: [Text?]) -> Ghazal fails Refusal {
-  claim if succeeds {
-    spec filed = result.couplets.flat_map(couplet => [couplet.first, couplet.second])
-    spec sent = with_text(rows)
-    filed.size == sent.size
-      and every i in 0..sent.size { sent[i] is some(text) and is_as_typed(filed[i], text) }
-  }
-
-  var session = Session(meters)
-  for at, row in rows {
-    invariant if session.repair is none and not session.has_left_out {
-      spec sent = with_text(rows[..at])
-      session.draft.places.size == sent.size and every i in 0..sent.size {
-        session.draft.places[i] is some(line) and sent[i] is some(text) and is_as_typed(line, text)
-      }
-    }
-
-    match row {
-      some(text) => _ = session.run(:line(text)) catch _ { continue }
-      none => session.leave_out()
-    }
-  }
-
-  session.finished()
-}
-
-fn Session.enter(edit self, text: Str) -> Reply {
-  if @repair is not none { fail Refusal.in_repair }
-
-  place = @draft.next_place()
-  if place >= max_lines and text.words().count() > 0 { @leave_out() }
-  line = verse.parse(text) catch slip {
-    if slip is :empty or place >= max_lines { fail Refusal.notation(slip) }
-    repair = Repair { line: none, diagnosis: ["notation: {slip.message}"] }
-    @repair = repair
-    return repair.prompt(place)
-  }
-
-  @offer(line)
-}
-
-fn Session.offer(edit self, line: Line) -> Reply {
-  spec outcome = if succeeds { some(result) } else { none }
-  claim was_offered(line, old self, self, outcome)
-  claim if fails { identical(self, old self) }
-  claim identical(@draft.meters, old @draft.meters)
-
-  place = @draft.next_place()
-  @draft.add(line) catch rejection {
-    :faulty(faults) = rejection else fail Refusal.poem_full
-    repair = Repair { line, diagnosis: diagnosis.explain(@draft, line, faults) }
-    @repair = repair
-    return repair.prompt(place)
-  }
-
-  @repair = none
-  Reply { details: @learned(), status: "OK line {place + 1}" }
-}
-
-fn Repair.prompt(self, place: Size) -> Reply {
-  Reply { details: @diagnosis, status: "REPAIR line {place + 1}: FIX it or DROP it." }
-}
-
-fn Session.fix(edit self, first: Int, last: Int, replacement: Str) -> Reply {
-  repair = @repair else fail Refusal.no_repair
-  line = repair.line else fail Refusal.no_syllable
-  if not (1 <= first <= last <= line.syllables.size) { fail Refusal.no_syllable }
-  fixed = line.spliced(first - 1, last, replacement) catch slip { fail Refusal.notation(slip) }
-  @offer_fixed(fixed)
-}
-
-fn Session.retype(edit self, text: Str) -> Reply {
-  if @repair is none { fail Refusal.no_repair }
-  fixed = verse.parse(text) catch slip { fail Refusal.notation(slip) }
-  @offer_fixed(fixed)
-}
-
-// The poet may not have typed this line whole, so they're shown what it came to.
-fn Session.offer_fixed(edit self, line: Line) -> Reply {
-  var answer = @offer(line)
-  answer.details.insert(0, "now: {line.marked()}")
-  answer
-}
-
-fn Session.drop_repair(edit self) -> Reply {
-  if @repair.take() is none { fail Refusal.no_repair }
-  Reply { status: "OK line {@draft.next_place() + 1} is next" }
-}
-
-fn Session.withdraw(edit self, line_number: Int) -> Reply {
-  if @repair is not none { fail Refusal.in_repair }
-  restored = @draft.withdraw(line_number - 1) catch _ { fail Refusal.no_line }
-  heading: List<Text> = ["restored: {names(restored)}"]
-  Reply { details: heading + @learned(), status: "OK withdrew line {line_number}" }
-}
-
-fn Session.move_couplet(edit self, from: Int, to: Int) -> Reply {
-  if @repair is not none { fail Refusal.in_repair }
-  @draft.move_couplet(from - 1, to - 1) catch refusal {
-    :bad_opening(couplet, fault) = refusal else fail Refusal.no_couplet
-    fail Refusal.bad_opening(couplet, diagnosis.explain_rhyme(fault))
-  }
-
-  @has_left_out = false
-  @show()
-}
-
-fn names(meters: [Meter]) -> Text {
-  if meters.is_empty() { "(none)" } else { meters.map(meter => meter.name).join(" ") }
-}
-
-// What the desk knows of the poem's form so far.
-fn Session.learned(self) -> List<Text> {
-  var details: List<Text> = ["meters: {names(@draft.remaining())}"]
-  if @draft.scheme is some(scheme) { details.append(scheme.described()) }
-  details
-}
-
-fn Session.show(self) -> Reply {
-  var details = List<Text>()
-  if @revises is some(receipt) { details.push("revises: {receipt}") }
-  for place, held in @draft.places {
-    details.push("{place + 1}: {if held is some(line) { line.marked() } else { "(gap)" }}")
-  }
-
-  place = @draft.next_place()
-  ending = if @repair is some(repair) {
-    repair.prompt(place)
-  } else {
-    Reply { status: "OK line {place + 1} is next" }
-  }
-
-  Reply { ..ending, details: details + @learned() + ending.details }
-}
-
-fn Session.list_meters(self) -> Reply {
-  all = @draft.meters.value
-  Reply {
-    details: all.map(meter => {
-      "{if @draft.allows(meter) { "*" } else { "." }} {meter.name.pad_end(20)} {meter.notation}"
-    }),
-    status: "OK {@draft.remaining().size} of {all.size} remain, marked *",
-  }
 }
