@@ -10,7 +10,7 @@ import ./meters { Meter }
 import ./protocol { Command }
 import ./reply { Refusal, Reply }
 import ./rhyme { Scheme }
-import ./verse { Line, has_text, written }
+import ./verse { Line, has_text, is_as_typed }
 
 part session/arranging, session/display, session/lines, session/pasting, session/revising
 
@@ -42,8 +42,41 @@ spec fn is_same_page(before: Session, after: Session) -> Bool {
   identical(after.draft, before.draft) and identical(after.repair, before.repair)
 }
 
+// Of these commands, only a LINE that finds the poem full leaves a row out.
+spec fn has_left_out_after(command: Command, before: Session, is_refused: Bool) -> Bool {
+  match command {
+    :line(text) => before.has_left_out
+      or (before.repair is none and before.draft.next_place() >= max_lines and has_text(text))
+    :show | :new => false
+    :move(_, _) => before.has_left_out and is_refused
+    else => before.has_left_out
+  }
+}
+
+spec type Outcome = replied(Reply) | refused(Refusal)
+
+// What each command does to the page. The longer rules are beside their commands, in the parts.
+spec fn obeys_own_rule(
+  command: Command,
+  before: Session,
+  after: Session,
+  outcome: Outcome,
+) -> Bool {
+  match command {
+    :line(text) => obeys_line(text, before, after, outcome)
+    :fix(first, last, replacement) => obeys_fix(first, last, replacement, before, after, outcome)
+    :retype(text) => obeys_retype(text, before, after, outcome)
+    :drop => identical(after.draft, before.draft) and after.repair is none
+    :withdraw(n) => obeys_withdraw(n, before, after, outcome)
+    :move(a, b) => obeys_move(a, b, before, after, outcome)
+    :show | :meters => is_same_page(before, after)
+    :new => after.draft.places.is_empty() and after.repair is none
+  }
+}
+
 pub fn Session.run(edit self, command: Command) -> Reply fails Refusal {
-  spec outcome = if succeeds { some(result) } else { none }
+  claim if succeeds { obeys_own_rule(command, old self, self, :replied(result)) }
+  claim if fails refusal { obeys_own_rule(command, old self, self, :refused(refusal)) }
 
   // A command that's refused leaves the draft and its repair alone.
   claim if fails { is_same_page(old self, self) }
@@ -53,104 +86,15 @@ pub fn Session.run(edit self, command: Command) -> Reply fails Refusal {
     is_same_page(old self, self)
   }
 
-  // WITHDRAW n takes out line n and no other, if it's there and no line is under repair.
-  claim if command is :withdraw(n) {
-    if old @repair is none and is_filled(old @draft.places, n - 1) {
-      succeeds
-        and result.status == "OK withdrew line {n}"
-        and @draft.places == (old @draft.places).with_item_at(n - 1, none)
-        and @repair is none
-    } else {
-      fails
-    }
-  }
-
-  // MOVE a b moves that couplet and answers as SHOW does. With both couplets there and no repair,
-  // it's only refused if the poem would have no form in that order.
-  claim if command is :move(a, b) {
-    if old @repair is not none {
-      fails :in_repair
-    } else if not has_couplets(old @draft.places, a - 1, b - 1) {
-      fails :no_couplet
-    } else {
-      spec moved = with_move(old @draft.places, a - 1, b - 1)
-      if fails {
-        fails :bad_opening(_, _)
-          and min(a, b) == 1
-          and every scheme: Scheme { not has_form(moved, @draft.meters.value, scheme) }
-      } else {
-        @draft.places == moved and @repair is none and result == @show()
-      }
-    }
-  }
-
-  // LINE offers the line that was typed, unless another is under repair.
-  claim if command is :line(text) {
-    if old @repair is not none {
-      fails :in_repair
-    } else if verse.parse(text) returns line {
-      was_offered(line, old self, self, outcome)
-    }
-  }
-
-  // One with a slip goes under repair, if it has any text and there's room for it.
-  claim if command is :line(text) and old @repair is none and verse.parse(text) fails {
-    if has_text(text) and old @draft.next_place() < max_lines {
-      succeeds
-        and result.status.starts_with("REPAIR ")
-        and identical(@draft, old @draft)
-        and @repair is some(repair)
-        and repair.line is none
-    } else {
-      fails
-    }
-  }
-
-  // FIX offers the line that it makes.
-  claim if command is :fix(first, last, replacement) {
-    if old @repair is some(repair)
-        and repair.line is some(faulty)
-        and 1 <= first <= last <= faulty.syllables.size {
-      if faulty.spliced(first - 1, last, replacement) returns line {
-        was_offered(line, old self, self, outcome)
-      } else {
-        fails
-      }
-    } else {
-      fails
-    }
-  }
-
-  claim if command is :retype(text) {
-    if old @repair is not none and verse.parse(text) returns line {
-      was_offered(line, old self, self, outcome)
-    } else {
-      fails
-    }
-  }
-
-  // Of the other commands, only NEW changes the draft. None of them changes the table.
-  claim if command is :drop { identical(@draft, old @draft) and @repair is none }
-  claim if command is :show | :meters { is_same_page(old self, self) }
-  claim if command is :new { @draft.places.is_empty() and @repair is none }
-  claim identical(@draft.meters, old @draft.meters)
-
-  // Of these commands, only a LINE that finds the poem full holds back a SUBMIT in this way.
-  claim @has_left_out == match command {
-    :line(text) => old @has_left_out
-      or (old @repair is none and old @draft.next_place() >= max_lines and has_text(text))
-    :show | :new => false
-    :move(_, _) => old @has_left_out and fails
-    else => old @has_left_out
-  }
-
   // **Left out.** A poem that lacks a line is held back until it's been shown or thrown away.
+  claim @has_left_out == has_left_out_after(command, old self, fails)
   claim if old @has_left_out and not @has_left_out {
     (succeeds and result == @show()) or identical(self, Session(@draft.meters))
   }
 
-  // Of these commands, only NEW ends a revision.
+  // Of these commands, only NEW ends a revision, and none changes the table.
   claim @revises == if command is :new { none } else { old @revises }
+  claim identical(@draft.meters, old @draft.meters)
 
   match command {
     :line(text) => @enter(text)
@@ -201,8 +145,4 @@ pub fn Session.finished(self) -> Ghazal fails Refusal {
       ghazal.Repeat { later, earlier } => fail :repeated(later, earlier)
     }
   }
-}
-
-spec fn is_as_typed(line: Line, text: [u8]) -> Bool {
-  written(line.syllables) == text.word_list().join(" ")
 }

@@ -89,6 +89,10 @@ fn is_vowel(letter: u8) -> Bool { letter.lower_ascii() is 'a' | 'e' | 'i' | 'o' 
 
 pub spec fn has_text(text: [u8]) -> Bool { not text.word_list().is_empty() }
 
+pub spec fn is_as_typed(line: Line, text: [u8]) -> Bool {
+  written(line.syllables) == text.word_list().join(" ")
+}
+
 pub fn parse(text: Str) -> Line {
   // The line is all that was typed, with one space between its words.
   claim if succeeds { written(result.syllables) == text.word_list().join(" ") }

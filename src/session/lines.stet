@@ -3,9 +3,9 @@ part of session
 
 // What comes of offering a line. It's only refused if there's no room. It goes in the first gap, or
 // else under repair, and the reply says which. One that keeps the poem's form is taken.
-spec fn was_offered(line: Line, before: Session, after: Session, outcome: Reply?) -> Bool {
+spec fn was_offered(line: Line, before: Session, after: Session, outcome: Outcome) -> Bool {
   spec place = before.draft.next_place()
-  reply = outcome else return place >= max_lines
+  :replied(reply) = outcome else return place >= max_lines
   spec filled = with_line(before.draft.places, place, line)
   place < max_lines
     and if reply.status.starts_with("OK ") {
@@ -22,9 +22,11 @@ spec fn was_offered(line: Line, before: Session, after: Session, outcome: Reply?
 }
 
 fn Session.offer(edit self, line: Line) -> Reply {
-  spec outcome = if succeeds { some(result) } else { none }
-  claim was_offered(line, old self, self, outcome)
-  claim if fails { identical(self, old self) }
+  claim if succeeds { was_offered(line, old self, self, :replied(result)) }
+  claim if fails {
+    old @draft.next_place() >= max_lines and identical(self, old self)
+  }
+
   claim identical(@draft.meters, old @draft.meters)
 
   place = @draft.next_place()
@@ -37,6 +39,24 @@ fn Session.offer(edit self, line: Line) -> Reply {
 
   @repair = none
   Reply { details: @learned(), status: "OK line {place + 1}" }
+}
+
+// LINE offers the line that was typed, unless another is under repair. One with a slip goes under
+// repair, if it has any text and there's room for it.
+spec fn obeys_line(text: Text, before: Session, after: Session, outcome: Outcome) -> Bool {
+  if before.repair is not none {
+    outcome is :refused(:in_repair)
+  } else if verse.parse(text) returns line {
+    was_offered(line, before, after, outcome)
+  } else if has_text(text) and before.draft.next_place() < max_lines {
+    outcome is :replied(reply)
+      and reply.status.starts_with("REPAIR ")
+      and identical(after.draft, before.draft)
+      and after.repair is some(repair)
+      and repair.line is none
+  } else {
+    outcome is :refused(_)
+  }
 }
 
 fn Session.enter(edit self, text: Str) -> Reply {
@@ -54,12 +74,40 @@ fn Session.enter(edit self, text: Str) -> Reply {
   @offer(line)
 }
 
+// FIX offers the line that it makes.
+spec fn obeys_fix(
+  first: Int,
+  last: Int,
+  replacement: Text,
+  before: Session,
+  after: Session,
+  outcome: Outcome,
+) -> Bool {
+  if before.repair is some(repair)
+      and repair.line is some(faulty)
+      and 1 <= first <= last <= faulty.syllables.size
+      and faulty.spliced(first - 1, last, replacement) returns line {
+    was_offered(line, before, after, outcome)
+  } else {
+    outcome is :refused(_)
+  }
+}
+
 fn Session.fix(edit self, first: Int, last: Int, replacement: Str) -> Reply {
   repair = @repair else fail Refusal.no_repair
   line = repair.line else fail Refusal.no_syllable
   if not (1 <= first <= last <= line.syllables.size) { fail Refusal.no_syllable }
   fixed = line.spliced(first - 1, last, replacement) catch slip { fail Refusal.notation(slip) }
   @offer_fixed(fixed)
+}
+
+// A FIX with no numbers offers the line that was typed, if there's one to replace.
+spec fn obeys_retype(text: Text, before: Session, after: Session, outcome: Outcome) -> Bool {
+  if before.repair is not none and verse.parse(text) returns line {
+    was_offered(line, before, after, outcome)
+  } else {
+    outcome is :refused(_)
+  }
 }
 
 fn Session.retype(edit self, text: Str) -> Reply {
