@@ -147,9 +147,11 @@ pub fn Draft.add(edit self, line: Line) {
   @scheme = scheme
 }
 
-// Returns the scheme that the poem would have, with this line in the first free place.
+// Returns the scheme that the poem would have, with this line in the first free place, or none if
+// its opening would still have a gap.
 fn Draft.scheme_with(self, place: Size, line: Line) -> Scheme? {
   if place < 2 {
+    // One opening line sets no scheme, and has nothing to break. It's judged with its partner.
     partner = try @line_at(1 - place)
     return if place == 0 { @open_with(line, partner) } else { @open_with(partner, line) }
   }
@@ -274,6 +276,8 @@ pub fn Draft.move_couplet(edit self, from: Int, to: Int) {
   if not (0 <= from < count and 0 <= to < count) { fail MoveFault.no_couplet }
   if from == to { return }
 
+  // This couplet opens the poem after the move, but is counted as they stand now. It's the one that
+  // moves to the front, or the next one if the opening moves away, or else the same opening.
   opening = if to == 0 { from } else if from == 0 { 1 } else { 0 }
   proof places_after_move(@places, from, to)
   scheme = @scheme_set_by(opening) catch fault { fail MoveFault.bad_opening(opening, fault) }
@@ -306,5 +310,6 @@ fn Draft.scheme_set_by(self, couplet: Size) -> Scheme? {
     succeeds and result is none
   }
 
+  // A gap isn't a fault. The couplet is judged when that's filled, as if it were typed there.
   @open_with(try @line_at(2 * couplet), try @line_at(2 * couplet + 1))
 }

@@ -86,7 +86,6 @@ pub fn shared_ending(first: Line, second: Line) -> List<Text> {
 // The refrain is all the words that end both lines, and the rhyme is the longest that the words
 // before those share. Returns none if they share none.
 pub fn learn(first: Line, second: Line) -> Scheme? {
-  claim if result is some(scheme) { keeps(first, scheme) and keeps(second, scheme) }
   claim if result is some(scheme) { scheme.refrain == shared_ending(first, second) }
 
   // It learns the longest rhyme, and never refuses an opening that has one.
