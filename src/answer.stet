@@ -1,10 +1,10 @@
 // What an editor says of a poem.
+import ./printable { is_printable }
 
 // The names are the protocol's.
 pub type Verdict = selected | declined | returned
 
-// It may be in any script, and is safe to print on a terminal.
-pub type Note = Text where 1 <= it.size <= 400 and not it.chars.any(c => c.is_unsafe_to_print())
+pub type Note = Text where 1 <= it.size <= 400 and is_printable(it)
 
 pub data Answer { verdict: Verdict, note: Note? } where verdict is not :returned or note is not none
 

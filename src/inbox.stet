@@ -7,14 +7,15 @@ import ./answer { Answer }
 import ./editor { Editor }
 import ./ghazal { Ghazal }
 import ./poet_key { Digest, PoetKey }
+import ./printable { is_printable }
 import ./reply { Refusal }
 import ./rhyme { Scheme }
 
 const max_kept = 10_000
 const poems_per_page = 100
 
-// How the editor is to know the poet, in any script. It's safe to print on a terminal.
-pub type Poet = Text where 1 <= it.size <= 200 and not it.chars.any(c => c.is_unsafe_to_print())
+// How the editor is to know the poet.
+pub type Poet = Text where 1 <= it.size <= 200 and is_printable(it)
 
 pub data Submission {
   poet: Poet,
