@@ -1,31 +1,20 @@
 # Ghazal Submission Desk
 
-A TCP server that checks an Urdu ghazal line by line, before an editor reads it. It learns the
-meter, rhyme (qafiya) and refrain (radif) from the opening couplet, and holds each later couplet to
-them. Accepted poems are saved for the editors, who select, decline or return them. A poet with a key
-can read the answer, and revise a poem that's returned.
+The desk is a TCP server that checks an Urdu ghazal line by line, before an editor reads it. It learns the
+meter, rhyme (qafiya) and refrain (radif) from the opening couplet, and holds each later couplet to them.
+When a line fails, it shows the poet where. It saves the accepted poems for the editors, who select, decline
+or return them. A poet with a key can read the answer, and revise a poem that's returned.
+
+## Your first poem
+Build the desk and start it. These commands make up a token for one editor, called hali, and print it.
 
     stet build
-    export EDITORS="hali:$(od -An -N16 -tx1 /dev/urandom | tr -d ' ')"
-    tmp/main --listen 127.0.0.1:7040 --meters meters.txt --data data
+    token=$(od -An -N16 -tx1 /dev/urandom | tr -d ' '); echo "$token"
+    EDITORS="hali:$token" tmp/main --listen 127.0.0.1:7040 --meters meters.txt --data data
 
-EDITORS holds `name:token` pairs, with commas between them. meters.txt is the editor's table, and
-explains its own notation. It's read at startup. Editors sign in on the same port as poets. There's no
-TLS, so they should connect from the same machine or through a tunnel.
-
-The saved poems are held in memory too. A full inbox of the largest ones takes about 500 MB, so
-allow the desk 1 GB. With less, it may refuse poems sooner, or cut off a poet who has a long draft.
-
-**Anyone who can reach the desk can fill its inbox:** one address in 50 hours, or 50 addresses at
-once. Every new poem is then refused until editors remove some, which they do one at a time.
-Answering a poem doesn't make room: all count toward the 10,000 until they're removed. An address may
-submit 200 times an hour, and set 200 keys. Repeats of a poem or a key count too.
-
-Poems that were saved before the desk had keys are waiting, and have none. An older build won't start
-on data that has keys or answers, so take a backup before you upgrade.
-
-## A dialogue
-Connect with any line-based client, such as `nc 127.0.0.1 7040`. Here, `>` marks what the poet types.
+In another terminal, connect with any line-based client, such as `nc 127.0.0.1 7040`. Type what follows each
+`>`. Every syllable ends with a mark, which is `=` for long, `-` for short or `~` for either. The second line
+here lacks a syllable, so the desk asks for a repair.
 
     OK Ghazal submission desk. HELP lists the commands.
     > LINE di-le~ naa=daan= tu-jhe~ hu-aa= kyaa= hai~
@@ -50,6 +39,10 @@ Connect with any line-based client, such as `nc 127.0.0.1 7040`. Here, `>` marks
     > QUIT
     BYE Khuda hafiz.
 
+To read the poem as its editor, connect again and send `EDITOR`, a space and the token. Then send `INBOX`
+and `READ 1`.
+
+## Writing a poem
 **Syllables.** Each one is its letters and then a mark: `=` for long, `-` for short or `~` for
 flexible, which can be either. Spaces divide words. If a word's last consonant is said with the next
 word's vowel, leave it unmarked, as in `aa=khi-r is=`. Use ASCII letters and apostrophes, and spell a
@@ -58,7 +51,8 @@ Where a meter allows an uncounted short syllable, like the r of `mii=r-`, only o
 
 **Rhyme and refrain.** The refrain is all the whole words that end both opening lines, and there may
 be none. The rhyme is the longest ending that the two words before it share, from a vowel on. Vowel
-letters with no mark between them are one vowel, so `kaam=` doesn't rhyme with `Gham=`.
+letters with no mark between them are one vowel, so `kaam=` doesn't rhyme with `Gham=`. An opening
+with *havaa* and *davaa* binds the poem to *-avaa*, and *maajraa* is then refused.
 
 | Command | What it does |
 |-|-|
@@ -79,7 +73,7 @@ letters with no mark between them are one vowel, so `kaam=` doesn't rhyme with `
 
 A reply is any number of indented lines, and then one that begins with `OK`, `REPAIR`, `ERR word` or
 `BYE`. A poem that hasn't been submitted lasts only as long as its connection. NOTES.md has the
-limits and the smaller rules.
+smaller rules and sizes.
 
 **Moving a couplet.** Couplet n is lines 2n-1 and 2n, and after a MOVE everything goes by the new
 numbers. A couplet's gaps go with it. A MOVE gets `ERR in_repair` during a repair, and `ERR no_couplet`
@@ -110,8 +104,10 @@ still count toward a command's 500 bytes. Other control characters are refused.
 **Keys.** To hear back, a poet sets a key before they SUBMIT. It's 16 to 64 ASCII letters and digits.
 Whoever has it or guesses it can read and revise its poems, so **choose a random one,** as from
 `od -An -N16 -tx1 /dev/urandom | tr -d ' '`. **A lost key can't be recovered:** the desk only saves a
-hash of it. A key crosses the network unencrypted, as the poems do. **Look for `OK key set`** before you
-SUBMIT, since any other reply means that the key wasn't taken.
+hash of it. A key crosses the network unencrypted, as the poems do.
+
+**Look for `OK key set`** before you SUBMIT. Any other reply means that your key wasn't taken, and a mistyped
+KEY command can leave the poem filed under an earlier key, or none.
 
 While a connection's last KEY was refused, as `bad_key`, `revising` or `quota`, SUBMIT gets
 `ERR key_refused`, even after NEW. The poet has to set a key, or send `KEY none` to go on without one.
@@ -134,6 +130,29 @@ begins with `revises:`, KEY gets `ERR revising`, and the draft's commands work a
 changed or not, as a waiting poem with a new receipt, and the old poem's status becomes `revised`. If
 that one has meanwhile been removed or revised, the draft is filed as an ordinary poem. Once every line
 of a revision has been withdrawn, another REVISE can take its place.
+
+## Running a desk
+EDITORS holds `name:token` pairs, with commas between them. Editors sign in on the same port as poets. There's
+no TLS, so they should connect from the same machine or through a tunnel. The editor's table of meters is
+meters.txt, which explains its own notation. The desk reads it at startup.
+
+Allow the desk 1 GB of memory. It holds the saved poems there too, and a full inbox of the largest ones takes
+about 500 MB. With less, it may refuse poems sooner, or cut off a poet who has a long draft.
+
+Take a backup before you upgrade, since an older build won't start on data that has keys or answers. Poems
+that were saved before the desk had keys are waiting, and have none.
+
+Today's desk has these limits.
+- **Anyone who can reach it can fill its inbox,** from one address in 50 hours, or from 50 addresses at once.
+  It holds 10,000 poems, answered or not. It then refuses new ones until editors remove some, one at a time.
+- **Idle poets can keep the editors out.** With 1 GB and the table that ships, it holds 345 connections, and
+  poets can take them all.
+- **Poets behind one gateway share their quotas.** An address may submit 200 times an hour, and set 200 keys.
+  Repeats of a poem or a key count too.
+- **A removed poem can still be read in the data folder,** even after a clean stop. In one trial, it was gone
+  after the next start.
+- **Once a revision is removed, its original can't be revised again.**
+- **The table's `hindi` row has no `- = -` foot,** so a line that needs one doesn't fit that meter.
 
 ## What a poet can learn of the inbox
 Only editors can answer or remove poems. **The holder of a key** can list its poems, and read all that
