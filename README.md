@@ -172,97 +172,55 @@ The one other reply that depends on the inbox is SUBMIT's, and it tells anyone t
 The desk doesn't hide how long a reply takes, or that it couldn't save, as when its disk or its
 memory is full.
 
-## What's proved
-These hold for every table and every command, once they've been read, as long as the desk doesn't
-crash or run out of time or memory.
+## What's proved, and what's only tested
+A proved rule holds for every table and every command, once they've been read, as long as the desk doesn't
+crash or run out of time or memory. A rule that's only tested has held for the cases that the tests try.
+`stet prove` checks the proofs, and `stet prove --list-claims` prints exactly what they say.
 
-**A line**
-- A line that's read is all that was typed, with one space between its words. The words that its
-  rhyme and refrain are judged by, and the marks that its meter is judged by, are those of the text
-  that's saved.
-- An opening couplet sets its whole refrain and its longest rhyme, as defined above.
-- While there's room and no other is under repair, a line is taken exactly when the poem would still
-  keep a meter, and its opening's rhyme and refrain. So an opening that has a meter and a rhyme is
-  never refused, unless it's at odds with later couplets that are already there.
-- No flexible or long syllable fits as an uncounted one. Which of the table's syllables are uncounted
-  is only tested.
-
-**The commands**
-- LINE and FIX put a line that's taken in the first gap, or else at the end, and replace no other.
-  One that isn't taken changes nothing in the poem.
-- Only FIX, DROP or NEW replaces a line under repair, or gives it up.
-- If a new page is sent only LINEs and rows that can't be read, and can then be submitted, the poem has
-  every one of them that had any text, in order. Which rows are LINEs, unknown or too long is only tested.
-- WITHDRAW n takes out line n, if it's there and nothing is under repair, and moves no other. That
-  restores exactly the meters that it alone had ruled out.
-- MOVE a b makes just that move. It never adds, loses or rewords a line, and each couplet's two lines
-  or gaps stay together and in order. If both couplets are there and nothing is under repair, it's only
-  refused when a new opening would set no rhyme, or a rhyme and refrain that another couplet doesn't keep.
-- A command on the draft that gets `ERR`, including SUBMIT, leaves the lines and any repair alone.
-- Once a row has been left out, the page can't be submitted until SHOW, NEW, or a MOVE or REVISE that's
-  taken.
-- The repair of a line that's off meter sets the whole line beside a whole pattern of a meter that
-  remains. It finds at least one departure, and no remaining pattern could be reached with fewer
-  syllables changed, added or removed. None that's as close has fewer uncounted syllables. Laying
-  that out as text is only tested.
-
-**A revision**
-- A REVISE that's taken puts just the lines of the key's own returned poem, in order, on a page that
-  had no line or repair. One that's refused leaves the page alone, and so do MINE and STATUS.
-- It's a draft like any other, so all that's said here of lines, commands and accepted poems holds of it.
-- Of the draft's commands, only NEW ends it. A receipt ends it too, and a refused SUBMIT doesn't. KEY is
-  refused while it lasts.
-
-**An accepted poem**
+### An accepted poem has its form
 - At least one of the table's meters fits every line.
-- Its refrain ends both opening lines and the second line of each later couplet, and the word before
-  the refrain has the rhyme.
-- It has just the lines of the poet's draft, in their order.
-- No two of its couplets have the same words in both lines.
-- A draft of whole, different couplets with an opening always counts as finished, unless a line is under
-  repair or a row was left out. A refused KEY, the quota, a full inbox or a failed save can still refuse
-  it. That SUBMIT files it otherwise is only tested.
+- The rhyme and any refrain end both opening lines, and the second line of each later couplet.
+- It has just the draft's lines, in order and as they were typed, apart from spacing. No couplet repeats another.
 
-**The inbox.** These take the store's word for what its tables and changes do.
-- Apart from a revision, a poem is only filed as its connection's last KEY asked, or with no key if there
-  was no KEY. Which rows are KEYs, and which key each one names, is only tested.
-- A receipt is only given after the store has confirmed the change, and names a waiting poem with that
-  poet's name, key and lines.
-- A new poem is saved with its meters, rhyme and refrain. If it revises a poem of the same key that's
-  still returned, each then names the other. No other poem changes.
-- A poem that's already waiting keeps its receipt, and no saved poem changes. So if it's sent as a
-  revision, its original stays returned.
-- An answer only gets its OK after the store has confirmed the change, and the poem then has that
-  answer and note. Answering changes nothing else.
-- A saved poem only changes by getting its one answer, and then, if it was returned, by being marked as
-  revised, once. A revision and its original are linked in one change. No change uses a receipt twice,
-  or deletes a poem without a signed-in editor. These are also checked on every save. REMOVE n deletes
-  no poem but n.
-- A connection only reaches the inbox by SUBMIT, by MINE, STATUS and REVISE, which change nothing in it,
-  or after the server library has accepted an editor's token on it. Unless the save fails, SUBMIT's
-  reply depends on the inbox in just the three ways above.
-- STATUS and REVISE give the same reply for anyone else's poem as for one that doesn't exist, and the
-  poems that are found for MINE are all the key's own.
+Reading the table, which lines the notation allows and which letters are vowels are only tested.
 
-Wherever these rules speak of a key, they go by its hash. It's only tested that this is a SHA-256 hash of
-the whole key, which is what keeps one poet's key from opening another's poems.
+### The desk is fair to a draft
+- While there's room and nothing else is under repair, a line that keeps the poem's form is taken.
+- A line that's off meter is compared with a remaining pattern, and no other needs fewer changes.
+- WITHDRAW takes out just its line, and restores exactly the meters that this line alone had ruled out.
+- MOVE never adds, loses or rewords a line, and keeps each couplet together.
+- A refused command on the draft, or a refused SUBMIT, leaves the lines and any repair alone.
+- If a new page is sent only LINEs and unreadable rows, it can't be submitted unless it has every one that
+  had text, in order.
+- REVISE puts just the lines of the key's own returned poem on a blank page, and the rules above hold for it.
 
-## What's only tested
-- Reading the table, dividing a request into its command and arguments, and running that very command.
-- That direction marks are dropped from names and notes.
-- The order of SUBMIT's refusals, and the numbers that `ERR repeated` prints.
-- That a connection keeps its draft, its key and any `ERR left_out` from one command to the next, even
-  after a request that can't be read, and that it has the memory for the longest replies.
-- Which lines the notation allows, which letters are vowels, and how FIX splices its syllables in.
-- The replies' other words, such as the lists of meters, the explanation of a broken rhyme or a refused
-  opening, and what SHOW, MOVE, READ, STATUS and the lists of poems print, and that each reply is sent.
-- That INBOX, ANSWERED and MINE leave out no poem, and that each counts just its own.
-- That a key is never printed, logged or saved, and that the quotas are kept.
-- That REVISE does take a returned poem whose lines still pass.
-- That data from before there were keys still opens.
-- That only the right tokens sign in, and that a REMOVE which gets its OK was saved.
-- That a poem with a receipt, a confirmed answer and a revision's links survive a crash, and that a
-  failed save or removal harms no other poem.
+How a repair is laid out and how FIX splices in its syllables are only tested. So is the fact that SUBMIT files
+a poem, and REVISE takes one up, when nothing is wrong with it.
 
-The tests compare random dialogues with a slow model, and a stranger's whole dialogue under two
-different inboxes. They simulate crashes, bad disks, and poets and editors who act at once.
+### The inbox keeps what it confirms
+These proofs take the store's word for what it saves.
+- A receipt, or the OK for an answer, is only given once the store has confirmed that poem or answer.
+- A poem that's already waiting keeps its receipt, and no receipt is used twice.
+- A saved poem only changes by getting one answer, and then, if it was returned, by being linked to one revision.
+- Only a signed-in editor removes a poem, and REMOVE deletes no poem but the one that it names.
+
+It's only tested that all this survives a crash or a failing disk, that a confirmed REMOVE was saved, and that
+older data still opens.
+
+### A poet's poems are private
+- Apart from a revision, a poem is only filed as its connection's last KEY asked, or with no key if there was none.
+- MINE finds only the key's own poems. STATUS and REVISE treat anyone else's as one that doesn't exist.
+- Unless the save fails, SUBMIT tells no more of the inbox than the three things above. No other command reaches
+  the inbox without an editor's sign-in.
+
+These proofs go by a key's hash. It's only tested that this is a SHA-256 hash of the whole key, that a key is never
+printed, logged or saved, and that only the right tokens sign in.
+
+### The rest is only tested
+- Tests check how a row is read as a command and its arguments, and that this very command is run and answered.
+- They check that a connection keeps its draft, its key and any `ERR left_out` from one command to the next.
+- They check the replies' wording, the order of refusals, and that the lists of poems leave none out.
+- They check the quotas, the dropping of direction marks, and that there's memory for the longest replies.
+
+`stet test --scripts` runs the tests. They compare random dialogues with a slow model, and a stranger's whole
+dialogue under two different inboxes. They also simulate crashes, bad disks, and people who act at once.
