@@ -19,7 +19,7 @@ import ./verse { has_text }
 // A KEY whose secret isn't allowed never reaches `KeyState.set`, and no key is the one that it
 // asked for.
 spec fn is_as_last_asked(key: PoetKey?) -> Bool {
-  (after protocol.parse(_) failed :bad_key | :key_not_utf8 { KeyState.set called })
+  (after protocol.parse(_) failed row { row.refusal is not :bad_key or KeyState.set called })
     and ((KeyState.set never called and key is none)
       or (last KeyState.set(new_key: asked) returned _ and identical(key, asked)))
 }
