@@ -89,6 +89,6 @@
 - Commands may be in either case. An empty row is an unknown command, and so is one in which a direction mark
   touches the command's word. A row with no newline isn't run.
 - A connection is closed after a wrong token, after 30 minutes of silence, or if one command takes 5 minutes
-  to arrive. It's also closed by an unknown or overlong row, until it has sent a command whose arguments are
-  well formed, even one that's then refused.
+  to arrive. It's also closed by an unknown or overlong row, unless an earlier row got some reply other than
+  `ERR usage`, `ERR bad_name` or `ERR bad_key`.
 - A line has 400 bytes and 64 syllables at most, a poet's name 200 bytes, and the table 4,096 patterns.

@@ -178,15 +178,16 @@ crash or run out of time or memory. A rule that's only tested has held for the c
 `stet prove` checks the proofs, and `stet prove --list-claims` prints exactly what they say.
 
 ### An accepted poem has its form
-- At least one of the table's meters fits every line.
+- At least one of the table's meters fits every line. No long or flexible syllable fits as an uncounted one.
 - The rhyme and any refrain end both opening lines, and the second line of each later couplet.
-- It has just the draft's lines, in order and as they were typed, apart from spacing. No couplet repeats another.
+- It has just the draft's lines, in order, and no couplet repeats another.
+- A line that's typed whole is kept as it was typed, apart from its spacing.
 
 Reading the table, which lines the notation allows and which letters are vowels are only tested.
 
 ### The desk is fair to a draft
 - While there's room and nothing else is under repair, a line that keeps the poem's form is taken.
-- A line that's off meter is compared with a remaining pattern, and no other needs fewer changes.
+- A line that's off meter is compared with a pattern that needs the fewest changes, of those that remain.
 - WITHDRAW takes out just its line, and restores exactly the meters that this line alone had ruled out.
 - MOVE never adds, loses or rewords a line, and keeps each couplet together.
 - A refused command on the draft, or a refused SUBMIT, leaves the lines and any repair alone.
@@ -210,8 +211,8 @@ older data still opens.
 ### A poet's poems are private
 - Apart from a revision, a poem is only filed as its connection's last KEY asked, or with no key if there was none.
 - MINE finds only the key's own poems. STATUS and REVISE treat anyone else's as one that doesn't exist.
-- Unless the save fails, SUBMIT tells no more of the inbox than the three things above. No other command reaches
-  the inbox without an editor's sign-in.
+- Unless the save fails, SUBMIT tells no more of the inbox than the three things above.
+- No command but those four reaches the inbox without an editor's sign-in.
 
 These proofs go by a key's hash. It's only tested that this is a SHA-256 hash of the whole key, that a key is never
 printed, logged or saved, and that only the right tokens sign in.
